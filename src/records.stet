@@ -1,0 +1,35 @@
+// What vessels send, and the limits on its size.
+import bytes { Bytes }
+
+pub const max_hauls = 1000
+pub const max_parts = 20
+pub const max_species_per_fragment = 20
+
+const name_characters =
+  ascii_set_where(c => c is 'a'..='z' | 'A'..='Z' | '0'..='9' | '-' | '_' | '.')
+
+// The name of a vessel, a trip or a validator. It can't hold anything that separates words or
+// lines.
+pub type Name = Text where 1 <= it.size <= 64 and it.bytes.all(c => name_characters.has(c))
+
+// An FAO three-letter code, such as COD.
+pub type Species = Text where it.size == 3 and it.bytes.all(c => c is 'A'..='Z')
+
+pub type Kilograms = Int where 0 <= it <= 99_999_999
+pub type HaulNumber = Int where 1 <= it <= max_hauls
+pub type PartNumber = Int where 1 <= it <= max_parts
+
+pub data Catch { species: Species, kilograms: Kilograms }
+
+// One piece of a haul's record, which is sent in `part_count` pieces.
+pub data Fragment {
+  haul: HaulNumber,
+  part: PartNumber,
+  part_count: PartNumber,
+  catches: List<Catch>,
+} where part <= part_count
+
+pub Fragment is Bytes
+
+// What became of something that a vessel sent. Only `stored` changes a trip's records.
+pub type Receipt = stored | repeated | conflicting

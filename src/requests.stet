@@ -1,0 +1,53 @@
+// Parses the lines that clients send. README.md describes them.
+import ./records { Catch, Fragment, HaulNumber, Kilograms, Name, PartNumber, Species }
+
+pub const max_line_size = 4096
+
+pub data Transmission { trip: Name, fragment: Fragment }
+
+pub fn parse_transmission(line: [u8]) -> Transmission? {
+  words = (try line.utf8()).words().list()
+  match words {
+    ["FRAGMENT", trip, haul, part, ..] => Transmission {
+      trip: try Name.of(trip),
+      fragment: try parse_fragment(haul, part, words[4..]),
+    }
+    else => none
+  }
+}
+
+fn parse_fragment(haul: Str, position: Str, catches: [Str]) -> Fragment? {
+  (part_text, count_text) = position.cut('/')
+  part = try PartNumber.of(try part_text.parse_digits(10))
+  part_count = try PartNumber.of(try (try count_text).parse_digits(10))
+  if part > part_count { return none }
+
+  Fragment {
+    haul: try HaulNumber.of(try haul.parse_digits(10)),
+    part,
+    part_count,
+    catches: try parse_catches(catches, records.max_species_per_fragment),
+  }
+}
+
+// Sorts the catches, so that a copy that lists them in another order isn't taken for a conflict.
+fn parse_catches(words: [Str], max_species: Size) -> List<Catch>? {
+  if words.size > max_species { return none }
+
+  var catches = List<Catch>()
+  for word in words {
+    entry = try parse_catch(word)
+    if catches.any(earlier => earlier.species == entry.species) { return none }
+    catches.push(entry)
+  }
+
+  catches.sorted_by(entry => entry.species[..])
+}
+
+fn parse_catch(word: Str) -> Catch? {
+  (species, weight) = word.cut('=')
+  Catch {
+    species: try Species.of(species),
+    kilograms: try Kilograms.of(try (try weight).parse_digits(10)),
+  }
+}
