@@ -3,9 +3,9 @@ import bytes { Bytes }
 import error
 import server/state_machine
 import ./gate { Gate }
-import ./records { Fragment, Name, Receipt }
+import ./records { Fragment, Receipt, TripId }
 
-type Command = receive(Name, Fragment)
+type Command = receive(TripId, Fragment)
 Command is Bytes
 
 pub shared port Engine = state_machine.Machine<Gate, Command, (), Receipt, error.Error, ()>
@@ -21,6 +21,6 @@ pub fn run(folder: Path, serve: concurrent fn() fails error.Error) {
   state_machine.run(Engine, folder, Gate.new, execute: execute, look_up: (_, _) => (), serve: serve)
 }
 
-pub fn receive(id: Name, fragment: Fragment) -> Receipt {
+pub fn receive(id: TripId, fragment: Fragment) -> Receipt {
   state_machine.execute(Engine, :receive(id, fragment))
 }

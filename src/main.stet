@@ -1,4 +1,4 @@
-// haul-gate --listen HOST:PORT [--data FOLDER]
+// VESSELS=name:token,… VALIDATORS=name:token,… haul-gate --listen HOST:PORT [--data FOLDER]
 //
 // Reassembles the haul records that vessels send, and releases each complete trip to a validator.
 import cli
@@ -7,6 +7,7 @@ import system
 import tasks
 import server/listener
 import server/state_machine
+import ./accounts { Accounts }
 import ./engine { Engine }
 import ./talk
 
@@ -15,13 +16,13 @@ data Options is cli.Cli {
   data: cli.File?,      // the folder that holds the trips (data by default)
 }
 
-fn run_listener(address: net.Address) {
+fn run_listener(address: net.Address, known: Accounts) {
   has_listened = listener.serve(
     address.host,
     address.port,
     talk.options,
     port => Console.line("listening on {address.line_with_port(port)}"),
-    connection => talk.handle_connection(edit connection),
+    connection => talk.handle_connection(edit connection, known),
     talk.send_goodbye,
   )
   if not has_listened { tasks.quit(1) }
@@ -29,9 +30,12 @@ fn run_listener(address: net.Address) {
 
 // The exit code is 2 for a bad setting, 3 if the data is in use, 4 if it's damaged, and 1 for any
 // other failure.
-fn main() {
+pub fn main() {
   system.private_file_modes()  // so that this machine's other users can't read what it saves
   options = cli.read<Options>("haul-gate")
   folder: Path = options.data?.path() else "data"
-  with Engine = state_machine.new() { engine.run(folder, () => run_listener(options.listen)) }
+  known = accounts.from_env()
+  with Engine = state_machine.new() {
+    engine.run(folder, () => run_listener(options.listen, known))
+  }
 }

@@ -19,6 +19,10 @@ pub type Kilograms = Int where 0 <= it <= 99_999_999
 pub type HaulNumber = Int where 1 <= it <= max_hauls
 pub type PartNumber = Int where 1 <= it <= max_parts
 
+// Each vessel names its own trips.
+pub data TripId { vessel: Name, trip: Name }
+pub TripId is Bytes, Ordered
+
 pub data Catch { species: Species, kilograms: Kilograms }
 
 // One piece of a haul's record, which is sent in `part_count` pieces.

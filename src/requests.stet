@@ -1,7 +1,20 @@
 // Parses the lines that clients send. README.md describes them.
+import ./accounts { Role }
 import ./records { Catch, Fragment, HaulNumber, Kilograms, Name, PartNumber, Species }
 
 pub const max_line_size = 4096
+
+pub data SignIn { role: Role, token: Text }
+
+pub fn parse_sign_in(line: [u8]) -> SignIn? {
+  match (try line.utf8()).words().list() {
+    ["VESSEL", token] => SignIn { role: :vessel, token }
+    ["VALIDATOR", token] => SignIn { role: :validator, token }
+    else => none
+  }
+}
+
+// ## From vessels
 
 pub data Transmission { trip: Name, fragment: Fragment }
 

@@ -1,0 +1,49 @@
+// Helpers for the tests that run the real main on a simulated network, disk and clock.
+import server/scenarios { close, power_loss, send_sigterm, start, write_bytes }
+import ./main
+
+pub const vessel_tokens = "aurora:aurora-0123456789abcdef,borealis:borealis-0123456789abcdef"
+
+pub const validator_tokens =
+  "ann:ann-0123456789abcdef,bo:bo-0123456789abcdef,cy:cy-0123456789abcdef"
+
+// Starts the server, and signs in the vessel aurora and the validator ann.
+pub fn with_server(scenario: fn()) {
+  scenarios.run(
+    main.main,
+    settings: [
+      "--listen",
+      "127.0.0.1:8090",
+      "VESSELS={vessel_tokens}",
+      "VALIDATORS={validator_tokens}",
+    ],
+    () => {
+      sign_in("aurora")
+      sign_in("ann")
+      scenario()
+    },
+  )
+}
+
+// Sends a line on the named connection, which stays open. Returns the reply, which is empty if
+// there wasn't one.
+pub fn send(connection: Str, line: Str) -> Text {
+  write_bytes(connection, "{line}\n", 2s).bytes().utf8_lossy().trim_end()
+}
+
+// Signs in on a new connection, which has the same name as the vessel or validator that's on it.
+pub fn sign_in(name: Str) {
+  role = if name is "aurora" | "borealis" { "VESSEL" } else { "VALIDATOR" }
+  expect send(name, "{role} {name}-0123456789abcdef").lines().first() == "OK {name}"
+}
+
+// Runs the test both ways. After a power failure the server loads its log, and after a clean stop
+// it loads a snapshot.
+pub fn restart_either_way() {
+  if each(true, false) { power_loss() } else { send_sigterm() }
+  start([])
+  for name in ["aurora", "ann"] {
+    close(name)
+    sign_in(name)
+  }
+}

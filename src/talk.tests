@@ -1,0 +1,42 @@
+import server/scenarios { checkpoint, send_sigterm, start, wait, write_bytes }
+import ./scenes { send, sign_in, with_server }
+
+with scenarios
+
+test "nothing is run for a client that hasn't signed in" {
+  with_server(() => {
+    (first_line, reply) = each(
+      ("FRAGMENT t1 1 1/1 COD=5", "ERR bad\n"),
+      ("VESSEL aurora-fedcba9876543210", "ERR denied\n"),
+      ("VESSEL ann-0123456789abcdef", "ERR denied\n"),
+      ("VALIDATOR aurora-0123456789abcdef", "ERR denied\n"),
+    )
+    answer = write_bytes("stranger", "{first_line}\nFRAGMENT t1 1 1/1 COD=5\n", 1s)
+    expect answer.bytes() == reply and answer.is_closed()
+    expect send("aurora", "FRAGMENT t1 1 1/1 COD=6") == "OK stored"
+  })
+}
+
+test "two vessels can use the same name for a trip" {
+  with_server(() => {
+    sign_in("borealis")
+    expect send("aurora", "FRAGMENT t1 1 1/1 COD=5") == "OK stored"
+    expect send("borealis", "FRAGMENT t1 1 1/1 COD=6") == "OK stored"
+  })
+}
+
+test "the server won't start with a name that isn't one word, or a token that has two roles" {
+  with_server(() => {
+    send_sigterm()
+    since = checkpoint()
+    start([
+      each(
+        "VESSELS=sea star:sea-star-0123456789abcdef",
+        "VALIDATORS=ann lee:ann-0123456789abcdef",
+        "VALIDATORS=ann:aurora-0123456789abcdef",
+      ),
+    ])
+    wait(1s)
+    expect since.exit_codes() == [2]
+  })
+}
