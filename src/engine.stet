@@ -3,24 +3,41 @@ import bytes { Bytes }
 import error
 import server/state_machine
 import ./gate { Gate }
-import ./records { Fragment, Receipt, TripId }
+import ./records { Message, Receipt, TripId }
+import ./status { Status }
 
-type Command = receive(TripId, Fragment)
+type Command = receive(TripId, Message)
 Command is Bytes
 
-pub shared port Engine = state_machine.Machine<Gate, Command, (), Receipt, error.Error, ()>
+type Query = status(TripId)
+type Finding = status(Status?)
+
+pub shared port Engine = state_machine.Machine<Gate, Command, Query, Receipt, error.Error, Finding>
 
 fn execute(edit state: Gate, command: Command) -> Receipt {
   match command {
-    :receive(id, fragment) => state.receive(id, fragment)
+    :receive(id, message) => state.receive(id, message)
+  }
+}
+
+fn look_up(state: Gate, query: Query) -> Finding {
+  match query {
+    :status(id) => :status(state.trip(id).map(record => status.of(id, record)))
   }
 }
 
 // Loads what's saved in the folder, and keeps the engine going for as long as `serve` runs.
 pub fn run(folder: Path, serve: concurrent fn() fails error.Error) {
-  state_machine.run(Engine, folder, Gate.new, execute: execute, look_up: (_, _) => (), serve: serve)
+  state_machine.run(Engine, folder, Gate.new, execute: execute, look_up: look_up, serve: serve)
 }
 
-pub fn receive(id: TripId, fragment: Fragment) -> Receipt {
-  state_machine.execute(Engine, :receive(id, fragment))
+// ## What connections call
+
+pub fn receive(id: TripId, message: Message) -> Receipt {
+  state_machine.execute(Engine, :receive(id, message))
+}
+
+pub fn status_of(id: TripId) -> Status? {
+  :status(found) = state_machine.look_up(Engine, :status(id))
+  found
 }

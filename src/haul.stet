@@ -7,6 +7,10 @@ pub type Haul { pub readonly parts: List<List<Catch>?> = [] }
 
 pub fn Haul.new() -> Haul { Haul {} }
 
+pub fn Haul.is_complete(self) -> Bool {
+  not @parts.is_empty() and @parts.all(part => part is not none)
+}
+
 // Says what receiving the fragment would do. The first copy of a part always stands.
 pub fn Haul.compare(self, fragment: Fragment) -> Receipt {
   if @parts.is_empty() { return :stored }

@@ -4,6 +4,7 @@ import bytes { Bytes }
 pub const max_hauls = 1000
 pub const max_parts = 20
 pub const max_species_per_fragment = 20
+pub const max_species_landed = 200
 
 const name_characters =
   ascii_set_where(c => c is 'a'..='z' | 'A'..='Z' | '0'..='9' | '-' | '_' | '.')
@@ -33,7 +34,15 @@ pub data Fragment {
   catches: List<Catch>,
 } where part <= part_count
 
-pub Fragment is Bytes
+// What was landed at the end of a trip, and how many hauls the trip had.
+pub data Declaration { last_haul: HaulNumber, landed: List<Catch> }
+
+pub type Message = fragment(Fragment) | declaration(Declaration)
+pub Message is Bytes
 
 // What became of something that a vessel sent. Only `stored` changes a trip's records.
 pub type Receipt = stored | repeated | conflicting
+
+pub fn weight_of(catches: [Catch], species: Species) -> Int {
+  catches.sum(entry => if entry.species == species { Int(entry.kilograms) } else { 0 })
+}

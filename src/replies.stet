@@ -1,9 +1,11 @@
 // Writes the lines that the server sends. README.md describes them.
 import error
 import ./records { Receipt }
+import ./status { Gap, Status }
 
 pub const bad_request = "ERR bad\n"
 pub const denied = "ERR denied\n"
+pub const unknown_trip = "ERR unknown\n"
 pub const try_later = "ERR later\n"
 
 pub fn failure(cause: error.Error) -> Text {
@@ -14,4 +16,39 @@ pub table receipt(outcome: Receipt) -> Str {
   :stored      => "OK stored\n"
   :repeated    => "OK repeated\n"
   :conflicting => "ERR conflict\n"
+}
+
+pub fn statuses(trips: [Status]) -> Text { listing(trips.map(trip => status_line(trip))) }
+
+fn listing(lines: [Text]) -> Text {
+  var reply = "OK {lines.size}\n"
+  for line in lines { reply.add("{line}\n") }
+  reply
+}
+
+fn status_line(trip: Status) -> Text {
+  stage = match trip.stage {
+    :held => "held"
+    :ready => "ready"
+  }
+
+  "{trip.id.vessel} {trip.id.trip} {stage}"
+    + section("missing", trip.gaps.map(gap => gap_word(gap)))
+    + section("surplus", trip.surplus.map(number => "{number}"))
+    + section(
+      "mismatch",
+      trip.mismatches.map(each => "{each.species}={each.caught}/{each.declared}"),
+    )
+}
+
+fn section(label: Str, words: [Text]) -> Text {
+  if words.is_empty() { "" } else { " {label} {words.join(" ")}" }
+}
+
+fn gap_word(gap: Gap) -> Text {
+  match gap {
+    :hauls(first, last) => if first == last { "{first}" } else { "{first}-{last}" }
+    :parts(haul, parts) => "{haul}:{parts.map(part => "{part}").join(",")}"
+    :declaration => "declaration"
+  }
 }

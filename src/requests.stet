@@ -1,6 +1,8 @@
 // Parses the lines that clients send. README.md describes them.
 import ./accounts { Role }
-import ./records { Catch, Fragment, HaulNumber, Kilograms, Name, PartNumber, Species }
+import ./records {
+  Catch, Declaration, Fragment, HaulNumber, Kilograms, Message, Name, PartNumber, Species, TripId,
+}
 
 pub const max_line_size = 4096
 
@@ -16,14 +18,18 @@ pub fn parse_sign_in(line: [u8]) -> SignIn? {
 
 // ## From vessels
 
-pub data Transmission { trip: Name, fragment: Fragment }
+pub data Transmission { trip: Name, message: Message }
 
 pub fn parse_transmission(line: [u8]) -> Transmission? {
   words = (try line.utf8()).words().list()
   match words {
     ["FRAGMENT", trip, haul, part, ..] => Transmission {
       trip: try Name.of(trip),
-      fragment: try parse_fragment(haul, part, words[4..]),
+      message: :fragment(try parse_fragment(haul, part, words[4..])),
+    }
+    ["DECLARE", trip, last_haul, ..] => Transmission {
+      trip: try Name.of(trip),
+      message: :declaration(try parse_declaration(last_haul, words[3..])),
     }
     else => none
   }
@@ -40,6 +46,13 @@ fn parse_fragment(haul: Str, position: Str, catches: [Str]) -> Fragment? {
     part,
     part_count,
     catches: try parse_catches(catches, records.max_species_per_fragment),
+  }
+}
+
+fn parse_declaration(last_haul: Str, landed: [Str]) -> Declaration? {
+  Declaration {
+    last_haul: try HaulNumber.of(try last_haul.parse_digits(10)),
+    landed: try parse_catches(landed, records.max_species_landed),
   }
 }
 
@@ -63,4 +76,19 @@ fn parse_catch(word: Str) -> Catch? {
     species: try Species.of(species),
     kilograms: try Kilograms.of(try (try weight).parse_digits(10)),
   }
+}
+
+// ## From validators
+
+pub type DeskRequest = show(TripId)
+
+pub fn parse_desk_request(line: [u8]) -> DeskRequest? {
+  match (try line.utf8()).words().list() {
+    ["SHOW", vessel, trip] => :show(try parse_trip_id(vessel, trip))
+    else => none
+  }
+}
+
+fn parse_trip_id(vessel: Str, trip: Str) -> TripId? {
+  TripId { vessel: try Name.of(vessel), trip: try Name.of(trip) }
 }

@@ -5,7 +5,7 @@ test "a fragment's catches are put in order" {
   ]
   expect parse_transmission("FRAGMENT t-1 1000 19/20 HAD=99999999 COD=0") == Transmission {
     trip: "t-1",
-    fragment: Fragment { haul: 1000, part: 19, part_count: 20, catches },
+    message: :fragment(Fragment { haul: 1000, part: 19, part_count: 20, catches }),
   }
 }
 
@@ -40,3 +40,8 @@ fn many_catches(count: u8) -> Text {
 
 expect parse_transmission("FRAGMENT t1 1 1/1 {many_catches(20)}") is not none
 expect parse_transmission("FRAGMENT t1 1 1/1 {many_catches(21)}") is none
+expect parse_transmission("DECLARE t1 1000 {many_catches(200)}") is not none
+expect parse_transmission("DECLARE t1 1000 {many_catches(201)}") is none
+expect parse_transmission("DECLARE t1 0") is none
+expect parse_transmission("DECLARE t1 1001") is none
+expect "DECLARE {"t".repeat(64)} 1000 {many_catches(200)}".size <= max_line_size

@@ -47,3 +47,8 @@ pub fn restart_either_way() {
     sign_in(name)
   }
 }
+
+// Has aurora send lines that are all new to the server.
+pub fn store(lines: [Str]) {
+  for line in lines { expect send("aurora", line) == "OK stored" }
+}

@@ -3,6 +3,7 @@ import net
 import tasks
 import server/listener
 import ./accounts { Accounts }
+import ./desks
 import ./replies
 import ./requests { max_line_size }
 import ./vessels
@@ -26,7 +27,7 @@ pub fn handle_connection(edit connection: listener.Connection, known: Accounts) 
   connection.flush()
   match sign_in.role {
     :vessel => vessels.serve(edit connection, name)
-    :validator => {}
+    :validator => desks.serve(edit connection)
   }
 }
 

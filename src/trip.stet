@@ -1,28 +1,75 @@
 // One fishing trip, as far as its records have arrived.
 import ./haul { Haul }
-import ./records { Fragment, Receipt }
+import ./records { Catch, Declaration, Fragment, Message, Receipt, Species }
 
-// Haul n is at index n - 1, and the list reaches as far as the highest haul that's been heard of.
-pub type Trip { pub readonly hauls: List<Haul> = [] }
+pub type Stage = held | ready
+
+pub type Trip {
+  // Haul n is at index n - 1, and the list reaches the highest haul that's been heard of.
+  pub readonly hauls: List<Haul> = [],
+  pub readonly declaration: Declaration? = none,
+  // For each species, the kilograms in the hauls less the kilograms that were declared.
+  pub readonly balances: Map<Species, Int> = Map(),
+}
 
 pub fn Trip.new() -> Trip { Trip {} }
 
-pub fn Trip.receive(edit self, fragment: Fragment) -> Receipt {
-  @hauls.grow_to(fragment.haul, Haul.new())
-  @hauls[fragment.haul - 1].receive(fragment)
+pub fn Trip.stage(self) -> Stage {
+  if @is_complete() { :ready } else { :held }
 }
 
-// Passes on each fragment that was stored. Receiving them in a new Trip rebuilds this one.
-pub fn Trip.each_fragment(self, visit: fn(take Fragment)) {
-  for haul_index, haul in @hauls {
-    for part_index, part in haul.parts {
+fn Trip.is_complete(self) -> Bool {
+  declared = @declaration else return false
+  @hauls.size == declared.last_haul
+    and @hauls.all(each => each.is_complete())
+    and @balances.all((_, balance) => balance == 0)
+}
+
+pub fn Trip.receive(edit self, message: Message) -> Receipt {
+  match message {
+    :fragment(fragment) => @receive_fragment(fragment)
+    :declaration(declared) => @receive_declaration(declared)
+  }
+}
+
+fn Trip.receive_fragment(edit self, fragment: Fragment) -> Receipt {
+  @hauls.grow_to(fragment.haul, Haul.new())
+  receipt = @hauls[fragment.haul - 1].receive(fragment)
+  if receipt is :stored { tally(edit @balances, fragment.catches, 1) }
+  receipt
+}
+
+fn Trip.receive_declaration(edit self, declared: Declaration) -> Receipt {
+  if @declaration is some(first_copy) {
+    return if first_copy == declared { :repeated } else { :conflicting }
+  }
+
+  @declaration = declared
+  tally(edit @balances, declared.landed, -1)
+  :stored
+}
+
+type Sign = Int where it == 1 or it == -1
+
+fn tally(edit balances: Map<Species, Int>, catches: [Catch], sign: Sign) {
+  for entry in catches {
+    balances.get_or_insert(entry.species, 0) += sign * entry.kilograms
+  }
+}
+
+// Passes on each message that was stored. Receiving them in a new Trip rebuilds this one.
+pub fn Trip.each_message(self, visit: fn(take Message)) {
+  for haul_index, each in @hauls {
+    for part_index, part in each.parts {
       catches = part else continue
-      visit(Fragment {
+      visit(:fragment(Fragment {
         haul: haul_index + 1,
         part: part_index + 1,
-        part_count: haul.parts.size,
+        part_count: each.parts.size,
         catches,
-      })
+      }))
     }
   }
+
+  if @declaration is some(declared) { visit(:declaration(declared)) }
 }

@@ -16,5 +16,5 @@ pub fn serve(edit connection: listener.Connection, vessel: Name) {
 
 fn answer(vessel: Name, line: [u8]) -> Text {
   sent = requests.parse_transmission(line) else return replies.bad_request
-  replies.receipt(engine.receive(TripId { vessel, trip: sent.trip }, sent.fragment))
+  replies.receipt(engine.receive(TripId { vessel, trip: sent.trip }, sent.message))
 }

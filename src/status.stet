@@ -1,0 +1,79 @@
+// Works out what's holding a trip back.
+import ./haul { Haul }
+import ./records { HaulNumber, PartNumber, Species, TripId }
+import ./trip { Stage, Trip }
+
+pub type Gap =
+  | hauls(first: HaulNumber, last: HaulNumber)  // Nothing of these has arrived.
+  | parts(haul: HaulNumber, missing: List<PartNumber>)
+  | declaration
+
+pub data Mismatch { species: Species, caught: Int, declared: Int }
+
+pub data Status {
+  id: TripId,
+  stage: Stage,
+  gaps: List<Gap>,
+  surplus: List<HaulNumber>,   // hauls that are numbered above the declared last one
+  mismatches: List<Mismatch>,  // empty while there are gaps, since the totals aren't known yet
+}
+
+pub fn of(id: TripId, record: Trip) -> Status {
+  missing = gaps(record)
+  Status {
+    id,
+    stage: record.stage(),
+    surplus: surplus(record),
+    mismatches: if missing.is_empty() { mismatches(record) } else { [] },
+    gaps: missing,
+  }
+}
+
+// Until the declaration arrives, the gaps only reach the highest haul that's been heard of.
+fn gaps(record: Trip) -> List<Gap> {
+  last_haul: Int = record.declaration?.last_haul else record.hauls.size
+  var found = List<Gap>()
+  for number in 1..=last_haul {
+    if record.hauls.get(number - 1) is some(begun) and not begun.parts.is_empty() {
+      if not begun.is_complete() { found.push(:parts(number, missing_parts(begun))) }
+    } else if found.last() is some(:hauls(first, last)) and last == number - 1 {
+      found[found.size - 1] = :hauls(first, number)
+    } else {
+      found.push(:hauls(number, number))
+    }
+  }
+
+  if record.declaration is none { found.push(:declaration) }
+  found
+}
+
+fn missing_parts(begun: Haul) -> List<PartNumber> {
+  var missing = List<PartNumber>()
+  for index, part in begun.parts {
+    if part is none { missing.push(index + 1) }
+  }
+
+  missing
+}
+
+fn surplus(record: Trip) -> List<HaulNumber> {
+  declared = record.declaration else return []
+  var numbers = List<HaulNumber>()
+  for index in declared.last_haul..record.hauls.size {
+    if not record.hauls[index].parts.is_empty() { numbers.push(index + 1) }
+  }
+
+  numbers
+}
+
+fn mismatches(record: Trip) -> List<Mismatch> {
+  landing = record.declaration else return []
+  var found = List<Mismatch>()
+  for species, balance in record.balances {
+    if balance == 0 { continue }
+    declared = records.weight_of(landing.landed, species)
+    found.push(Mismatch { species, caught: declared + balance, declared })
+  }
+
+  found.sorted_by(each => each.species[..])
+}
