@@ -18,6 +18,7 @@ pub fn serve(edit connection: listener.Connection) {
 fn answer(line: [u8]) -> Text {
   request = requests.parse_desk_request(line) else return replies.bad_request
   match request {
+    :held(after) => replies.statuses(engine.held_page(after))
     :show(id) => replies.statuses([engine.status_of(id) else return replies.unknown_trip])
   }
 }

@@ -9,10 +9,19 @@ import ./status { Status }
 type Command = receive(TripId, Message)
 Command is Bytes
 
-type Query = status(TripId)
-type Finding = status(Status?)
+pub type Refusal = too_many_trips
 
-pub shared port Engine = state_machine.Machine<Gate, Command, Query, Receipt, error.Error, Finding>
+type Query = status(TripId) | held(after: TripId?)
+type Finding = statuses(List<Status>)
+
+pub shared port Engine = state_machine.Machine<Gate, Command, Query, Receipt, Refusal, Finding>
+
+// A command that's refused here never reaches the disk.
+fn precheck(state: Gate, command: Command) {
+  match command {
+    :receive(id, _) => if not state.has_room_for(id) { fail Refusal.too_many_trips }
+  }
+}
 
 fn execute(edit state: Gate, command: Command) -> Receipt {
   match command {
@@ -22,13 +31,22 @@ fn execute(edit state: Gate, command: Command) -> Receipt {
 
 fn look_up(state: Gate, query: Query) -> Finding {
   match query {
-    :status(id) => :status(state.trip(id).map(record => status.of(id, record)))
+    :status(id) => :statuses(if status.of(state, id) is some(found) { [found] } else { [] })
+    :held(after) => :statuses(status.held_page(state, after))
   }
 }
 
 // Loads what's saved in the folder, and keeps the engine going for as long as `serve` runs.
 pub fn run(folder: Path, serve: concurrent fn() fails error.Error) {
-  state_machine.run(Engine, folder, Gate.new, execute: execute, look_up: look_up, serve: serve)
+  state_machine.run(
+    Engine,
+    folder,
+    Gate.new,
+    execute: execute,
+    look_up: look_up,
+    serve: serve,
+    precheck: precheck,
+  )
 }
 
 // ## What connections call
@@ -38,6 +56,11 @@ pub fn receive(id: TripId, message: Message) -> Receipt {
 }
 
 pub fn status_of(id: TripId) -> Status? {
-  :status(found) = state_machine.look_up(Engine, :status(id))
+  :statuses(found) = state_machine.look_up(Engine, :status(id))
+  found.first()
+}
+
+pub fn held_page(after: TripId?) -> List<Status> {
+  :statuses(found) = state_machine.look_up(Engine, :held(after))
   found
 }

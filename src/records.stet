@@ -13,6 +13,8 @@ const name_characters =
 // lines.
 pub type Name = Text where 1 <= it.size <= 64 and it.bytes.all(c => name_characters.has(c))
 
+pub const lowest_name: Name = "-"  // No other name sorts before it.
+
 // An FAO three-letter code, such as COD.
 pub type Species = Text where it.size == 3 and it.bytes.all(c => c is 'A'..='Z')
 

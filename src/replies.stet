@@ -5,6 +5,7 @@ import ./status { Gap, Status }
 
 pub const bad_request = "ERR bad\n"
 pub const denied = "ERR denied\n"
+pub const over_quota = "ERR quota\n"
 pub const unknown_trip = "ERR unknown\n"
 pub const try_later = "ERR later\n"
 

@@ -1,7 +1,11 @@
 // Works out what's holding a trip back.
+import ./gate { Gate }
 import ./haul { Haul }
 import ./records { HaulNumber, PartNumber, Species, TripId }
 import ./trip { Stage, Trip }
+
+const max_trips_per_page = 100
+const max_details_per_page = 10_000
 
 pub type Gap =
   | hauls(first: HaulNumber, last: HaulNumber)  // Nothing of these has arrived.
@@ -18,7 +22,21 @@ pub data Status {
   mismatches: List<Mismatch>,  // empty while there are gaps, since the totals aren't known yet
 }
 
-pub fn of(id: TripId, record: Trip) -> Status {
+// Returns the next page of the trips that are held back. It's only empty if there are no more.
+pub fn held_page(state: Gate, after: TripId?) -> List<Status> {
+  var page = List<Status>(), details = 0
+  for id in state.held_trips_after(after, max_trips_per_page) {
+    entry = of(state, id) else panic("a held trip exists")
+    details += entry.gaps.size + entry.surplus.size + entry.mismatches.size
+    page.push(entry)
+    if details >= max_details_per_page { break }
+  }
+
+  page
+}
+
+pub fn of(state: Gate, id: TripId) -> Status? {
+  record = try state.trip(id)
   missing = gaps(record)
   Status {
     id,

@@ -16,5 +16,12 @@ pub fn serve(edit connection: listener.Connection, vessel: Name) {
 
 fn answer(vessel: Name, line: [u8]) -> Text {
   sent = requests.parse_transmission(line) else return replies.bad_request
-  replies.receipt(engine.receive(TripId { vessel, trip: sent.trip }, sent.message))
+  receipt = engine.receive(
+    TripId { vessel, trip: sent.trip },
+    sent.message,
+  ) catch engine.Refusal.too_many_trips {
+    return replies.over_quota
+  }
+
+  replies.receipt(receipt)
 }

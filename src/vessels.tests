@@ -1,5 +1,5 @@
-import server/scenarios { close, write_bytes }
-import ./scenes { restart_either_way, send, sign_in, with_server }
+import server/scenarios { close, write_bytes, write_bytes_until }
+import ./scenes { restart_either_way, send, sign_in, store, with_server }
 
 with scenarios
 
@@ -35,5 +35,21 @@ test "a line that's garbled, too long or cut off stores nothing" {
 
     sign_in("aurora")
     expect send("aurora", "FRAGMENT t1 1 1/1 COD=120") == "OK stored"
+  })
+}
+
+test "a vessel with a thousand held trips has to finish one before it starts another" {
+  with_server(() => {
+    store(["DECLARE - 1"])  // The name that sorts first counts too.
+    lines = List.filled_by(999, i => "DECLARE t{i} 1\n")
+    expected = "OK stored\n".repeat(999)
+    replies =
+      write_bytes_until("aurora", lines.join(""), 60s, sofar => sofar.bytes().size >= expected.size)
+    expect replies.bytes() == expected
+    expect send("aurora", "DECLARE extra 1") == "ERR quota"
+
+    sign_in("borealis")
+    expect send("borealis", "DECLARE extra 1") == "OK stored"
+    store(["FRAGMENT - 1 1/1", "DECLARE extra 1"])
   })
 }
