@@ -19,6 +19,6 @@ fn answer(line: [u8]) -> Text {
   request = requests.parse_desk_request(line) else return replies.bad_request
   match request {
     :held(after) => replies.statuses(engine.held_page(after))
-    :show(id) => replies.statuses([engine.status_of(id) else return replies.unknown_trip])
+    :show(id) => replies.report(engine.report(id) else return replies.unknown_trip)
   }
 }

@@ -4,15 +4,15 @@ import error
 import server/state_machine
 import ./gate { Gate }
 import ./records { Message, Receipt, TripId }
-import ./status { Status }
+import ./status { Report, Status }
 
 type Command = receive(TripId, Message)
 Command is Bytes
 
 pub type Refusal = too_many_trips
 
-type Query = status(TripId) | held(after: TripId?)
-type Finding = statuses(List<Status>)
+type Query = report(TripId) | held(after: TripId?)
+type Finding = report(Report?) | statuses(List<Status>)
 
 pub shared port Engine = state_machine.Machine<Gate, Command, Query, Receipt, Refusal, Finding>
 
@@ -31,7 +31,7 @@ fn execute(edit state: Gate, command: Command) -> Receipt {
 
 fn look_up(state: Gate, query: Query) -> Finding {
   match query {
-    :status(id) => :statuses(if status.of(state, id) is some(found) { [found] } else { [] })
+    :report(id) => :report(status.report(state, id))
     :held(after) => :statuses(status.held_page(state, after))
   }
 }
@@ -55,12 +55,14 @@ pub fn receive(id: TripId, message: Message) -> Receipt {
   state_machine.execute(Engine, :receive(id, message))
 }
 
-pub fn status_of(id: TripId) -> Status? {
-  :statuses(found) = state_machine.look_up(Engine, :status(id))
-  found.first()
+pub fn report(id: TripId) -> Report? {
+  :report(found) = state_machine.look_up(Engine, :report(id)) else wrong_answer()
+  found
 }
 
 pub fn held_page(after: TripId?) -> List<Status> {
-  :statuses(found) = state_machine.look_up(Engine, :held(after))
+  :statuses(found) = state_machine.look_up(Engine, :held(after)) else wrong_answer()
   found
 }
+
+fn wrong_answer() -> never { panic("each kind of call has its own kind of answer") }

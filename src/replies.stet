@@ -1,7 +1,7 @@
 // Writes the lines that the server sends. README.md describes them.
 import error
-import ./records { Receipt }
-import ./status { Gap, Status }
+import ./records { Catch, Message, Receipt }
+import ./status { Gap, Report, Status }
 
 pub const bad_request = "ERR bad\n"
 pub const denied = "ERR denied\n"
@@ -20,6 +20,24 @@ pub table receipt(outcome: Receipt) -> Str {
 }
 
 pub fn statuses(trips: [Status]) -> Text { listing(trips.map(trip => status_line(trip))) }
+
+pub fn report(trip: Report) -> Text {
+  var lines: List<Text> = [status_line(trip.status)]
+  for message in trip.conflicts { lines.push("conflict {describe(message)}") }
+  listing(lines)
+}
+
+pub fn describe(message: Message) -> Text {
+  match message {
+    :fragment(sent) =>
+      "fragment {sent.haul} {sent.part}/{sent.part_count}{catch_words(sent.catches)}"
+    :declaration(sent) => "declaration {sent.last_haul}{catch_words(sent.landed)}"
+  }
+}
+
+fn catch_words(catches: [Catch]) -> Text {
+  catches.map(entry => " {entry.species}={entry.kilograms}").join("")
+}
 
 fn listing(lines: [Text]) -> Text {
   var reply = "OK {lines.size}\n"
@@ -40,6 +58,7 @@ fn status_line(trip: Status) -> Text {
       "mismatch",
       trip.mismatches.map(each => "{each.species}={each.caught}/{each.declared}"),
     )
+    + if trip.conflict_count > 0 { " conflicts {trip.conflict_count}" } else { "" }
 }
 
 fn section(label: Str, words: [Text]) -> Text {

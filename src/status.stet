@@ -1,7 +1,7 @@
-// Works out what's holding a trip back.
+// What validators are told about a trip, such as what's holding it back.
 import ./gate { Gate }
 import ./haul { Haul }
-import ./records { HaulNumber, PartNumber, Species, TripId }
+import ./records { HaulNumber, Message, PartNumber, Species, TripId }
 import ./trip { Stage, Trip }
 
 const max_trips_per_page = 100
@@ -20,13 +20,21 @@ pub data Status {
   gaps: List<Gap>,
   surplus: List<HaulNumber>,   // hauls that are numbered above the declared last one
   mismatches: List<Mismatch>,  // empty while there are gaps, since the totals aren't known yet
+  conflict_count: Size,
+}
+
+pub data Report { status: Status, conflicts: List<Message> }
+
+pub fn report(state: Gate, id: TripId) -> Report? {
+  record = try state.trip(id)
+  Report { status: status_of(id, record), conflicts: record.conflicts }
 }
 
 // Returns the next page of the trips that are held back. It's only empty if there are no more.
 pub fn held_page(state: Gate, after: TripId?) -> List<Status> {
   var page = List<Status>(), details = 0
   for id in state.held_trips_after(after, max_trips_per_page) {
-    entry = of(state, id) else panic("a held trip exists")
+    entry = status_of(id, state.trip(id) else panic("a held trip exists"))
     details += entry.gaps.size + entry.surplus.size + entry.mismatches.size
     page.push(entry)
     if details >= max_details_per_page { break }
@@ -35,8 +43,7 @@ pub fn held_page(state: Gate, after: TripId?) -> List<Status> {
   page
 }
 
-pub fn of(state: Gate, id: TripId) -> Status? {
-  record = try state.trip(id)
+fn status_of(id: TripId, record: Trip) -> Status {
   missing = gaps(record)
   Status {
     id,
@@ -44,6 +51,7 @@ pub fn of(state: Gate, id: TripId) -> Status? {
     surplus: surplus(record),
     mismatches: if missing.is_empty() { mismatches(record) } else { [] },
     gaps: missing,
+    conflict_count: record.conflicts.size,
   }
 }
 

@@ -1,4 +1,4 @@
-import server/scenarios
+import server/scenarios { checkpoint }
 import ./scenes { restart_either_way, send, sign_in, store, with_server }
 
 with scenarios
@@ -53,8 +53,43 @@ test "the first declaration stands" {
     expect send("aurora", "DECLARE t1 1 COD=4") == "OK repeated"
     expect send("aurora", "DECLARE t1 1 COD=5") == "ERR conflict"
     expect send("aurora", "DECLARE t1 2 COD=4") == "ERR conflict"
-    expect shown() == "held mismatch COD=5/4"
+    expect send("ann", "SHOW aurora t1") == """
+      OK 3
+      aurora t1 held mismatch COD=5/4 conflicts 2
+      conflict declaration 1 COD=5
+      conflict declaration 2 COD=4
+      """
   })
+}
+
+test "a conflict is logged, and shown once to validators, but doesn't hold the trip back" {
+  with_server(() => {
+    store(["FRAGMENT t1 1 1/1 COD=5"])
+    since = checkpoint()
+    for line in ["FRAGMENT t1 1 1/1 COD=6", "FRAGMENT t1 1 2/2", "FRAGMENT t1 1 1/1 COD=6"] {
+      expect send("aurora", line) == "ERR conflict"
+    }
+
+    expect since.was_logged("fragment 1 1/1 COD=6")
+    store(["DECLARE t1 1 COD=5"])
+    restart_either_way()
+    expect send("ann", "SHOW aurora t1") == """
+      OK 3
+      aurora t1 ready conflicts 2
+      conflict fragment 1 1/1 COD=6
+      conflict fragment 1 2/2
+      """
+  })
+}
+
+test "a trip keeps its first hundred conflicts, and still refuses the later ones" {
+  var record = Trip.new()
+  for last_haul in 1..=150 {
+    receipt = record.receive(:declaration(records.Declaration { last_haul, landed: [] }))
+    expect receipt == if last_haul == 1 { :stored } else { :conflicting }
+  }
+
+  expect record.conflicts.size == 100
 }
 
 test "HELD lists every vessel's trips that aren't ready, in order" {

@@ -2,6 +2,8 @@
 import ./haul { Haul }
 import ./records { Catch, Declaration, Fragment, Message, Receipt, Species }
 
+const max_conflicts_kept = 100
+
 pub type Stage = held | ready
 
 pub type Trip {
@@ -10,6 +12,8 @@ pub type Trip {
   pub readonly declaration: Declaration? = none,
   // For each species, the kilograms in the hauls less the kilograms that were declared.
   pub readonly balances: Map<Species, Int> = Map(),
+  // The different messages that disagreed with an earlier one. They count toward nothing.
+  pub readonly conflicts: List<Message> = [],
 }
 
 pub fn Trip.new() -> Trip { Trip {} }
@@ -26,10 +30,16 @@ fn Trip.is_complete(self) -> Bool {
 }
 
 pub fn Trip.receive(edit self, message: Message) -> Receipt {
-  match message {
+  receipt = match message {
     :fragment(fragment) => @receive_fragment(fragment)
     :declaration(declared) => @receive_declaration(declared)
   }
+
+  if receipt is :conflicting and @conflicts.size < max_conflicts_kept {
+    @conflicts.push_unique(message)
+  }
+
+  receipt
 }
 
 fn Trip.receive_fragment(edit self, fragment: Fragment) -> Receipt {
@@ -57,7 +67,7 @@ fn tally(edit balances: Map<Species, Int>, catches: [Catch], sign: Sign) {
   }
 }
 
-// Passes on each message that was stored. Receiving them in a new Trip rebuilds this one.
+// Passes on each message that was kept. Receiving them in a new Trip rebuilds this one.
 pub fn Trip.each_message(self, visit: fn(take Message)) {
   for haul_index, each in @hauls {
     for part_index, part in each.parts {
@@ -72,4 +82,7 @@ pub fn Trip.each_message(self, visit: fn(take Message)) {
   }
 
   if @declaration is some(declared) { visit(:declaration(declared)) }
+
+  // These come last, so that each meets the message that it disagreed with.
+  for message in @conflicts { visit(message) }
 }

@@ -23,5 +23,9 @@ fn answer(vessel: Name, line: [u8]) -> Text {
     return replies.over_quota
   }
 
+  if receipt is :conflicting {
+    Log.line("conflict in trip {sent.trip} of {vessel}: {replies.describe(sent.message)}")
+  }
+
   replies.receipt(receipt)
 }
