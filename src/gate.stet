@@ -7,15 +7,40 @@ import ./trip { Trip }
 
 const max_held_per_vessel = 1000
 
-pub type Gate { trips: Map<TripId, Trip> = Map(), held: SortedSet<TripId> = SortedSet() }
+pub type Gate {
+  trips: Map<TripId, Trip> = Map(),
+  held: SortedSet<TripId> = SortedSet(),
+  ready: Deque<TripId> = Deque(),  // in the order that they became ready
+}
 
 pub fn Gate.new() -> Gate { Gate {} }
 
 pub fn Gate.receive(edit self, id: TripId, message: Message) -> Receipt {
   edit record = @trips.get_or_insert(id, Trip.new())
+  was_ready = record.stage() is :ready
   receipt = record.receive(message)
-  _ = if record.stage() is :held { @held.add(id) } else { @held.remove(id) }
+  match record.stage() {
+    :held => {
+      if was_ready { @ready.retain(each => each != id) }  // A surplus haul has turned up.
+      _ = @held.add(id)
+    }
+    :ready => if not was_ready {
+      _ = @held.remove(id)
+      @ready.push_back(id)
+    }
+    :released(_) => {}
+  }
+
   receipt
+}
+
+pub fn Gate.has_ready_trip(self) -> Bool { not @ready.is_empty() }
+
+// Releases the trip that has been ready for longest.
+pub fn Gate.release_next(edit self, validator: Name) -> TripId? {
+  id = try @ready.pop_front()
+  @trips[id].release(validator)
+  id
 }
 
 // The quota only stops new trips, so a vessel that has reached it can still finish its others.
@@ -48,19 +73,37 @@ pub fn Gate.trip(self, id: TripId) -> read Trip? { @trips.get(id) }
 
 // ## Snapshots
 
-pub type Row = received(TripId, Message)
+// A snapshot is the shortest series of events that builds the same Gate, so loading one goes
+// through the same rules as running does.
+pub type Row = received(TripId, Message) | released(validator: Name)
 pub Row is Bytes
 
 pub Gate is state_machine.InRows {
   Row = Row
 
+  // Released trips come first, so that each is alone in the queue when it's released again.
   fn each_row(self, save: fn(take Row)) {
-    for id, trip in @trips { trip.each_message(message => save(:received(id, message))) }
+    for id, record in @trips {
+      if record.released_to is not none { save_trip(id, record, save) }
+    }
+
+    for id in @ready { save_trip(id, @trips[id], save) }
+    for id, record in @trips {
+      if record.stage() is :held { save_trip(id, record, save) }
+    }
   }
 
   fn restore(edit self, row: Row) {
     match row {
       :received(id, message) => _ = @receive(id, message)
+      :released(validator) => _ = @release_next(validator) else panic("a released trip is complete")
     }
   }
+}
+
+// The conflicts come last, so that each meets whatever it disagreed with.
+fn save_trip(id: TripId, record: Trip, save: fn(take Row)) {
+  record.each_stored_message(message => save(:received(id, message)))
+  if record.released_to is some(validator) { save(:released(validator)) }
+  for message in record.conflicts { save(:received(id, message)) }
 }

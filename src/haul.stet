@@ -11,6 +11,16 @@ pub fn Haul.is_complete(self) -> Bool {
   not @parts.is_empty() and @parts.all(part => part is not none)
 }
 
+// The catches that have arrived, in the order of their parts.
+pub fn Haul.catches(self) -> List<Catch> {
+  var joined = List<Catch>()
+  for part in @parts {
+    if part is some(arrived) { joined.extend(arrived) }
+  }
+
+  joined
+}
+
 // Says what receiving the fragment would do. The first copy of a part always stands.
 pub fn Haul.compare(self, fragment: Fragment) -> Receipt {
   if @parts.is_empty() { return :stored }

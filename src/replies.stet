@@ -5,6 +5,7 @@ import ./status { Gap, Report, Status }
 
 pub const bad_request = "ERR bad\n"
 pub const denied = "ERR denied\n"
+pub const none_ready = "OK 0\n"
 pub const over_quota = "ERR quota\n"
 pub const unknown_trip = "ERR unknown\n"
 pub const try_later = "ERR later\n"
@@ -23,6 +24,11 @@ pub fn statuses(trips: [Status]) -> Text { listing(trips.map(trip => status_line
 
 pub fn report(trip: Report) -> Text {
   var lines: List<Text> = [status_line(trip.status)]
+  if trip.log is some(log) {
+    for haul in log.hauls { lines.push("haul {haul.number}{catch_words(haul.catches)}") }
+    lines.push("landed{catch_words(log.declaration.landed)}")
+  }
+
   for message in trip.conflicts { lines.push("conflict {describe(message)}") }
   listing(lines)
 }
@@ -49,6 +55,7 @@ fn status_line(trip: Status) -> Text {
   stage = match trip.stage {
     :held => "held"
     :ready => "ready"
+    :released(validator) => "released {validator}"
   }
 
   "{trip.id.vessel} {trip.id.trip} {stage}"

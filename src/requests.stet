@@ -80,10 +80,11 @@ fn parse_catch(word: Str) -> Catch? {
 
 // ## From validators
 
-pub type DeskRequest = show(TripId) | held(after: TripId?)
+pub type DeskRequest = next | show(TripId) | held(after: TripId?)
 
 pub fn parse_desk_request(line: [u8]) -> DeskRequest? {
   match (try line.utf8()).words().list() {
+    ["NEXT"] => :next
     ["HELD"] => :held(none)
     ["HELD", vessel, trip] => :held(try parse_trip_id(vessel, trip))
     ["SHOW", vessel, trip] => :show(try parse_trip_id(vessel, trip))

@@ -52,3 +52,13 @@ pub fn restart_either_way() {
 pub fn store(lines: [Str]) {
   for line in lines { expect send("aurora", line) == "OK stored" }
 }
+
+// Has aurora send the whole of a trip with one haul.
+pub fn store_trip(trip: Str) {
+  store(["FRAGMENT {trip} 1 1/1 COD=5", "DECLARE {trip} 1 COD=5"])
+}
+
+// The reply that releases such a trip.
+pub fn release_of(trip: Str, validator: Str) -> Text {
+  "OK 3\naurora {trip} released {validator}\nhaul 1 COD=5\nlanded COD=5"
+}

@@ -1,8 +1,8 @@
 // What validators are told about a trip, such as what's holding it back.
 import ./gate { Gate }
 import ./haul { Haul }
-import ./records { HaulNumber, Message, PartNumber, Species, TripId }
-import ./trip { Stage, Trip }
+import ./records { HaulNumber, Message, Name, PartNumber, Species, TripId }
+import ./trip { HaulLog, Stage, Trip }
 
 const max_trips_per_page = 100
 const max_details_per_page = 10_000
@@ -23,11 +23,15 @@ pub data Status {
   conflict_count: Size,
 }
 
-pub data Report { status: Status, conflicts: List<Message> }
+pub data Report { status: Status, log: HaulLog?, conflicts: List<Message> }
 
-pub fn report(state: Gate, id: TripId) -> Report? {
+pub fn report(state: Gate, id: TripId, validator: Name) -> Report? {
   record = try state.trip(id)
-  Report { status: status_of(id, record), conflicts: record.conflicts }
+  Report {
+    status: status_of(id, record),
+    log: record.log_for(validator),
+    conflicts: record.conflicts,
+  }
 }
 
 // Returns the next page of the trips that are held back. It's only empty if there are no more.

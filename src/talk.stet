@@ -8,9 +8,10 @@ import ./replies
 import ./requests { max_line_size }
 import ./vessels
 
+// The memory limit leaves room for the largest haul log, and the text of it.
 pub const options: listener.Options = listener.Options {
   shutdown_timeout: 4s,
-  limits: tasks.Limits { cpu: :per_slice(10s), memory: (1 << 20) + 16 * max_line_size },
+  limits: tasks.Limits { cpu: :per_slice(10s), memory: 128 << 20 },
 }
 
 pub fn handle_connection(edit connection: listener.Connection, known: Accounts) {
@@ -27,7 +28,7 @@ pub fn handle_connection(edit connection: listener.Connection, known: Accounts) 
   connection.flush()
   match sign_in.role {
     :vessel => vessels.serve(edit connection, name)
-    :validator => desks.serve(edit connection)
+    :validator => desks.serve(edit connection, name)
   }
 }
 

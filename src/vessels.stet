@@ -16,13 +16,8 @@ pub fn serve(edit connection: listener.Connection, vessel: Name) {
 
 fn answer(vessel: Name, line: [u8]) -> Text {
   sent = requests.parse_transmission(line) else return replies.bad_request
-  receipt = engine.receive(
-    TripId { vessel, trip: sent.trip },
-    sent.message,
-  ) catch engine.Refusal.too_many_trips {
-    return replies.over_quota
-  }
-
+  id = TripId { vessel, trip: sent.trip }
+  receipt = engine.receive(id, sent.message) else return replies.over_quota
   if receipt is :conflicting {
     Log.line("conflict in trip {sent.trip} of {vessel}: {replies.describe(sent.message)}")
   }
