@@ -6,10 +6,12 @@ import ./gate { Gate }
 import ./records { Message, Name, Receipt, TripId }
 import ./status { Report, Status }
 
+const ready_key = "ready"
+
 type Command = receive(TripId, Message) | release_next(validator: Name)
 Command is Bytes
 
-type Answer = received(Receipt) | released(Report)
+type Answer = received(Receipt, has_ready_trip: Bool) | released(Report)
 type Refusal = too_many_trips | none_ready
 
 type Query = report(TripId, validator: Name) | held(after: TripId?)
@@ -27,7 +29,10 @@ fn precheck(state: Gate, command: Command) {
 
 fn execute(edit state: Gate, command: Command) -> Answer {
   match command {
-    :receive(id, message) => :received(state.receive(id, message))
+    :receive(id, message) => {
+      receipt = state.receive(id, message)
+      :received(receipt, state.has_ready_trip())
+    }
     :release_next(validator) => {
       id = state.release_next(validator) else fail Refusal.none_ready
       :released(status.report(state, id, validator) else panic("a released trip exists"))
@@ -45,6 +50,13 @@ fn look_up(state: Gate, query: Query) -> Finding {
 // Trips can still be released when memory is too short to take more records.
 fn may_grow(command: Command) -> Bool { command is :receive(_, _) }
 
+fn changed_keys(answer: Answer) -> List<Text> {
+  if answer is :received(_, true) { [ready_key] } else { [] }
+}
+
+// Having no key makes a query wait until all the commands before it are saved.
+fn key_read_by(_query: Query) -> Text? { none }
+
 // Loads what's saved in the folder, and keeps the engine going for as long as `serve` runs.
 pub fn run(folder: Path, serve: concurrent fn() fails error.Error) {
   state_machine.run(
@@ -56,6 +68,7 @@ pub fn run(folder: Path, serve: concurrent fn() fails error.Error) {
     look_up: look_up,
     serve: serve,
     precheck: precheck,
+    keys: state_machine.Keys<Query, Answer> { changed_by: changed_keys, read_by: key_read_by },
   )
 }
 
@@ -64,7 +77,7 @@ pub fn run(folder: Path, serve: concurrent fn() fails error.Error) {
 // Returns none if the message would start a trip, and its vessel has reached the quota.
 pub fn receive(id: TripId, message: Message) -> Receipt? {
   answer = state_machine.execute(Engine, :receive(id, message)) catch Refusal(_) { return none }
-  :received(receipt) = answer else wrong_answer()
+  :received(receipt, _) = answer else wrong_answer()
   receipt
 }
 
@@ -74,6 +87,9 @@ pub fn release_next(validator: Name) -> Report? {
   :released(trip) = answer else wrong_answer()
   trip
 }
+
+// Waits for a message that leaves a trip ready. Returns false if this task is canceled first.
+pub fn wait_for_ready_trip() -> Bool { state_machine.on_change(ready_key).wait() is :woke }
 
 pub fn report(id: TripId, validator: Name) -> Report? {
   :report(found) = state_machine.look_up(Engine, :report(id, validator)) else wrong_answer()

@@ -10,6 +10,7 @@ import server/state_machine
 import ./accounts { Accounts }
 import ./engine { Engine }
 import ./talk
+import ./waiting { WaitingLine }
 
 data Options is cli.Cli {
   listen: net.Address,  // where vessels and validators connect
@@ -24,6 +25,7 @@ fn run_listener(address: net.Address, known: Accounts) {
     port => Console.line("listening on {address.line_with_port(port)}"),
     connection => talk.handle_connection(edit connection, known),
     talk.send_goodbye,
+    background: waiting.watch_for_ready_trips,
   )
   if not has_listened { tasks.quit(1) }
 }
@@ -35,7 +37,7 @@ pub fn main() {
   options = cli.read<Options>("haul-gate")
   folder: Path = options.data?.path() else "data"
   known = accounts.from_env()
-  with Engine = state_machine.new() {
+  with Engine = state_machine.new(), WaitingLine = waiting.new() {
     engine.run(folder, () => run_listener(options.listen, known))
   }
 }

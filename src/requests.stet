@@ -80,11 +80,12 @@ fn parse_catch(word: Str) -> Catch? {
 
 // ## From validators
 
-pub type DeskRequest = next | show(TripId) | held(after: TripId?)
+pub type DeskRequest = next(timeout: Duration) | show(TripId) | held(after: TripId?)
 
 pub fn parse_desk_request(line: [u8]) -> DeskRequest? {
   match (try line.utf8()).words().list() {
-    ["NEXT"] => :next
+    ["NEXT"] => :next(0s)
+    ["NEXT", seconds] => :next(Duration.from_seconds(try Int.of(try seconds.parse_digits(10))))
     ["HELD"] => :held(none)
     ["HELD", vessel, trip] => :held(try parse_trip_id(vessel, trip))
     ["SHOW", vessel, trip] => :show(try parse_trip_id(vessel, trip))

@@ -62,3 +62,8 @@ pub fn store_trip(trip: Str) {
 pub fn release_of(trip: Str, validator: Str) -> Text {
   "OK 3\naurora {trip} released {validator}\nhaul 1 COD=5\nlanded COD=5"
 }
+
+// Returns what arrives on the named connection, without sending anything.
+pub fn receive(connection: Str, timeout: Duration = 2s) -> Text {
+  write_bytes(connection, "", timeout).bytes().utf8_lossy().trim_end()
+}

@@ -10,6 +10,7 @@ import ./vessels
 
 // The memory limit leaves room for the largest haul log, and the text of it.
 pub const options: listener.Options = listener.Options {
+  read_timeout: 60s,
   shutdown_timeout: 4s,
   limits: tasks.Limits { cpu: :per_slice(10s), memory: 128 << 20 },
 }
@@ -24,6 +25,8 @@ pub fn handle_connection(edit connection: listener.Connection, known: Accounts) 
     :try_later => return connection.send(replies.try_later)
   }
 
+  // Hours may pass between hauls, or while a trip is checked. TCP keepalive drops a dead client.
+  connection.idle_timeout = forever
   connection.send("OK {name}\n")
   connection.flush()
   match sign_in.role {
