@@ -25,6 +25,7 @@ fn answer(edit connection: listener.Connection, validator: Name, line: [u8]) -> 
       replies.report(released else return replies.none_ready)
     }
     :held(after) => replies.statuses(engine.held_page(after))
+    :mine(skipped) => replies.statuses(engine.released_page(validator, skipped))
     :show(id) => replies.report(engine.report(id, validator) else return replies.unknown_trip)
   }
 }

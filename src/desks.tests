@@ -1,6 +1,8 @@
 import tasks
 import server/scenarios
-import ./scenes { release_of, restart_either_way, send, sign_in, store, store_trip, with_server }
+import ./scenes {
+  reconnect, release_of, restart_either_way, send, sign_in, store, store_trip, with_server,
+}
 
 with scenarios
 
@@ -87,6 +89,50 @@ test "when three validators ask at once for two trips, each trip goes to one of 
     replies = simulate(only: [], () => tasks.map(["ann", "bo", "cy"], name => send(name, "NEXT")))
     for text in ["aurora t1", "aurora t2", "OK 0"] {
       expect replies.count(reply => reply.contains(text)) == 1
+    }
+  })
+}
+
+test "MINE lists a validator's own trips in the order of release" {
+  with_server(() => {
+    sign_in("bo")
+    for trip in ["t3", "t2", "t1"] { store_trip(trip) }
+    for name in ["ann", "bo", "ann"] { _ = send(name, "NEXT") }
+
+    restart_either_way()
+    expect send("ann", "MINE") == "OK 2\naurora t3 released ann\naurora t1 released ann"
+    expect send("ann", "MINE 1") == "OK 1\naurora t1 released ann"
+    expect send("ann", "MINE {each(2, 3)}") == "OK 0"
+    expect send("ann", "SHOW aurora t3") == release_of("t3", "ann")
+  })
+}
+
+// Each run has a different fault inside `simulate`: a crash, a power loss, a full disk or a failed
+// sync, at each write and sync in turn.
+test "whatever fails, a trip ends up with exactly one validator, who can find it" {
+  with_server(() => {
+    sign_in("bo")
+    store(["FRAGMENT t1 1 1/1 COD=5"])
+    names = ["ann", "bo"]
+    (confirmation, replies) = simulate(() => {
+      tasks.all(
+        () => send("aurora", "DECLARE t1 1 COD=5"),
+        () => tasks.map(names, name => send(name, "NEXT 1")),
+      )
+    })
+
+    for name in ["aurora", "ann", "bo"] { reconnect(name) }
+    retry = send("aurora", "DECLARE t1 1 COD=5")
+    expect retry == "OK repeated" or (retry == "OK stored" and confirmation != "OK stored")
+    sign_in("cy")
+    _ = send("cy", "NEXT")
+
+    owners = ["ann", "bo", "cy"].filter(name => send(name, "MINE") != "OK 0")
+    expect owners.size == 1
+    expect send(owners[0], "SHOW aurora t1") == release_of("t1", owners[0])
+    for index, reply in replies {
+      if reply.contains("released") { expect names[index] == owners[0] }
+      if reply is "OK 0" | "ERR later" { expect names[index] != owners[0] }
     }
   })
 }

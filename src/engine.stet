@@ -14,7 +14,11 @@ Command is Bytes
 type Answer = received(Receipt, has_ready_trip: Bool) | released(Report)
 type Refusal = too_many_trips | none_ready
 
-type Query = report(TripId, validator: Name) | held(after: TripId?)
+type Query =
+  | report(TripId, validator: Name)
+  | held(after: TripId?)
+  | released(validator: Name, skipped: Size)
+
 type Finding = report(Report?) | statuses(List<Status>)
 
 pub shared port Engine = state_machine.Machine<Gate, Command, Query, Answer, Refusal, Finding>
@@ -44,6 +48,7 @@ fn look_up(state: Gate, query: Query) -> Finding {
   match query {
     :report(id, validator) => :report(status.report(state, id, validator))
     :held(after) => :statuses(status.held_page(state, after))
+    :released(validator, skipped) => :statuses(status.released_page(state, validator, skipped))
   }
 }
 
@@ -98,6 +103,12 @@ pub fn report(id: TripId, validator: Name) -> Report? {
 
 pub fn held_page(after: TripId?) -> List<Status> {
   :statuses(found) = state_machine.look_up(Engine, :held(after)) else wrong_answer()
+  found
+}
+
+pub fn released_page(validator: Name, skipped: Size) -> List<Status> {
+  :statuses(found) =
+    state_machine.look_up(Engine, :released(validator, skipped)) else wrong_answer()
   found
 }
 

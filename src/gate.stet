@@ -10,7 +10,8 @@ const max_held_per_vessel = 1000
 pub type Gate {
   trips: Map<TripId, Trip> = Map(),
   held: SortedSet<TripId> = SortedSet(),
-  ready: Deque<TripId> = Deque(),  // in the order that they became ready
+  ready: Deque<TripId> = Deque(),             // in the order that they became ready
+  released: Map<Name, List<TripId>> = Map(),  // for each validator, in the order of release
 }
 
 pub fn Gate.new() -> Gate { Gate {} }
@@ -40,7 +41,12 @@ pub fn Gate.has_ready_trip(self) -> Bool { not @ready.is_empty() }
 pub fn Gate.release_next(edit self, validator: Name) -> TripId? {
   id = try @ready.pop_front()
   @trips[id].release(validator)
+  @released.get_or_insert(validator, []).push(id)
   id
+}
+
+pub fn Gate.trips_released_to(self, validator: Name) -> [TripId] {
+  if @released.get(validator) is some(ids) { ids } else { [] }
 }
 
 // The quota only stops new trips, so a vessel that has reached it can still finish its others.
@@ -83,8 +89,8 @@ pub Gate is state_machine.InRows {
 
   // Released trips come first, so that each is alone in the queue when it's released again.
   fn each_row(self, save: fn(take Row)) {
-    for id, record in @trips {
-      if record.released_to is not none { save_trip(id, record, save) }
+    for _, ids in @released {
+      for id in ids { save_trip(id, @trips[id], save) }
     }
 
     for id in @ready { save_trip(id, @trips[id], save) }

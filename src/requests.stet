@@ -80,7 +80,11 @@ fn parse_catch(word: Str) -> Catch? {
 
 // ## From validators
 
-pub type DeskRequest = next(timeout: Duration) | show(TripId) | held(after: TripId?)
+pub type DeskRequest =
+  | next(timeout: Duration)
+  | show(TripId)
+  | held(after: TripId?)
+  | mine(skipped: Size)
 
 pub fn parse_desk_request(line: [u8]) -> DeskRequest? {
   match (try line.utf8()).words().list() {
@@ -88,6 +92,8 @@ pub fn parse_desk_request(line: [u8]) -> DeskRequest? {
     ["NEXT", seconds] => :next(Duration.from_seconds(try Int.of(try seconds.parse_digits(10))))
     ["HELD"] => :held(none)
     ["HELD", vessel, trip] => :held(try parse_trip_id(vessel, trip))
+    ["MINE"] => :mine(0)
+    ["MINE", skipped] => :mine(try Size.of(try skipped.parse_digits(10)))
     ["SHOW", vessel, trip] => :show(try parse_trip_id(vessel, trip))
     else => none
   }

@@ -37,15 +37,17 @@ pub fn sign_in(name: Str) {
   expect send(name, "{role} {name}-0123456789abcdef").lines().first() == "OK {name}"
 }
 
+pub fn reconnect(name: Str) {
+  close(name)
+  sign_in(name)
+}
+
 // Runs the test both ways. After a power failure the server loads its log, and after a clean stop
 // it loads a snapshot.
 pub fn restart_either_way() {
   if each(true, false) { power_loss() } else { send_sigterm() }
   start([])
-  for name in ["aurora", "ann"] {
-    close(name)
-    sign_in(name)
-  }
+  for name in ["aurora", "ann"] { reconnect(name) }
 }
 
 // Has aurora send lines that are all new to the server.

@@ -47,6 +47,14 @@ pub fn held_page(state: Gate, after: TripId?) -> List<Status> {
   page
 }
 
+// Returns a page of the trips that a validator has been given, leaving out the first `skipped`.
+pub fn released_page(state: Gate, validator: Name, skipped: Size) -> List<Status> {
+  ids = state.trips_released_to(validator)
+  if skipped >= ids.size { return [] }
+  ids[skipped..].first_items(max_trips_per_page)
+    .map(id => status_of(id, state.trip(id) else panic("a released trip exists")))
+}
+
 fn status_of(id: TripId, record: Trip) -> Status {
   missing = gaps(record)
   Status {
