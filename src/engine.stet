@@ -17,6 +17,7 @@ type Refusal = too_many_trips | none_ready
 type Query =
   | report(TripId, validator: Name)
   | held(after: TripId?)
+  | held_by(vessel: Name, after: Name?)
   | released(validator: Name, skipped: Size)
 
 type Finding = report(Report?) | statuses(List<Status>)
@@ -48,6 +49,7 @@ fn look_up(state: Gate, query: Query) -> Finding {
   match query {
     :report(id, validator) => :report(status.report(state, id, validator))
     :held(after) => :statuses(status.held_page(state, after))
+    :held_by(vessel, after) => :statuses(status.vessel_page(state, vessel, after))
     :released(validator, skipped) => :statuses(status.released_page(state, validator, skipped))
   }
 }
@@ -101,14 +103,15 @@ pub fn report(id: TripId, validator: Name) -> Report? {
   found
 }
 
-pub fn held_page(after: TripId?) -> List<Status> {
-  :statuses(found) = state_machine.look_up(Engine, :held(after)) else wrong_answer()
-  found
-}
+pub fn held_page(after: TripId?) -> List<Status> { page(:held(after)) }
+pub fn vessel_page(vessel: Name, after: Name?) -> List<Status> { page(:held_by(vessel, after)) }
 
 pub fn released_page(validator: Name, skipped: Size) -> List<Status> {
-  :statuses(found) =
-    state_machine.look_up(Engine, :released(validator, skipped)) else wrong_answer()
+  page(:released(validator, skipped))
+}
+
+fn page(query: Query) -> List<Status> {
+  :statuses(found) = state_machine.look_up(Engine, query) else wrong_answer()
   found
 }
 

@@ -1,4 +1,5 @@
 // VESSELS=name:token,… VALIDATORS=name:token,… haul-gate --listen HOST:PORT [--data FOLDER]
+//   [--resend-every 5m]
 //
 // Reassembles the haul records that vessels send, and releases each complete trip to a validator.
 import cli
@@ -12,18 +13,21 @@ import ./engine { Engine }
 import ./talk
 import ./waiting { WaitingLine }
 
+type Interval = Duration where it >= 1s
+
 data Options is cli.Cli {
-  listen: net.Address,  // where vessels and validators connect
-  data: cli.File?,      // the folder that holds the trips (data by default)
+  listen: net.Address,          // where vessels and validators connect
+  data: cli.File?,              // the folder that holds the trips (data by default)
+  resend_every: Interval = 5m,  // how often a connected vessel is asked for its gaps
 }
 
-fn run_listener(address: net.Address, known: Accounts) {
+fn run_listener(address: net.Address, known: Accounts, resend_every: Interval) {
   has_listened = listener.serve(
     address.host,
     address.port,
     talk.options,
     port => Console.line("listening on {address.line_with_port(port)}"),
-    connection => talk.handle_connection(edit connection, known),
+    connection => talk.handle_connection(edit connection, known, resend_every),
     talk.send_goodbye,
     background: waiting.watch_for_ready_trips,
   )
@@ -38,6 +42,6 @@ pub fn main() {
   folder: Path = options.data?.path() else "data"
   known = accounts.from_env()
   with Engine = state_machine.new(), WaitingLine = waiting.new() {
-    engine.run(folder, () => run_listener(options.listen, known))
+    engine.run(folder, () => run_listener(options.listen, known, options.resend_every))
   }
 }

@@ -33,6 +33,10 @@ pub fn report(trip: Report) -> Text {
   listing(lines)
 }
 
+pub fn resend_request(trip: Status) -> Text {
+  "RESEND {trip.id.trip} {trip.gaps.map(gap => gap_word(gap)).join(" ")}\n"
+}
+
 pub fn describe(message: Message) -> Text {
   match message {
     :fragment(sent) =>

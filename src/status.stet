@@ -36,9 +36,19 @@ pub fn report(state: Gate, id: TripId, validator: Name) -> Report? {
 
 // Returns the next page of the trips that are held back. It's only empty if there are no more.
 pub fn held_page(state: Gate, after: TripId?) -> List<Status> {
+  first_page(state, state.held_trips_after(after, max_trips_per_page))
+}
+
+// The same, for just one vessel's trips.
+pub fn vessel_page(state: Gate, vessel: Name, after: Name?) -> List<Status> {
+  first_page(state, state.held_trips_of(vessel)
+    .filter(id => if after is some(last) { id.trip > last } else { true }))
+}
+
+fn first_page(state: Gate, ids: [TripId]) -> List<Status> {
   var page = List<Status>(), details = 0
-  for id in state.held_trips_after(after, max_trips_per_page) {
-    entry = status_of(id, state.trip(id) else panic("a held trip exists"))
+  for id in ids.first_items(max_trips_per_page) {
+    entry = status_of(id, state.trip(id) else panic("a listed trip exists"))
     details += entry.gaps.size + entry.surplus.size + entry.mismatches.size
     page.push(entry)
     if details >= max_details_per_page { break }
@@ -51,8 +61,7 @@ pub fn held_page(state: Gate, after: TripId?) -> List<Status> {
 pub fn released_page(state: Gate, validator: Name, skipped: Size) -> List<Status> {
   ids = state.trips_released_to(validator)
   if skipped >= ids.size { return [] }
-  ids[skipped..].first_items(max_trips_per_page)
-    .map(id => status_of(id, state.trip(id) else panic("a released trip exists")))
+  first_page(state, ids[skipped..])
 }
 
 fn status_of(id: TripId, record: Trip) -> Status {

@@ -15,7 +15,11 @@ pub const options: listener.Options = listener.Options {
   limits: tasks.Limits { cpu: :per_slice(10s), memory: 128 << 20 },
 }
 
-pub fn handle_connection(edit connection: listener.Connection, known: Accounts) {
+pub fn handle_connection(
+  edit connection: listener.Connection,
+  known: Accounts,
+  resend_every: Duration,
+) {
   connection.mark_idle()
   line = connection.read_line(max_line_size)
   sign_in = requests.parse_sign_in(line) else return connection.send(replies.bad_request)
@@ -30,7 +34,7 @@ pub fn handle_connection(edit connection: listener.Connection, known: Accounts) 
   connection.send("OK {name}\n")
   connection.flush()
   match sign_in.role {
-    :vessel => vessels.serve(edit connection, name)
+    :vessel => vessels.serve(edit connection, name, resend_every)
     :validator => desks.serve(edit connection, name)
   }
 }

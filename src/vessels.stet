@@ -1,16 +1,46 @@
-// Serves a vessel that has signed in.
+// Serves a vessel that has signed in: stores what it sends, and asks it for what's missing.
+import tasks
 import server/listener
 import ./engine
 import ./records { Name, TripId }
 import ./replies
 import ./requests { max_line_size }
 
-pub fn serve(edit connection: listener.Connection, vessel: Name) {
+const never_woken = tasks.Notify.new()
+
+// Asks for the gaps at once, and then at intervals. It doesn't ask as soon as one opens, since a
+// fragment that's only late would then cross the link twice.
+pub fn serve(edit connection: listener.Connection, vessel: Name, resend_every: Duration) {
+  var next_round = Clock.monotonic()
   loop {
+    if Clock.monotonic() >= next_round {
+      ask_for_gaps(edit connection, vessel)
+      next_round = Clock.monotonic() + resend_every
+    }
+
     connection.mark_idle()
+    time_left = next_round - Clock.monotonic()
+    if connection.wait_for_input_or(never_woken, time_left, () => false) is not :input { continue }
+
     line = connection.read_line(max_line_size)
     connection.send(answer(vessel, line) catch e { replies.failure(e) })
     connection.flush()  // The next request may wait for the disk.
+  }
+}
+
+fn ask_for_gaps(edit connection: listener.Connection, vessel: Name) {
+  var after: Name? = none
+  loop {
+    page = engine.vessel_page(vessel, after) catch e {
+      return Log.line("{vessel} isn't asked for its gaps until the next round: {e}")
+    }
+
+    after = (page.last() else return).id.trip
+    for trip in page {
+      if not trip.gaps.is_empty() { connection.send(replies.resend_request(trip)) }
+    }
+
+    connection.flush()
   }
 }
 

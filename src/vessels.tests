@@ -1,5 +1,5 @@
-import server/scenarios { close, write_bytes, write_bytes_until }
-import ./scenes { restart_either_way, send, sign_in, store, with_server }
+import server/scenarios { close, wait, write_bytes, write_bytes_until }
+import ./scenes { receive, restart_either_way, send, sign_in, store, store_trip, with_server }
 
 with scenarios
 
@@ -51,5 +51,35 @@ test "a vessel with a thousand held trips has to finish one before it starts ano
     sign_in("borealis")
     expect send("borealis", "DECLARE extra 1") == "OK stored"
     store(["FRAGMENT - 1 1/1", "DECLARE extra 1"])
+  })
+}
+
+test "a vessel is asked for its own gaps every five minutes, until it has filled them" {
+  with_server(() => {
+    sign_in("borealis")
+    store_trip("whole")
+    store(["FRAGMENT mismatched 1 1/1 COD=1", "DECLARE mismatched 1"])
+    store(["FRAGMENT t1 2 2/3", "DECLARE t1 4", "FRAGMENT t2 1 1/1"])
+    expect receive("aurora", 290s) == ""
+    expect receive("aurora", 10s) == "RESEND t1 1 2:1,3 3-4\nRESEND t2 declaration"
+    expect receive("borealis") == ""
+
+    store([
+      "FRAGMENT t1 1 1/1", "FRAGMENT t1 2 1/3", "FRAGMENT t1 3 1/1", "FRAGMENT t1 4 1/1",
+      "DECLARE t2 1",
+    ])
+    expect receive("aurora", 5m) == "RESEND t1 2:3"
+    store(["FRAGMENT t1 2 3/3"])
+    expect receive("aurora", 6m) == ""
+  })
+}
+
+test "a vessel that signs in is asked for all its gaps, even if they take several pages" {
+  with_server(() => {
+    names = List.filled_by(101, i => "t{i.zero_pad(3)}")
+    for name in names { store(["DECLARE {name} 2"]) }
+    close("aurora")
+    expect send("aurora", "VESSEL aurora-0123456789abcdef")
+      == "OK aurora\n" + names.map(name => "RESEND {name} 1-2").join("\n")
   })
 }
