@@ -13,10 +13,26 @@ pub type Gate {
   ready: Deque<TripId> = Deque(),             // in the order that they became ready
   released: Map<Name, List<TripId>> = Map(),  // for each validator, in the order of release
 }
+  // Each trip that's fit for release and hasn't had it is in the queue once, and no other is.
+  claim every id: TripId {
+    @ready.count(each => each == id) == if @is_ready(id) { 1 } else { 0 }
+  }
+  // No trip is forgotten, no complete haul changes, and no release is undone or made again.
+  claim every method {
+    every id, earlier in old @trips { @trips.get(id) is some(record) and record.follows(earlier) }
+  }
+
+spec fn Gate.is_ready(self, id: TripId) -> Bool {
+  @trips.get(id) is some(record) and record.released_to is none and record.is_fit_for_release()
+}
 
 pub fn Gate.new() -> Gate { Gate {} }
 
 pub fn Gate.receive(edit self, id: TripId, message: Message) -> Receipt {
+  claim every other: TripId {
+    other == id or identical(@trips.get(other), (old @trips).get(other))
+  }
+
   edit record = @trips.get_or_insert(id, Trip.new())
   was_ready = record.stage() is :ready
   receipt = record.receive(message)
@@ -39,6 +55,19 @@ pub fn Gate.has_ready_trip(self) -> Bool { not @ready.is_empty() }
 
 // Releases the trip that has been ready for longest.
 pub fn Gate.release_next(edit self, validator: Name) -> TripId? {
+  claim result == old @ready.first()
+  claim if result is none {
+    every id: TripId { not (old self).is_ready(id) }
+  }
+
+  claim if result is some(id) {
+    (old self).is_ready(id) and @trips[id].released_to == validator
+  }
+
+  claim every other: TripId {
+    result == other or identical(@trips.get(other), (old @trips).get(other))
+  }
+
   id = try @ready.pop_front()
   @trips[id].release(validator)
   @released.get_or_insert(validator, []).push(id)

@@ -45,6 +45,7 @@ pub Message is Bytes
 // What became of something that a vessel sent. Only `stored` changes a trip's records.
 pub type Receipt = stored | repeated | conflicting
 
-pub fn weight_of(catches: [Catch], species: Species) -> Int {
+// The kilograms of one species.
+pub spec fn weight_of(catches: [Catch], species: Species) -> Int {
   catches.sum(entry => if entry.species == species { Int(entry.kilograms) } else { 0 })
 }

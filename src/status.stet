@@ -118,7 +118,8 @@ fn mismatches(record: Trip) -> List<Mismatch> {
   var found = List<Mismatch>()
   for species, balance in record.balances {
     if balance == 0 { continue }
-    declared = records.weight_of(landing.landed, species)
+    declared =
+      landing.landed.filter(entry => entry.species == species).sum(entry => entry.kilograms)
     found.push(Mismatch { species, caught: declared + balance, declared })
   }
 

@@ -1,6 +1,8 @@
 // One fishing trip, as far as its records have arrived.
 import ./haul { Haul }
-import ./records { Catch, Declaration, Fragment, HaulNumber, Message, Name, Receipt, Species }
+import ./records {
+  Catch, Declaration, Fragment, HaulNumber, Message, Name, Receipt, Species, weight_of,
+}
 
 const max_conflicts_kept = 100
 
@@ -20,15 +22,81 @@ pub type Trip {
   pub readonly conflicts: List<Message> = [],
   pub readonly released_to: Name? = none,
 }
+  claim @hauls.size <= records.max_hauls
+  claim every species: Species {
+    balance_of(@balances, species) == @caught(species) - @landed(species)
+  }
+  claim if @released_to is not none { @is_fit_for_release() }
+
+spec fn balance_of(balances: Map<Species, Int>, species: Species) -> Int {
+  balances.get(species) else 0
+}
+
+spec fn Trip.caught(self, species: Species) -> Int { @hauls.sum(each => each.weight(species)) }
+
+spec fn Trip.landed(self, species: Species) -> Int {
+  if @declaration is some(declared) { weight_of(declared.landed, species) } else { 0 }
+}
+
+// The trip has every haul from one to its last, each whole, and no other. For every species, they
+// add up to the declared landing.
+pub spec fn Trip.is_fit_for_release(self) -> Bool {
+  @declaration is some(declared)
+    and @hauls.size == declared.last_haul
+    and every each in @hauls { each.is_whole() }
+    and every species: Species { @caught(species) == @landed(species) }
+}
+
+// The same rule, for the log that a validator is handed.
+pub spec fn HaulLog.is_sound(self) -> Bool {
+  @hauls.size == @declaration.last_haul
+    and every index in 0..@hauls.size { @hauls[index].number == index + 1 }
+    and every species: Species {
+      @hauls.sum(each => weight_of(each.catches, species))
+        == weight_of(@declaration.landed, species)
+    }
+}
+
+// Whether this very message is among the trip's records.
+pub spec fn Trip.holds(self, message: Message) -> Bool {
+  match message {
+    :fragment(fragment) => @hauls.get(fragment.haul - 1) is some(begun) and begun.holds(fragment)
+    :declaration(declared) => @declaration == declared
+  }
+}
+
+spec fn Trip.contradicts(self, message: Message) -> Bool {
+  match message {
+    :fragment(fragment) =>
+      @hauls.get(fragment.haul - 1) is some(begun) and begun.contradicts(fragment)
+    :declaration(declared) => @declaration is some(first_copy) and first_copy != declared
+  }
+}
+
+// What can never be undone: a haul that's complete, a declaration and a release.
+pub spec fn Trip.follows(self, earlier: Trip) -> Bool {
+  @hauls.size >= earlier.hauls.size
+    and every index, each in earlier.hauls {
+      if each.is_whole() { @hauls[index] == each }
+    }
+    and (earlier.declaration is none or @declaration == earlier.declaration)
+    and (earlier.released_to is none
+      or (@released_to == earlier.released_to and @hauls == earlier.hauls))
+}
 
 pub fn Trip.new() -> Trip { Trip {} }
 
 pub fn Trip.stage(self) -> Stage {
+  claim (result is :ready) == (@released_to is none and @is_fit_for_release())
+  claim (result is :released(_)) == (@released_to is not none)
+
   if @released_to is some(validator) { return :released(validator) }
   if @is_complete() { :ready } else { :held }
 }
 
 fn Trip.is_complete(self) -> Bool {
+  claim result == @is_fit_for_release()
+
   declared = @declaration else return false
   @hauls.size == declared.last_haul
     and @hauls.all(each => each.is_complete())
@@ -38,6 +106,25 @@ fn Trip.is_complete(self) -> Bool {
 // ## Receiving
 
 pub fn Trip.receive(edit self, message: Message) -> Receipt {
+  claim @follows(old self) and @released_to == old @released_to
+  claim (result is :repeated) == (old self).holds(message)
+  claim (result is :conflicting)
+    == ((old self).contradicts(message)
+      or (old @released_to is not none and not (old self).holds(message)))
+  claim if result is :stored {
+    @holds(message)
+  } else {
+    @hauls == old @hauls and @declaration == old @declaration
+  }
+
+  claim every other: Message {
+    if (old self).holds(other) { @holds(other) }
+  }
+
+  claim if result is :conflicting and old @conflicts.size < max_conflicts_kept {
+    @conflicts.has(message)
+  }
+
   receipt = match message {
     :fragment(fragment) => @receive_fragment(fragment)
     :declaration(declared) => @receive_declaration(declared)
@@ -73,6 +160,11 @@ fn Trip.receive_declaration(edit self, declared: Declaration) -> Receipt {
 type Sign = Int where it == 1 or it == -1
 
 fn tally(edit balances: Map<Species, Int>, catches: [Catch], sign: Sign) {
+  claim every species: Species {
+    balance_of(balances, species)
+      == balance_of(old balances, species) + sign * weight_of(catches, species)
+  }
+
   for entry in catches {
     balances.get_or_insert(entry.species, 0) += sign * entry.kilograms
   }
@@ -81,13 +173,17 @@ fn tally(edit balances: Map<Species, Int>, catches: [Catch], sign: Sign) {
 // ## Releasing
 
 pub fn Trip.release(edit self, validator: Name) {
-  require @stage() is :ready
+  proved require @released_to is none and @is_fit_for_release()
+  claim @follows(old self) and @released_to == validator
 
   @released_to = validator
 }
 
 // Only the validator that the trip was released to gets its log.
 pub fn Trip.log_for(self, validator: Name) -> HaulLog? {
+  claim (result is not none) == (@released_to == validator)
+  claim if result is some(log) { log.is_sound() and @declaration == log.declaration }
+
   if @released_to != validator { return none }
 
   var logged = List<LoggedHaul>()
