@@ -29,6 +29,20 @@ spec fn Gate.is_ready(self, id: TripId) -> Bool {
 pub fn Gate.new() -> Gate { Gate {} }
 
 pub fn Gate.receive(edit self, id: TripId, message: Message) -> Receipt {
+  claim if result is not :conflicting { @trips[id].holds(message) }
+  claim @trips[id].released_to == (old @trips).get(id)?.released_to
+
+  // A trip that becomes ready joins the back of the queue, and the others keep their order.
+  spec queue = (old @ready).into_list()
+  claim @ready.into_list()
+    == if not @is_ready(id) {
+      queue.filter(each => each != id)
+    } else if (old self).is_ready(id) {
+      queue
+    } else {
+      queue + [id]
+    }
+
   claim every other: TripId {
     other == id or identical(@trips.get(other), (old @trips).get(other))
   }
@@ -56,6 +70,7 @@ pub fn Gate.has_ready_trip(self) -> Bool { not @ready.is_empty() }
 // Releases the trip that has been ready for longest.
 pub fn Gate.release_next(edit self, validator: Name) -> TripId? {
   claim result == old @ready.first()
+  claim if result is some(id) { (old @ready).into_list() == [id] + @ready.into_list() }
   claim if result is none {
     every id: TripId { not (old self).is_ready(id) }
   }
