@@ -1,3 +1,4 @@
+import tasks
 import server/scenarios { close, wait, write_bytes, write_bytes_until }
 import ./scenes { receive, restart_either_way, send, sign_in, store, store_trip, with_server }
 
@@ -81,5 +82,17 @@ test "a vessel that signs in is asked for all its gaps, even if they take severa
     close("aurora")
     expect send("aurora", "VESSEL aurora-0123456789abcdef")
       == "OK aurora\n" + names.map(name => "RESEND {name} 1-2").join("\n")
+  })
+}
+
+test "when two different copies of a fragment arrive at once, the one that's confirmed stands" {
+  with_server(() => {
+    expect send("second link", "VESSEL aurora-0123456789abcdef") == "OK aurora"
+    copies = [("aurora", "FRAGMENT t1 1 1/1 COD=5"), ("second link", "FRAGMENT t1 1 1/1 COD=6")]
+    replies = simulate(only: [], () => tasks.map(copies, ((link, line)) => send(link, line)))
+    expect replies.sorted() == ["ERR conflict", "OK stored"]
+
+    store(["DECLARE t1 1 COD={if replies[0] == "OK stored" { 5 } else { 6 }}"])
+    expect send("ann", "SHOW aurora t1").contains("aurora t1 ready conflicts 1")
   })
 }
