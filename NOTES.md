@@ -14,3 +14,17 @@
 5. A complete trip isn't kept waiting: trips go out in the order they became ready, to validators in the order they asked.
 6. Nothing that the server has confirmed is lost in a crash or a power failure.
 7. A vessel can only add to its own trips, and only the validator who got a trip can read its haul log.
+
+## Other rules
+- A fragment holds whole catches. A haul may have none, and a species that's in several of its parts is added up, but listed once for each part in the log.
+- The order of the catches in a line doesn't matter when two copies are compared. `COD=0` and no COD are different copies, but the same total.
+- A fragment conflicts if it gives its haul another number of parts, even for a part that hasn't arrived.
+- A trip has at least one haul, so a declaration of none is refused.
+- A haul above the declared last one holds back even a trip that was ready. After the release, it's a conflict.
+- A trip's mismatches are only shown once it has no gaps, and its vessel isn't told about them.
+- A conflict is also written to the server's log, including one after the trip's first 100.
+- The server can't tell a lost declaration from a trip that's still at sea, so it asks for it in both cases.
+- The quota doesn't limit the trips that are ready or released, so a signed-in vessel can fill the server's memory.
+- A validator who closes the sending side of the connection during a wait has left the line.
+- A failed sign-in, or a line that's too long, closes the connection. Any other bad line doesn't.
+- A client has a minute to sign in, and may pause for a minute in the middle of a line. Once signed in, it may be silent for as long as it likes.

@@ -1,2 +1,94 @@
 # Haul Sequence Release Gate
-A TCP server that reassembles the haul records that fishing vessels send in fragments.
+A TCP server that reassembles the haul records that fishing vessels send in fragments, and asks them to resend the gaps. Once a trip has every haul, and they add up to its declared landing, it's released to the validator who has waited longest.
+
+## Running it
+Give each vessel and each validator a name and a random token of at least 16 bytes.
+
+    stet build
+    export VESSELS=aurora:aurora-0123456789abcdef VALIDATORS=ann:ann-0123456789abcdef
+    tmp/main --listen 127.0.0.1:7000 --data data --resend-every 5m
+
+The last two options are shown with their defaults. Tokens and records aren't encrypted, so use a private network or a tunnel. Every trip stays in memory, where one of 30 hauls takes about 12 KB. When memory runs short, new records are refused, and ready trips are still released. Stop the server with SIGTERM before you upgrade it, since a new build won't start on the log that a crash left.
+
+A vessel sends a trip, out of order (`>` is sent, and `<` is received):
+
+    > VESSEL aurora-0123456789abcdef
+    < OK aurora
+    > FRAGMENT t1 1 2/2 HAD=30
+    < OK stored
+    > DECLARE t1 2 COD=200 HAD=30
+    < OK stored
+
+A validator sees what's missing, and waits:
+
+    > VALIDATOR ann-0123456789abcdef
+    < OK ann
+    > HELD
+    < OK 1
+    < aurora t1 held missing 1:1 2
+    > NEXT 600
+
+The vessel connects again, and is asked for the gaps:
+
+    > VESSEL aurora-0123456789abcdef
+    < OK aurora
+    < RESEND t1 1:1 2
+    > FRAGMENT t1 2 1/1 COD=80
+    < OK stored
+    > FRAGMENT t1 1 1/2 COD=120
+    < OK stored
+
+The validator gets the trip:
+
+    < OK 4
+    < aurora t1 released ann
+    < haul 1 COD=120 HAD=30
+    < haul 2 COD=80
+    < landed COD=200 HAD=30
+
+## The protocol
+A request is one line of words, and replies come in the order of the requests. The first line is `VESSEL token` or `VALIDATOR token`. A catch is a three-letter species code and whole kilograms, as in `COD=120`.
+
+| A vessel sends | To give |
+|-|-|
+| `FRAGMENT trip haul part/parts catch…` | One part of a haul's record |
+| `DECLARE trip last-haul catch…` | The landing, and the number of the trip's last haul |
+
+The reply is `OK stored`, `OK repeated` or `ERR conflict`, and comes once that's on disk. It's always safe to send a line again, and a vessel should until it gets one of those. When it signs in, and then at each interval, it's sent `RESEND trip gap…` for each trip that has gaps. A gap is a haul (`2`), a run of hauls (`4-6`), some parts of a haul (`3:1,2`) or `declaration`.
+
+| A validator sends | To get |
+|-|-|
+| `NEXT [seconds]` | The next ready trip, waiting in line for up to that long. The reply is `OK 0` if there's none |
+| `HELD [vessel trip]` | A page of the trips that are held back, after the one that's named |
+| `MINE [count]` | A page of the trips that were released to this validator, oldest first, after that many |
+| `SHOW vessel trip` | One trip and its conflicts, with its haul log if it was released to this validator |
+
+The reply is `OK n` and then n lines. Ask for pages until one is empty. A trip's line has its vessel, its name, and `held`, `ready` or `released validator`. Then come any of `missing gap…`, `surplus haul…`, `mismatch COD=caught/declared…` and `conflicts count`.
+
+A release is never made again, even if its reply is lost. So after a lost connection or `ERR unconfirmed`, a validator should check `MINE`.
+
+| Error | Meaning |
+|-|-|
+| `ERR bad` | The line is garbled, is over a limit, or isn't for this role |
+| `ERR denied` | The token is wrong |
+| `ERR unknown` | Nothing of that trip has arrived |
+| `ERR quota` | The vessel has 1,000 trips held back, so it can't start another |
+| `ERR later` | Nothing was done, as when the disk or memory is full |
+| `ERR unconfirmed` | The request may or may not have been carried out |
+
+A trip can have 1,000 hauls of 20 parts. A fragment can list 20 species and a declaration 200, each once and with up to 99,999,999 kg. A name has up to 64 letters, digits, dots, dashes and underscores, and a request has up to 4,096 bytes.
+
+## What's proved
+These are about the rules in src/haul.stet, src/trip.stet and src/gate.stet, for any messages in any order.
+- A released trip has every haul from one to its declared last, each whole, and no other. For every species, they add up to the declared landing. The log that's built for its validator has those numbers and totals too.
+- No message changes a complete haul, a part that has arrived or a declaration. One that disagrees with those is answered as a conflict, and is kept with the trip unless that already has 100.
+- A trip is released at most once. After that its hauls and its validator never change, and its log is built for that validator alone.
+- Every complete trip that hasn't been released is in the queue, once, and trips leave it for validators in the order they became ready.
+
+## What's only tested
+- Parsing requests, writing replies, signing in, and passing the right names to the rules.
+- The lists of held trips, gaps and mismatches, the resend requests, and `MINE`.
+- That validators are served in the order they asked.
+- That a restart brings everything back, and so that the rules hold across one. The tests simulate crashes, power failures and a failing disk.
+
+The tests also script vessels on a lossy link, compare the server with a plain model, and run the largest trip through the built program.
