@@ -32,6 +32,13 @@ pub fn Gate.receive(edit self, id: TripId, message: Message) -> Receipt {
   claim if result is not :conflicting { @trips[id].holds(message) }
   claim @trips[id].released_to == (old @trips).get(id)?.released_to
 
+  // Whatever had arrived is kept, and a message that disagrees with it is a conflict.
+  claim if (old @trips).get(id) is some(earlier) {
+    (result is :conflicting or not earlier.contradicts(message)) and every other: Message {
+      if earlier.holds(other) { @trips[id].holds(other) }
+    }
+  }
+
   // A trip that becomes ready joins the back of the queue, and the others keep their order.
   spec queue = (old @ready).into_list()
   claim @ready.into_list()

@@ -65,7 +65,7 @@ pub spec fn Trip.holds(self, message: Message) -> Bool {
   }
 }
 
-spec fn Trip.contradicts(self, message: Message) -> Bool {
+pub spec fn Trip.contradicts(self, message: Message) -> Bool {
   match message {
     :fragment(fragment) =>
       @hauls.get(fragment.haul - 1) is some(begun) and begun.contradicts(fragment)
