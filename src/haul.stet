@@ -13,6 +13,9 @@ pub spec fn Haul.weight(self, species: Species) -> Int {
   @parts.sum(part => if part is some(catches) { weight_of(catches, species) } else { 0 })
 }
 
+// Every catch that has arrived, in the order of the parts.
+pub spec fn Haul.arrived_catches(self) -> [Catch] { @parts.flat_map(part => part else []) }
+
 // Whether this very fragment has arrived.
 pub spec fn Haul.holds(self, fragment: Fragment) -> Bool {
   @parts.size == fragment.part_count and @parts[fragment.part - 1] == fragment.catches
@@ -35,8 +38,8 @@ pub fn Haul.is_complete(self) -> Bool {
   not @parts.is_empty() and @parts.all(part => part is not none)
 }
 
-// The catches that have arrived, in the order of their parts.
 pub fn Haul.catches(self) -> List<Catch> {
+  claim result == @arrived_catches()
   claim every species: Species { weight_of(result, species) == @weight(species) }
 
   var joined = List<Catch>()

@@ -57,6 +57,15 @@ pub spec fn HaulLog.is_sound(self) -> Bool {
     }
 }
 
+// The log has this trip's declaration, and under each number just the catches of that haul.
+pub spec fn HaulLog.is_log_of(self, record: Trip) -> Bool {
+  record.declaration == @declaration
+    and @hauls.size == record.hauls.size
+    and every index, logged in @hauls {
+      logged.number == index + 1 and logged.catches == record.hauls[index].arrived_catches()
+    }
+}
+
 // Whether this very message is among the trip's records.
 pub spec fn Trip.holds(self, message: Message) -> Bool {
   match message {
@@ -182,7 +191,7 @@ pub fn Trip.release(edit self, validator: Name) {
 // Only the validator that the trip was released to gets its log.
 pub fn Trip.log_for(self, validator: Name) -> HaulLog? {
   claim (result is not none) == (@released_to == validator)
-  claim if result is some(log) { log.is_sound() and @declaration == log.declaration }
+  claim if result is some(log) { log.is_sound() and log.is_log_of(self) }
 
   if @released_to != validator { return none }
 
