@@ -17,7 +17,8 @@ pub type Gate {
   claim every id: TripId {
     @ready.count(each => each == id) == if @is_ready(id) { 1 } else { 0 }
   }
-  // No trip is forgotten, no complete haul changes, and no release is undone or made again.
+  // No trip is forgotten, no complete haul changes, no conflict is dropped, and no release is
+  // undone or made again.
   claim every method {
     every id, earlier in old @trips { @trips.get(id) is some(record) and record.follows(earlier) }
   }
@@ -26,11 +27,14 @@ spec fn Gate.is_ready(self, id: TripId) -> Bool {
   @trips.get(id) is some(record) and record.released_to is none and record.is_fit_for_release()
 }
 
+// A trip that nothing has arrived for counts as an empty one.
+pub spec fn Gate.record(self, id: TripId) -> Trip { @trips.get(id) else Trip.new() }
+
 pub fn Gate.new() -> Gate { Gate {} }
 
 pub fn Gate.receive(edit self, id: TripId, message: Message) -> Receipt {
-  claim if result is not :conflicting { @trips[id].holds(message) }
-  claim @trips[id].released_to == (old @trips).get(id)?.released_to
+  claim result == (old self).record(id).receipt_for(message)
+  claim @trips[id].has_received((old self).record(id), message)
 
   // Whatever had arrived is kept, and a message that disagrees with it is a conflict.
   claim if (old @trips).get(id) is some(earlier) {
@@ -83,7 +87,7 @@ pub fn Gate.release_next(edit self, validator: Name) -> TripId? {
   }
 
   claim if result is some(id) {
-    (old self).is_ready(id) and @trips[id].released_to == validator
+    (old self).is_ready(id) and @trips[id].is_release_of((old @trips)[id], validator)
   }
 
   claim every other: TripId {

@@ -63,10 +63,12 @@ pub fn Haul.receive(edit self, fragment: Fragment) -> Receipt {
   claim (result is :conflicting) == (old self).contradicts(fragment)
   claim if result is :stored { @holds(fragment) } else { self == old self }
 
-  // Nothing changes a haul that's complete, or any part that has arrived.
+  // Nothing changes a haul that's complete, or any part that has arrived, and nothing is made up.
   claim if (old self).is_whole() { self == old self }
   claim every other: Fragment {
-    if (old self).holds(other) { @holds(other) }
+    @holds(other)
+      == ((old self).holds(other)
+        or (result is :stored and other == Fragment { ..fragment, haul: other.haul }))
   }
 
   claim every species: Species {

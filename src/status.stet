@@ -25,7 +25,19 @@ pub data Status {
 
 pub data Report { status: Status, log: HaulLog?, conflicts: List<Message> }
 
+// A report has all of the trip's conflicts. It has the log if, and only if, the trip was released
+// to the validator who reads it.
+pub spec fn Report.describes(self, id: TripId, record: Trip, validator: Name) -> Bool {
+  @status.id == id
+    and @conflicts == record.conflicts
+    and (@log is not none) == (record.released_to == validator)
+    and if @log is some(log) { log.is_sound() and log.is_log_of(record) } else { true }
+}
+
 pub fn report(state: Gate, id: TripId, validator: Name) -> Report? {
+  claim (result is not none) == (state.trip(id) is not none)
+  claim if result is some(found) { found.describes(id, state.record(id), validator) }
+
   record = try state.trip(id)
   Report {
     status: status_of(id, record),

@@ -82,13 +82,45 @@ pub spec fn Trip.contradicts(self, message: Message) -> Bool {
   }
 }
 
-// What can never be undone: a haul that's complete, a declaration and a release.
+// A message is stored unless it's a repeat, disagrees with the records or comes after the release.
+pub spec fn Trip.receipt_for(self, message: Message) -> Receipt {
+  if @holds(message) { return :repeated }
+  if @contradicts(message) or @released_to is not none { :conflicting } else { :stored }
+}
+
+// The trip is the earlier one, with the message added to its records or to its conflicts, as the
+// receipt says. Nothing else is added, and nothing is lost.
+pub spec fn Trip.has_received(self, earlier: Trip, message: Message) -> Bool {
+  receipt = earlier.receipt_for(message)
+  is_new_conflict = receipt is :conflicting
+    and not earlier.conflicts.has(message)
+    and earlier.conflicts.size < max_conflicts_kept
+
+  @released_to == earlier.released_to
+    and @conflicts
+      == (if is_new_conflict { earlier.conflicts + [message] } else { earlier.conflicts })
+    and (receipt is :stored or (@hauls == earlier.hauls and @declaration == earlier.declaration))
+    and every other: Message {
+      @holds(other) == (earlier.holds(other) or (other == message and receipt is :stored))
+    }
+}
+
+// The trip is the earlier one, and has now been released to the validator.
+pub spec fn Trip.is_release_of(self, earlier: Trip, validator: Name) -> Bool {
+  @released_to == validator
+    and @hauls == earlier.hauls
+    and @declaration == earlier.declaration
+    and @conflicts == earlier.conflicts
+}
+
+// What can never be undone: a haul that's complete, a declaration, a conflict and a release.
 pub spec fn Trip.follows(self, earlier: Trip) -> Bool {
   @hauls.size >= earlier.hauls.size
     and every index, each in earlier.hauls {
       if each.is_whole() { @hauls[index] == each }
     }
     and (earlier.declaration is none or @declaration == earlier.declaration)
+    and earlier.conflicts.is_prefix_of(@conflicts)
     and (earlier.released_to is none
       or (@released_to == earlier.released_to and @hauls == earlier.hauls))
 }
@@ -115,24 +147,11 @@ fn Trip.is_complete(self) -> Bool {
 // ## Receiving
 
 pub fn Trip.receive(edit self, message: Message) -> Receipt {
-  claim @follows(old self) and @released_to == old @released_to
-  claim (result is :repeated) == (old self).holds(message)
-  claim (result is :conflicting)
-    == ((old self).contradicts(message)
-      or (old @released_to is not none and not (old self).holds(message)))
-  claim if result is :stored {
-    @holds(message)
-  } else {
-    @hauls == old @hauls and @declaration == old @declaration
-  }
+  claim result == (old self).receipt_for(message)
+  claim @has_received(old self, message) and @follows(old self)
 
-  claim every other: Message {
-    if (old self).holds(other) { @holds(other) }
-  }
-
-  claim if result is :conflicting and old @conflicts.size < max_conflicts_kept {
-    @conflicts.has(message)
-  }
+  // A message that disagrees with the records is never taken for a repeat.
+  claim if (old self).contradicts(message) { result is :conflicting }
 
   receipt = match message {
     :fragment(fragment) => @receive_fragment(fragment)
@@ -183,7 +202,7 @@ fn tally(edit balances: Map<Species, Int>, catches: [Catch], sign: Sign) {
 
 pub fn Trip.release(edit self, validator: Name) {
   proved require @released_to is none and @is_fit_for_release()
-  claim @follows(old self) and @released_to == validator
+  claim @follows(old self) and @is_release_of(old self, validator)
 
   @released_to = validator
 }
