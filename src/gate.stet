@@ -17,6 +17,13 @@ pub type Gate {
   claim every id: TripId {
     @ready.count(each => each == id) == if @is_ready(id) { 1 } else { 0 }
   }
+  // Each released trip is on its own validator's list once, and no other trip is.
+  claim every validator: Name {
+    every id: TripId {
+      @given_to(validator).count(each => each == id)
+        == if @record(id).released_to == validator { 1 } else { 0 }
+    }
+  }
   // No trip is forgotten, no complete haul changes, no conflict is dropped, and no release is
   // undone or made again.
   claim every method {
@@ -29,6 +36,8 @@ spec fn Gate.is_ready(self, id: TripId) -> Bool {
 
 // A trip that nothing has arrived for counts as an empty one.
 pub spec fn Gate.record(self, id: TripId) -> Trip { @trips.get(id) else Trip.new() }
+
+pub spec fn Gate.given_to(self, validator: Name) -> [TripId] { @released.get(validator) else [] }
 
 pub fn Gate.new() -> Gate { Gate {} }
 
@@ -57,6 +66,8 @@ pub fn Gate.receive(edit self, id: TripId, message: Message) -> Receipt {
   claim every other: TripId {
     other == id or identical(@trips.get(other), (old @trips).get(other))
   }
+
+  claim identical(@released, old @released)
 
   edit record = @trips.get_or_insert(id, Trip.new())
   was_ready = record.stage() is :ready
@@ -94,6 +105,13 @@ pub fn Gate.release_next(edit self, validator: Name) -> TripId? {
     result == other or identical(@trips.get(other), (old @trips).get(other))
   }
 
+  // The trip goes at the end of that validator's list, so a count of those already seen stays good.
+  claim every other: Name {
+    @given_to(other)
+      == (old self).given_to(other)
+        + if other == validator and result is some(id) { [id] } else { [] }
+  }
+
   id = try @ready.pop_front()
   @trips[id].release(validator)
   @released.get_or_insert(validator, []).push(id)
@@ -101,6 +119,8 @@ pub fn Gate.release_next(edit self, validator: Name) -> TripId? {
 }
 
 pub fn Gate.trips_released_to(self, validator: Name) -> [TripId] {
+  claim result == @given_to(validator)
+
   if @released.get(validator) is some(ids) { ids } else { [] }
 }
 
