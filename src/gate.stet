@@ -1,15 +1,15 @@
 // All the trips. Nothing here waits or uses a port, so the engine can run it again after a crash.
 import bytes { Bytes }
-import sorted { SortedSet }
+import sorted { SortedMap }
 import server/state_machine
-import ./records { Message, Name, Receipt, TripId }
+import ./records { Message, Name, Receipt, TripId, comes_after, is_ascending }
 import ./trip { Trip }
 
 const max_held_per_vessel = 1000
 
 pub type Gate {
   trips: Map<TripId, Trip> = Map(),
-  held: SortedSet<TripId> = SortedSet(),
+  held: SortedMap<TripId, ()> = SortedMap(),  // A SortedSet has no claims for a proof to use.
   ready: Deque<TripId> = Deque(),             // in the order that they became ready
   released: Map<Name, List<TripId>> = Map(),  // for each validator, in the order of release
 }
@@ -17,6 +17,9 @@ pub type Gate {
   claim every id: TripId {
     @ready.count(each => each == id) == if @is_ready(id) { 1 } else { 0 }
   }
+  // The held trips are those that have begun, and are neither ready nor released.
+  claim @held.is_valid()
+  claim every id: TripId { @held.has(id) == @is_held(id) }
   // Each released trip is on its own validator's list once, and no other trip is.
   claim every validator: Name {
     every id: TripId {
@@ -32,6 +35,10 @@ pub type Gate {
 
 spec fn Gate.is_ready(self, id: TripId) -> Bool {
   @trips.get(id) is some(record) and record.released_to is none and record.is_fit_for_release()
+}
+
+pub spec fn Gate.is_held(self, id: TripId) -> Bool {
+  @trips.get(id) is some(record) and record.released_to is none and not record.is_fit_for_release()
 }
 
 // A trip that nothing has arrived for counts as an empty one.
@@ -75,7 +82,7 @@ pub fn Gate.receive(edit self, id: TripId, message: Message) -> Receipt {
   match record.stage() {
     :held => {
       if was_ready { @ready.retain(each => each != id) }  // A surplus haul has turned up.
-      _ = @held.add(id)
+      _ = @held.put(id, ())
     }
     :ready => if not was_ready {
       _ = @held.remove(id)
@@ -130,10 +137,30 @@ pub fn Gate.has_room_for(self, id: TripId) -> Bool {
 }
 
 pub fn Gate.held_trips_of(self, vessel: Name) -> List<TripId> {
+  claim every id: TripId { result.has(id) == (@is_held(id) and id.vessel == vessel) }
+  claim is_ascending(result)
+
+  start = TripId { vessel, trip: records.lowest_name }
+  entries = @held.iter().at_least(start)
+  spec listed = keys_in(entries)
+  proof entries.is_ascending_when_valid()
+  prove is_ascending(listed)
+  prove every id in listed { @is_held(id) and id >= start }
+  prove every id: TripId {
+    if @is_held(id) and id >= start { listed.has(id) }
+  }
+
+  prove every id: TripId {
+    if id.vessel == vessel { id >= start }
+  }
+
   var ids = List<TripId>()
-  for id in @held.iter().at_least(TripId { vessel, trip: records.lowest_name }) {
-    if id.vessel != vessel { break }
-    ids.push(id)
+  for entry in entries {
+    invariant listed == ids + keys_in(_rest)
+    invariant every id in ids { id.vessel == vessel }
+
+    if entry.key.vessel != vessel { break }
+    ids.push(entry.key)
   }
 
   ids
@@ -141,13 +168,38 @@ pub fn Gate.held_trips_of(self, vessel: Name) -> List<TripId> {
 
 // Returns up to `count` of the trips that are held back, in order of vessel and name.
 pub fn Gate.held_trips_after(self, after: TripId?, count: Size) -> List<TripId> {
+  claim result.size <= count and is_ascending(result)
+  claim every id in result { @is_held(id) and comes_after(id, after) }
+
+  // A trip is only left out if the list is full, and it comes after all of those.
+  claim every id: TripId {
+    if @is_held(id) and comes_after(id, after) and not result.has(id) {
+      result.size == count and every listed in result { listed < id }
+    }
+  }
+
+  entries = if after is some(start) { @held.iter().greater_than(start) } else { @held.iter() }
+  spec waiting = keys_in(entries)
+  proof entries.is_ascending_when_valid()
+  prove is_ascending(waiting)
+  prove every id in waiting { @is_held(id) and comes_after(id, after) }
+  prove every id: TripId {
+    if @is_held(id) and comes_after(id, after) { waiting.has(id) }
+  }
+
   var ids = List<TripId>()
-  for id in if after is some(start) { @held.iter().greater_than(start) } else { @held.iter() } {
+  for entry in entries {
+    invariant waiting == ids + keys_in(_rest) and ids.size <= count
+
     if ids.size == count { break }
-    ids.push(id)
+    ids.push(entry.key)
   }
 
   ids
+}
+
+spec fn keys_in(entries: sorted.Iter<TripId, ()>) -> [TripId] {
+  entries.entries().map(entry => entry.key)
 }
 
 pub fn Gate.trip(self, id: TripId) -> read Trip? { @trips.get(id) }

@@ -26,6 +26,16 @@ pub type PartNumber = Int where 1 <= it <= max_parts
 pub data TripId { vessel: Name, trip: Name }
 pub TripId is Bytes, Ordered
 
+pub spec fn is_ascending(ids: [TripId]) -> Bool {
+  every later in 0..ids.size {
+    every earlier in 0..later { ids[earlier] < ids[later] }
+  }
+}
+
+pub spec fn comes_after(id: TripId, after: TripId?) -> Bool {
+  if after is some(start) { id > start } else { true }
+}
+
 pub data Catch { species: Species, kilograms: Kilograms }
 
 // One piece of a haul's record, which is sent in `part_count` pieces.
