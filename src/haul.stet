@@ -4,6 +4,8 @@ import ./records { Catch, Fragment, Receipt, Species, weight_of }
 // There's a slot for each part, which is none until that part arrives. There are no slots until
 // the first fragment says how many are needed.
 pub type Haul { pub readonly parts: List<List<Catch>?> = [] }
+  claim @parts.size <= records.max_parts
+  claim @parts.is_empty() or any part in @parts { part is not none }
 
 pub spec fn Haul.is_whole(self) -> Bool {
   @parts.size > 0 and every part in @parts { part is not none }

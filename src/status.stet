@@ -1,7 +1,7 @@
 // What validators are told about a trip, such as what's holding it back.
 import ./gate { Gate }
 import ./haul { Haul }
-import ./records { HaulNumber, Message, Name, PartNumber, Species, TripId }
+import ./records { Fragment, HaulNumber, Message, Name, PartNumber, Species, TripId }
 import ./trip { HaulLog, Stage, Trip }
 
 const max_trips_per_page = 100
@@ -25,14 +25,95 @@ pub data Status {
 
 pub data Report { status: Status, log: HaulLog?, conflicts: List<Message> }
 
+// ## What a status has to say
+
+// Until the declaration arrives, the gaps only reach the highest haul that's been heard of.
+spec fn last_expected(record: Trip) -> Int {
+  if record.declaration is some(declared) { declared.last_haul } else { record.hauls.size }
+}
+
+// The haul has begun, and has this part, which hasn't arrived.
+spec fn lacks_part(record: Trip, number: Int, part: Int) -> Bool {
+  record.hauls.get(number - 1) is some(begun) and begun.parts.get(part - 1) is some(none)
+}
+
+// The gap names something, and all that it names is expected and hasn't arrived.
+spec fn Gap.is_open_in(self, record: Trip) -> Bool {
+  match self {
+    :hauls(first, last) => first <= last <= last_expected(record)
+      and every number in first..=last { not record.has_begun(number) }
+    :parts(number, missing) => number <= last_expected(record)
+      and missing.size > 0
+      and every part in missing { lacks_part(record, number, part) }
+    :declaration => record.declaration is none
+  }
+}
+
+spec fn Gap.asks_for(self, number: Int, part: Int) -> Bool {
+  match self {
+    :hauls(first, last) => first <= number <= last
+    :parts(begun, missing) => begun == number and any each in missing { each == part }
+    :declaration => false
+  }
+}
+
+spec fn is_missing(record: Trip, number: Int, part: Int) -> Bool {
+  not record.has_begun(number) or lacks_part(record, number, part)
+}
+
+// The gaps are exactly what hasn't arrived.
+spec fn are_gaps_of(listed: [Gap], record: Trip) -> Bool {
+  every gap in listed { gap.is_open_in(record) }
+    and listed.has(:declaration) == (record.declaration is none)
+    and every number in 1..=last_expected(record) {
+      every part in 1..=records.max_parts {
+        if is_missing(record, number, part) {
+          any gap in listed { gap.asks_for(number, part) }
+        }
+      }
+    }
+}
+
+spec fn is_surplus_of(listed: [HaulNumber], record: Trip) -> Bool {
+  every number: HaulNumber {
+    listed.has(number) == (number > last_expected(record) and record.has_begun(number))
+  }
+}
+
+// Each species that doesn't add up is listed once with its true totals, and no other is.
+spec fn are_mismatches_of(listed: [Mismatch], record: Trip) -> Bool {
+  every each in listed {
+    each.caught == record.caught(each.species) and each.declared == record.landed(each.species)
+  }
+    and every species: Species {
+      listed.count(each => each.species == species)
+        == if record.caught(species) != record.landed(species) { 1 } else { 0 }
+    }
+}
+
+pub spec fn Status.describes(self, record: Trip) -> Bool {
+  @stage == record.stage()
+    and are_gaps_of(@gaps, record)
+    and is_surplus_of(@surplus, record)
+    and (if @gaps.is_empty() {
+      are_mismatches_of(@mismatches, record)
+    } else {
+      @mismatches.is_empty()
+    })
+    and @conflict_count == record.conflicts.size
+}
+
 // A report has all of the trip's conflicts. It has the log if, and only if, the trip was released
 // to the validator who reads it.
 pub spec fn Report.describes(self, id: TripId, record: Trip, validator: Name) -> Bool {
   @status.id == id
+    and @status.describes(record)
     and @conflicts == record.conflicts
     and (@log is not none) == (record.released_to == validator)
     and if @log is some(log) { log.is_sound() and log.is_log_of(record) } else { true }
 }
+
+// ## Queries
 
 pub fn report(state: Gate, id: TripId, validator: Name) -> Report? {
   claim (result is not none) == (state.trip(id) is not none)
@@ -76,7 +157,15 @@ pub fn released_page(state: Gate, validator: Name, skipped: Size) -> List<Status
   first_page(state, ids[skipped..])
 }
 
+// ## Working out a status
+
 fn status_of(id: TripId, record: Trip) -> Status {
+  claim result.id == id and result.describes(record)
+
+  // A trip is never held back without a reason being shown, and no other trip shows one.
+  claim (result.stage is :held)
+    == (result.gaps.size + result.surplus.size + result.mismatches.size > 0)
+
   missing = gaps(record)
   Status {
     id,
@@ -88,8 +177,19 @@ fn status_of(id: TripId, record: Trip) -> Status {
   }
 }
 
-// Until the declaration arrives, the gaps only reach the highest haul that's been heard of.
 fn gaps(record: Trip) -> List<Gap> {
+  claim are_gaps_of(result, record)
+
+  // A vessel never pays to resend what has arrived, and is asked for all that would be of use.
+  claim every fragment: Fragment {
+    is_asked_for = any gap in result { gap.asks_for(fragment.haul, fragment.part) }
+    match record.receipt_for(:fragment(fragment)) {
+      :repeated => not is_asked_for
+      :stored => is_asked_for or fragment.haul > last_expected(record)
+      :conflicting => true
+    }
+  }
+
   last_haul: Int = record.declaration?.last_haul else record.hauls.size
   var found = List<Gap>()
   for number in 1..=last_haul {
@@ -107,6 +207,10 @@ fn gaps(record: Trip) -> List<Gap> {
 }
 
 fn missing_parts(begun: Haul) -> List<PartNumber> {
+  claim every part: PartNumber {
+    result.has(part) == (begun.parts.get(part - 1) is some(none))
+  }
+
   var missing = List<PartNumber>()
   for index, part in begun.parts {
     if part is none { missing.push(index + 1) }
@@ -116,6 +220,8 @@ fn missing_parts(begun: Haul) -> List<PartNumber> {
 }
 
 fn surplus(record: Trip) -> List<HaulNumber> {
+  claim is_surplus_of(result, record)
+
   declared = record.declaration else return []
   var numbers = List<HaulNumber>()
   for index in declared.last_haul..record.hauls.size {
@@ -126,12 +232,24 @@ fn surplus(record: Trip) -> List<HaulNumber> {
 }
 
 fn mismatches(record: Trip) -> List<Mismatch> {
+  claim if record.declaration is not none { are_mismatches_of(result, record) }
+
   landing = record.declaration else return []
   var found = List<Mismatch>()
   for species, balance in record.balances {
+    invariant every each in found {
+      each.caught == record.caught(each.species) and each.declared == record.landed(each.species)
+    }
+
+    invariant every other: Species {
+      found.count(each => each.species == other)
+        == if not _rest.has(other) and record.caught(other) != record.landed(other) { 1 } else { 0 }
+    }
+
     if balance == 0 { continue }
     declared =
       landing.landed.filter(entry => entry.species == species).sum(entry => entry.kilograms)
+    prove declared == record.landed(species)
     found.push(Mismatch { species, caught: declared + balance, declared })
   }
 

@@ -23,6 +23,7 @@ pub type Trip {
   pub readonly released_to: Name? = none,
 }
   claim @hauls.size <= records.max_hauls
+  claim @hauls.is_empty() or @has_begun(@hauls.size)
   claim every species: Species {
     balance_of(@balances, species) == @caught(species) - @landed(species)
   }
@@ -32,9 +33,14 @@ spec fn balance_of(balances: Map<Species, Int>, species: Species) -> Int {
   balances.get(species) else 0
 }
 
-spec fn Trip.caught(self, species: Species) -> Int { @hauls.sum(each => each.weight(species)) }
+// Whether any part of the haul has arrived.
+pub spec fn Trip.has_begun(self, number: Int) -> Bool {
+  @hauls.get(number - 1) is some(each) and each.parts.size > 0
+}
 
-spec fn Trip.landed(self, species: Species) -> Int {
+pub spec fn Trip.caught(self, species: Species) -> Int { @hauls.sum(each => each.weight(species)) }
+
+pub spec fn Trip.landed(self, species: Species) -> Int {
   if @declaration is some(declared) { weight_of(declared.landed, species) } else { 0 }
 }
 
@@ -129,7 +135,11 @@ pub fn Trip.new() -> Trip { Trip {} }
 
 pub fn Trip.stage(self) -> Stage {
   claim (result is :ready) == (@released_to is none and @is_fit_for_release())
-  claim (result is :released(_)) == (@released_to is not none)
+  claim if result is :released(validator) {
+    @released_to == validator
+  } else {
+    @released_to is none
+  }
 
   if @released_to is some(validator) { return :released(validator) }
   if @is_complete() { :ready } else { :held }
