@@ -1,7 +1,9 @@
 // What validators are told about a trip, such as what's holding it back.
 import ./gate { Gate }
 import ./haul { Haul }
-import ./records { Fragment, HaulNumber, Message, Name, PartNumber, Species, TripId }
+import ./records {
+  Fragment, HaulNumber, Message, Name, PartNumber, Species, TripId, comes_after, is_ascending,
+}
 import ./trip { HaulLog, Stage, Trip }
 
 const max_trips_per_page = 100
@@ -113,6 +115,45 @@ pub spec fn Report.describes(self, id: TripId, record: Trip, validator: Name) ->
     and if @log is some(log) { log.is_sound() and log.is_log_of(record) } else { true }
 }
 
+// The page has the statuses of the first of these trips, and is only empty if there are none.
+pub spec fn is_page_of(page: [Status], state: Gate, ids: [TripId]) -> Bool {
+  min(ids.size, 1) <= page.size <= ids.size and every index, entry in page {
+    entry.id == ids[index] and entry.describes(state.record(entry.id))
+  }
+}
+
+// The page has the first of the held trips that come after that one, with none skipped, and is only
+// empty if there are none. If a vessel is given, only its trips count.
+pub spec fn is_held_page(page: [Status], state: Gate, vessel: Name?, after: TripId?) -> Bool {
+  is_ascending(page.map(entry => entry.id))
+    and every entry in page {
+      is_due(state, entry.id, vessel, after) and entry.describes(state.record(entry.id))
+    }
+    and every id: TripId {
+      if is_due(state, id, vessel, after) {
+        page.last() is some(last) and (id > last.id or any entry in page { entry.id == id })
+      }
+    }
+}
+
+spec fn is_due(state: Gate, id: TripId, vessel: Name?, after: TripId?) -> Bool {
+  state.is_held(id) and comes_after(id, after) and (vessel is none or vessel == id.vessel)
+}
+
+pub spec fn is_vessel_page(page: [Status], state: Gate, vessel: Name, after: Name?) -> Bool {
+  is_held_page(
+    page,
+    state,
+    vessel,
+    if after is some(trip) { TripId { vessel, trip } } else { none },
+  )
+}
+
+pub spec fn is_released_page(page: [Status], state: Gate, validator: Name, skipped: Int) -> Bool {
+  ids = state.given_to(validator)
+  is_page_of(page, state, if 0 <= skipped < ids.size { ids[skipped..] } else { [] })
+}
+
 // ## Queries
 
 pub fn report(state: Gate, id: TripId, validator: Name) -> Report? {
@@ -129,16 +170,23 @@ pub fn report(state: Gate, id: TripId, validator: Name) -> Report? {
 
 // Returns the next page of the trips that are held back. It's only empty if there are no more.
 pub fn held_page(state: Gate, after: TripId?) -> List<Status> {
+  claim is_held_page(result, state, none, after)
+
   first_page(state, state.held_trips_after(after, max_trips_per_page))
 }
 
 // The same, for just one vessel's trips.
 pub fn vessel_page(state: Gate, vessel: Name, after: Name?) -> List<Status> {
+  claim is_vessel_page(result, state, vessel, after)
+
   first_page(state, state.held_trips_of(vessel)
     .filter(id => if after is some(last) { id.trip > last } else { true }))
 }
 
 fn first_page(state: Gate, ids: [TripId]) -> List<Status> {
+  proved require every id in ids { state.trip(id) is not none }
+  claim is_page_of(result, state, ids)
+
   var page = List<Status>(), details = 0
   for id in ids.first_items(max_trips_per_page) {
     entry = status_of(id, state.trip(id) else panic("a listed trip exists"))
@@ -152,6 +200,8 @@ fn first_page(state: Gate, ids: [TripId]) -> List<Status> {
 
 // Returns a page of the trips that a validator has been given, leaving out the first `skipped`.
 pub fn released_page(state: Gate, validator: Name, skipped: Size) -> List<Status> {
+  claim is_released_page(result, state, validator, skipped)
+
   ids = state.trips_released_to(validator)
   if skipped >= ids.size { return [] }
   first_page(state, ids[skipped..])
