@@ -26,6 +26,12 @@ pub shared port Engine = state_machine.Machine<Gate, Command, Query, Answer, Ref
 
 // A command that's refused here never reaches the disk.
 fn precheck(state: Gate, command: Command) {
+  claim fails == match command {
+    :receive(id, _) =>
+      state.trip(id) is none and state.held_trips_of(id.vessel).size >= gate.max_held_per_vessel
+    :release_next(_) => not state.has_any_ready()
+  }
+
   match command {
     :receive(id, _) => if not state.has_room_for(id) { fail Refusal.too_many_trips }
     :release_next(_) => if not state.has_ready_trip() { fail Refusal.none_ready }
@@ -33,6 +39,24 @@ fn precheck(state: Gate, command: Command) {
 }
 
 fn execute(edit state: Gate, command: Command) -> Answer {
+  claim fails == (command is :release_next(_) and not (old state).has_any_ready())
+  claim if fails { identical(state, old state) }
+
+  claim if succeeds and command is :receive(id, message) {
+    state.has_received(old state, id, message)
+      and result is :received(receipt, has_ready_trip)
+      and receipt == (old state).record(id).receipt_for(message)
+      and has_ready_trip == state.has_any_ready()
+  }
+
+  claim if succeeds and command is :release_next(validator) {
+    state.has_released(old state, validator)
+      and result is :released(given)
+      and (old state).queue().first() is some(id)
+      and given.describes(id, state.record(id), validator)
+      and given.log is not none
+  }
+
   match command {
     :receive(id, message) => {
       receipt = state.receive(id, message)
@@ -46,6 +70,16 @@ fn execute(edit state: Gate, command: Command) -> Answer {
 }
 
 fn look_up(state: Gate, query: Query) -> Finding {
+  claim match query {
+    :report(id, validator) =>
+      result is :report(found) and status.is_report_on(found, state, id, validator)
+    :held(after) => result is :statuses(trips) and status.is_held_page(trips, state, none, after)
+    :held_by(vessel, after) =>
+      result is :statuses(trips) and status.is_vessel_page(trips, state, vessel, after)
+    :released(validator, skipped) =>
+      result is :statuses(trips) and status.is_released_page(trips, state, validator, skipped)
+  }
+
   match query {
     :report(id, validator) => :report(status.report(state, id, validator))
     :held(after) => :statuses(status.held_page(state, after))
@@ -58,6 +92,9 @@ fn look_up(state: Gate, query: Query) -> Finding {
 fn may_grow(command: Command) -> Bool { command is :receive(_, _) }
 
 fn changed_keys(answer: Answer) -> List<Text> {
+  // Otherwise a validator could go on waiting while a trip is ready.
+  claim if answer is :received(_, has_ready_trip) and has_ready_trip { result.has(ready_key) }
+
   if answer is :received(_, true) { [ready_key] } else { [] }
 }
 

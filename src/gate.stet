@@ -5,7 +5,7 @@ import server/state_machine
 import ./records { Message, Name, Receipt, TripId, comes_after, is_ascending }
 import ./trip { Trip }
 
-const max_held_per_vessel = 1000
+pub const max_held_per_vessel = 1000
 
 pub type Gate {
   trips: Map<TripId, Trip> = Map(),
@@ -33,8 +33,14 @@ pub type Gate {
     every id, earlier in old @trips { @trips.get(id) is some(record) and record.follows(earlier) }
   }
 
+// ## Terms for the claims
+
 spec fn Gate.is_ready(self, id: TripId) -> Bool {
   @trips.get(id) is some(record) and record.released_to is none and record.is_fit_for_release()
+}
+
+pub spec fn Gate.has_any_ready(self) -> Bool {
+  any id: TripId { @is_ready(id) }
 }
 
 pub spec fn Gate.is_held(self, id: TripId) -> Bool {
@@ -46,11 +52,51 @@ pub spec fn Gate.record(self, id: TripId) -> Trip { @trips.get(id) else Trip.new
 
 pub spec fn Gate.given_to(self, validator: Name) -> [TripId] { @released.get(validator) else [] }
 
+pub spec fn Gate.queue(self) -> [TripId] { @ready.into_list() }
+
+spec fn Gate.keeps_other_trips(self, earlier: Gate, id: TripId) -> Bool {
+  every other: TripId {
+    other == id or identical(@trips.get(other), earlier.trips.get(other))
+  }
+}
+
+// This is the earlier gate, after the message. If that makes the trip ready, it joins the back of
+// the queue, and the others keep their order.
+pub spec fn Gate.has_received(self, earlier: Gate, id: TripId, message: Message) -> Bool {
+  @trips.get(id) is some(record)
+    and record.has_received(earlier.record(id), message)
+    and @keeps_other_trips(earlier, id)
+    and identical(@released, earlier.released)
+    and @queue()
+      == if not @is_ready(id) {
+        earlier.queue().filter(each => each != id)
+      } else if earlier.is_ready(id) {
+        earlier.queue()
+      } else {
+        earlier.queue() + [id]
+      }
+}
+
+// This is the earlier gate, after the first trip in its queue was released. That trip goes at the
+// end of its validator's list, so a count of those that they've already seen stays good.
+pub spec fn Gate.has_released(self, earlier: Gate, validator: Name) -> Bool {
+  earlier.queue().first() is some(id)
+    and earlier.is_ready(id)
+    and earlier.queue() == [id] + @queue()
+    and @record(id).is_release_of(earlier.record(id), validator)
+    and @keeps_other_trips(earlier, id)
+    and every other: Name {
+      @given_to(other) == earlier.given_to(other) + if other == validator { [id] } else { [] }
+    }
+}
+
+// ## Changes and queries
+
 pub fn Gate.new() -> Gate { Gate {} }
 
 pub fn Gate.receive(edit self, id: TripId, message: Message) -> Receipt {
   claim result == (old self).record(id).receipt_for(message)
-  claim @trips[id].has_received((old self).record(id), message)
+  claim @has_received(old self, id, message)
 
   // Whatever had arrived is kept, and a message that disagrees with it is a conflict.
   claim if (old @trips).get(id) is some(earlier) {
@@ -58,23 +104,6 @@ pub fn Gate.receive(edit self, id: TripId, message: Message) -> Receipt {
       if earlier.holds(other) { @trips[id].holds(other) }
     }
   }
-
-  // A trip that becomes ready joins the back of the queue, and the others keep their order.
-  spec queue = (old @ready).into_list()
-  claim @ready.into_list()
-    == if not @is_ready(id) {
-      queue.filter(each => each != id)
-    } else if (old self).is_ready(id) {
-      queue
-    } else {
-      queue + [id]
-    }
-
-  claim every other: TripId {
-    other == id or identical(@trips.get(other), (old @trips).get(other))
-  }
-
-  claim identical(@released, old @released)
 
   edit record = @trips.get_or_insert(id, Trip.new())
   was_ready = record.stage() is :ready
@@ -94,30 +123,17 @@ pub fn Gate.receive(edit self, id: TripId, message: Message) -> Receipt {
   receipt
 }
 
-pub fn Gate.has_ready_trip(self) -> Bool { not @ready.is_empty() }
+pub fn Gate.has_ready_trip(self) -> Bool {
+  claim result == @has_any_ready()
+
+  not @ready.is_empty()
+}
 
 // Releases the trip that has been ready for longest.
 pub fn Gate.release_next(edit self, validator: Name) -> TripId? {
-  claim result == old @ready.first()
-  claim if result is some(id) { (old @ready).into_list() == [id] + @ready.into_list() }
-  claim if result is none {
-    every id: TripId { not (old self).is_ready(id) }
-  }
-
-  claim if result is some(id) {
-    (old self).is_ready(id) and @trips[id].is_release_of((old @trips)[id], validator)
-  }
-
-  claim every other: TripId {
-    result == other or identical(@trips.get(other), (old @trips).get(other))
-  }
-
-  // The trip goes at the end of that validator's list, so a count of those already seen stays good.
-  claim every other: Name {
-    @given_to(other)
-      == (old self).given_to(other)
-        + if other == validator and result is some(id) { [id] } else { [] }
-  }
+  claim result == (old self).queue().first()
+  claim (result is not none) == (old self).has_any_ready()
+  claim if result is none { identical(self, old self) } else { @has_released(old self, validator) }
 
   id = try @ready.pop_front()
   @trips[id].release(validator)

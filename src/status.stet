@@ -115,6 +115,15 @@ pub spec fn Report.describes(self, id: TripId, record: Trip, validator: Name) ->
     and if @log is some(log) { log.is_sound() and log.is_log_of(record) } else { true }
 }
 
+// There's a report for every trip that has begun, and for no other.
+pub spec fn is_report_on(found: Report?, state: Gate, id: TripId, validator: Name) -> Bool {
+  if state.trip(id) is some(record) {
+    found is some(given) and given.describes(id, record, validator)
+  } else {
+    found is none
+  }
+}
+
 // The page has the statuses of the first of these trips, and is only empty if there are none.
 pub spec fn is_page_of(page: [Status], state: Gate, ids: [TripId]) -> Bool {
   min(ids.size, 1) <= page.size <= ids.size and every index, entry in page {
@@ -157,8 +166,7 @@ pub spec fn is_released_page(page: [Status], state: Gate, validator: Name, skipp
 // ## Queries
 
 pub fn report(state: Gate, id: TripId, validator: Name) -> Report? {
-  claim (result is not none) == (state.trip(id) is not none)
-  claim if result is some(found) { found.describes(id, state.record(id), validator) }
+  claim is_report_on(result, state, id, validator)
 
   record = try state.trip(id)
   Report {
