@@ -8,6 +8,17 @@ import ./requests { max_line_size }
 import ./waiting
 
 pub fn serve(edit connection: listener.Connection, validator: Name) {
+  // A validator only acts in their own name, and adds to no trip.
+  claim before engine.release_next(name) { name == validator }
+  claim before engine.report(_, name) { name == validator }
+  claim before engine.released_page(name, _) { name == validator }
+  claim never uses engine.Engine except [
+    engine.release_next,
+    engine.report,
+    engine.released_page,
+    engine.held_page,
+  ]
+
   loop {
     connection.mark_idle()
     line = connection.read_line(max_line_size)

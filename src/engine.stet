@@ -120,14 +120,21 @@ pub fn run(folder: Path, serve: concurrent fn() fails error.Error) {
 
 // Returns none if the message would start a trip, and its vessel has reached the quota.
 pub fn receive(id: TripId, message: Message) -> Receipt? {
-  answer = state_machine.execute(Engine, :receive(id, message)) catch Refusal(_) { return none }
+  claim before submit(command) { command == Command.receive(id, message) }
+  claim if succeeds and result is some(receipt) {
+    any submit(_) returned :received(answered, _) { answered == receipt }
+  }
+
+  answer = submit(:receive(id, message)) catch Refusal(_) { return none }
   :received(receipt, _) = answer else wrong_answer()
   receipt
 }
 
 // Returns none if no trip is ready.
 pub fn release_next(validator: Name) -> Report? {
-  answer = state_machine.execute(Engine, :release_next(validator)) catch Refusal(_) { return none }
+  claim before submit(command) { command == Command.release_next(validator) }
+
+  answer = submit(:release_next(validator)) catch Refusal(_) { return none }
   :released(trip) = answer else wrong_answer()
   trip
 }
@@ -136,20 +143,32 @@ pub fn release_next(validator: Name) -> Report? {
 pub fn wait_for_ready_trip() -> Bool { state_machine.on_change(ready_key).wait() is :woke }
 
 pub fn report(id: TripId, validator: Name) -> Report? {
-  :report(found) = state_machine.look_up(Engine, :report(id, validator)) else wrong_answer()
+  claim before ask(query) { query == Query.report(id, validator) }
+
+  :report(found) = ask(:report(id, validator)) else wrong_answer()
   found
 }
 
 pub fn held_page(after: TripId?) -> List<Status> { page(:held(after)) }
-pub fn vessel_page(vessel: Name, after: Name?) -> List<Status> { page(:held_by(vessel, after)) }
+
+pub fn vessel_page(vessel: Name, after: Name?) -> List<Status> {
+  claim before ask(query) { query == Query.held_by(vessel, after) }
+
+  page(:held_by(vessel, after))
+}
 
 pub fn released_page(validator: Name, skipped: Size) -> List<Status> {
+  claim before ask(query) { query == Query.released(validator, skipped) }
+
   page(:released(validator, skipped))
 }
 
 fn page(query: Query) -> List<Status> {
-  :statuses(found) = state_machine.look_up(Engine, query) else wrong_answer()
+  :statuses(found) = ask(query) else wrong_answer()
   found
 }
+
+fn submit(take command: Command) -> Answer { state_machine.execute(Engine, command) }
+fn ask(take query: Query) -> Finding { state_machine.look_up(Engine, query) }
 
 fn wrong_answer() -> never { panic("each kind of call has its own kind of answer") }

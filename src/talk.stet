@@ -4,6 +4,7 @@ import tasks
 import server/listener
 import ./accounts { Accounts }
 import ./desks
+import ./engine
 import ./replies
 import ./requests { max_line_size }
 import ./vessels
@@ -20,6 +21,21 @@ pub fn handle_connection(
   known: Accounts,
   resend_every: Duration,
 ) {
+  // The engine is only reached in the role and the name that the client signed in with.
+  claim before vessels.serve(_, vessel, _) {
+    any Accounts.sign_in(_, _, role, _) returned :valid(owner) {
+      role is :vessel and owner == vessel
+    }
+  }
+
+  claim before desks.serve(_, validator) {
+    any Accounts.sign_in(_, _, role, _) returned :valid(owner) {
+      role is :validator and owner == validator
+    }
+  }
+
+  claim never uses engine.Engine except [vessels.serve, desks.serve]
+
   connection.mark_idle()
   line = connection.read_line(max_line_size)
   sign_in = requests.parse_sign_in(line) else return connection.send(replies.bad_request)

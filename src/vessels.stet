@@ -11,6 +11,11 @@ const never_woken = tasks.Notify.new()
 // Asks for the gaps at once, and then at intervals. It doesn't ask as soon as one opens, since a
 // fragment that's only late would then cross the link twice.
 pub fn serve(edit connection: listener.Connection, vessel: Name, resend_every: Duration) {
+  // A vessel only adds to its own trips, and only asks the engine about those.
+  claim before engine.receive(id, _) { id.vessel == vessel }
+  claim before engine.vessel_page(owner, _) { owner == vessel }
+  claim never uses engine.Engine except [engine.receive, engine.vessel_page]
+
   var next_round = Clock.monotonic()
   loop {
     if Clock.monotonic() >= next_round {
