@@ -1,4 +1,6 @@
 // Runs commands on the Gate one at a time, and has each on disk before it's answered.
+part proofs/privacy
+
 import bytes { Bytes }
 import error
 import server/state_machine

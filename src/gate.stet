@@ -54,6 +54,13 @@ pub spec fn Gate.given_to(self, validator: Name) -> [TripId] { @released.get(val
 
 pub spec fn Gate.queue(self) -> [TripId] { @ready.into_list() }
 
+// The two gates have the same trips of this vessel. Anything else may differ.
+pub spec fn Gate.agrees_with(self, other: Gate, vessel: Name) -> Bool {
+  every id: TripId {
+    if id.vessel == vessel { identical(@trips.get(id), other.trips.get(id)) }
+  }
+}
+
 spec fn Gate.keeps_other_trips(self, earlier: Gate, id: TripId) -> Bool {
   every other: TripId {
     other == id or identical(@trips.get(other), earlier.trips.get(other))

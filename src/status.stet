@@ -1,4 +1,6 @@
 // What validators are told about a trip, such as what's holding it back.
+part proofs/pages
+
 import ./gate { Gate }
 import ./haul { Haul }
 import ./records {
@@ -163,6 +165,10 @@ pub spec fn is_released_page(page: [Status], state: Gate, validator: Name, skipp
   is_page_of(page, state, if 0 <= skipped < ids.size { ids[skipped..] } else { [] })
 }
 
+spec fn details_in(page: [Status]) -> Int {
+  page.sum(entry => entry.gaps.size + entry.surplus.size + entry.mismatches.size)
+}
+
 // ## Queries
 
 pub fn report(state: Gate, id: TripId, validator: Name) -> Report? {
@@ -194,6 +200,16 @@ pub fn vessel_page(state: Gate, vessel: Name, after: Name?) -> List<Status> {
 fn first_page(state: Gate, ids: [TripId]) -> List<Status> {
   proved require every id in ids { state.trip(id) is not none }
   claim is_page_of(result, state, ids)
+  claim every entry in result {
+    record = state.record(entry.id)
+    status_of(entry.id, record) returns _ and entry == status_of(entry.id, record)
+  }
+
+  // The page ends as soon as it reaches one of its limits.
+  claim result.size <= max_trips_per_page
+  claim every count in 0..result.size { details_in(result[..count]) < max_details_per_page }
+  claim result.size == min(ids.size, max_trips_per_page)
+    or details_in(result) >= max_details_per_page
 
   var page = List<Status>(), details = 0
   for id in ids.first_items(max_trips_per_page) {

@@ -1,0 +1,39 @@
+// Lemmas for privacy.stet, which say that a vessel's page only depends on that vessel's trips.
+part of status
+
+pub proof fn same_held_trips(a: Gate, b: Gate, vessel: Name) {
+  require a.agrees_with(b, vessel)
+  claim if a.held_trips_of(vessel) returns ours and b.held_trips_of(vessel) returns theirs {
+    ours == theirs
+  }
+
+  if a.held_trips_of(vessel) returns ours and b.held_trips_of(vessel) returns theirs {
+    same_members_sorted(ours, theirs, (x, y) => x < y)
+  }
+}
+
+proof fn same_first_page(a: Gate, b: Gate, ids: [TripId]) {
+  require every id in ids { a.trip(id) is not none and identical(a.trip(id), b.trip(id)) }
+  claim if first_page(a, ids) returns ours and first_page(b, ids) returns theirs { ours == theirs }
+
+  if first_page(a, ids) returns ours and first_page(b, ids) returns theirs {
+    shorter = min(ours.size, theirs.size)
+    prove every i in 0..shorter { ours[i] == theirs[i] }
+    prove ours[..shorter] == theirs[..shorter]
+    prove details_in(ours[..shorter]) == details_in(theirs[..shorter])
+    prove ours.size == theirs.size
+  }
+}
+
+pub proof fn same_vessel_page(a: Gate, b: Gate, vessel: Name, after: Name?) {
+  require a.agrees_with(b, vessel)
+  claim if vessel_page(a, vessel, after) returns ours
+      and vessel_page(b, vessel, after) returns theirs {
+    ours == theirs
+  }
+
+  same_held_trips(a, b, vessel)
+  if a.held_trips_of(vessel) returns ids {
+    same_first_page(a, b, ids.filter(id => if after is some(last) { id.trip > last } else { true }))
+  }
+}
