@@ -1,8 +1,11 @@
 // All the trips. Nothing here waits or uses a port, so the engine can run it again after a crash.
+part snapshot
+
 import bytes { Bytes }
 import sorted { SortedMap }
 import server/state_machine
-import ./records { Message, Name, Receipt, TripId, comes_after, is_ascending }
+import ./haul { Haul }
+import ./records { Fragment, HaulNumber, Message, Name, Receipt, TripId, comes_after, is_ascending }
 import ./trip { Trip }
 
 pub const max_held_per_vessel = 1000
@@ -165,7 +168,7 @@ pub fn Gate.held_trips_of(self, vessel: Name) -> List<TripId> {
 
   start = TripId { vessel, trip: records.lowest_name }
   entries = @held.iter().at_least(start)
-  spec listed = keys_in(entries)
+  spec listed = keys_in(entries.entries())
   proof entries.is_ascending_when_valid()
   prove is_ascending(listed)
   prove every id in listed { @is_held(id) and id >= start }
@@ -179,7 +182,7 @@ pub fn Gate.held_trips_of(self, vessel: Name) -> List<TripId> {
 
   var ids = List<TripId>()
   for entry in entries {
-    invariant listed == ids + keys_in(_rest)
+    invariant listed == ids + keys_in(_rest.entries())
     invariant every id in ids { id.vessel == vessel }
 
     if entry.key.vessel != vessel { break }
@@ -202,7 +205,7 @@ pub fn Gate.held_trips_after(self, after: TripId?, count: Size) -> List<TripId> 
   }
 
   entries = if after is some(start) { @held.iter().greater_than(start) } else { @held.iter() }
-  spec waiting = keys_in(entries)
+  spec waiting = keys_in(entries.entries())
   proof entries.is_ascending_when_valid()
   prove is_ascending(waiting)
   prove every id in waiting { @is_held(id) and comes_after(id, after) }
@@ -212,7 +215,7 @@ pub fn Gate.held_trips_after(self, after: TripId?, count: Size) -> List<TripId> 
 
   var ids = List<TripId>()
   for entry in entries {
-    invariant waiting == ids + keys_in(_rest) and ids.size <= count
+    invariant waiting == ids + keys_in(_rest.entries()) and ids.size <= count
 
     if ids.size == count { break }
     ids.push(entry.key)
@@ -221,45 +224,6 @@ pub fn Gate.held_trips_after(self, after: TripId?, count: Size) -> List<TripId> 
   ids
 }
 
-spec fn keys_in(entries: sorted.Iter<TripId, ()>) -> [TripId] {
-  entries.entries().map(entry => entry.key)
-}
+spec fn keys_in(entries: [sorted.Entry<TripId, ()>]) -> [TripId] { entries.map(entry => entry.key) }
 
 pub fn Gate.trip(self, id: TripId) -> read Trip? { @trips.get(id) }
-
-// ## Snapshots
-
-// A snapshot is the shortest series of events that builds the same Gate, so loading one goes
-// through the same rules as running does.
-pub type Row = received(TripId, Message) | released(validator: Name)
-pub Row is Bytes
-
-pub Gate is state_machine.InRows {
-  Row = Row
-
-  // Released trips come first, so that each is alone in the queue when it's released again.
-  fn each_row(self, save: fn(take Row)) {
-    for _, ids in @released {
-      for id in ids { save_trip(id, @trips[id], save) }
-    }
-
-    for id in @ready { save_trip(id, @trips[id], save) }
-    for id, record in @trips {
-      if record.stage() is :held { save_trip(id, record, save) }
-    }
-  }
-
-  fn restore(edit self, row: Row) {
-    match row {
-      :received(id, message) => _ = @receive(id, message)
-      :released(validator) => _ = @release_next(validator) else panic("a released trip is complete")
-    }
-  }
-}
-
-// The conflicts come last, so that each meets whatever it disagreed with.
-fn save_trip(id: TripId, record: Trip, save: fn(take Row)) {
-  record.each_stored_message(message => save(:received(id, message)))
-  if record.released_to is some(validator) { save(:released(validator)) }
-  for message in record.conflicts { save(:received(id, message)) }
-}

@@ -231,22 +231,3 @@ pub fn Trip.log_for(self, validator: Name) -> HaulLog? {
 
   HaulLog { hauls: logged, declaration: @declaration else panic("a released trip was declared") }
 }
-
-// ## Snapshots
-
-// Passes on each message that was stored, with the declaration last.
-pub fn Trip.each_stored_message(self, visit: fn(take Message)) {
-  for haul_index, each in @hauls {
-    for part_index, part in each.parts {
-      catches = part else continue
-      visit(:fragment(Fragment {
-        haul: haul_index + 1,
-        part: part_index + 1,
-        part_count: each.parts.size,
-        catches,
-      }))
-    }
-  }
-
-  if @declaration is some(declared) { visit(:declaration(declared)) }
-}
