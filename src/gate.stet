@@ -1,5 +1,5 @@
 // All the trips. Nothing here waits or uses a port, so the engine can run it again after a crash.
-part snapshot
+part snapshot, proofs/reload, proofs/trip_reload
 
 import bytes { Bytes }
 import sorted { SortedMap }
@@ -16,6 +16,8 @@ pub type Gate {
   ready: Deque<TripId> = Deque(),             // in the order that they became ready
   released: Map<Name, List<TripId>> = Map(),  // for each validator, in the order of release
 }
+  // Something has arrived of every trip.
+  claim every _, record in @trips { record.hauls.size > 0 or record.declaration is not none }
   // Each trip that's fit for release and hasn't had it is in the queue once, and no other is.
   claim every id: TripId {
     @ready.count(each => each == id) == if @is_ready(id) { 1 } else { 0 }

@@ -7,9 +7,11 @@ pub Row is Bytes
 
 // ## The rows that a snapshot has
 
+spec fn Gate.rows(self) -> [Row] { @rows_of(@snapshot_order()) }
+
 // Released trips come first, so that each is alone in the queue when it's released again.
-spec fn Gate.rows(self) -> [Row] {
-  @rows_of(@released_ids(@released.size) + @queue() + @held_ids())
+spec fn Gate.snapshot_order(self) -> [TripId] {
+  @released_ids(@released.size) + @queue() + @held_ids()
 }
 
 // The trips that were released to the first `count` validators.

@@ -28,6 +28,11 @@ pub type Trip {
     balance_of(@balances, species) == @caught(species) - @landed(species)
   }
   claim if @released_to is not none { @is_fit_for_release() }
+  // Each conflict is kept once, and would still be one if it came again.
+  claim @conflicts.size <= max_conflicts_kept
+  claim every index, message in @conflicts {
+    @receipt_for(message) is :conflicting and not @conflicts[..index].has(message)
+  }
 
 spec fn balance_of(balances: Map<Species, Int>, species: Species) -> Int {
   balances.get(species) else 0
@@ -109,6 +114,14 @@ pub spec fn Trip.has_received(self, earlier: Trip, message: Message) -> Bool {
     and every other: Message {
       @holds(other) == (earlier.holds(other) or (other == message and receipt is :stored))
     }
+}
+
+// The balances are left out, since they follow from the rest.
+pub spec fn Trip.is_same_as(self, other: Trip) -> Bool {
+  @hauls == other.hauls
+    and @declaration == other.declaration
+    and @conflicts == other.conflicts
+    and @released_to == other.released_to
 }
 
 // The trip is the earlier one, and has now been released to the validator.
