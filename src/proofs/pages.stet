@@ -20,8 +20,6 @@ proof fn same_first_page(a: Gate, b: Gate, ids: [TripId]) {
     shorter = min(ours.size, theirs.size)
     prove every i in 0..shorter { ours[i] == theirs[i] }
     prove ours[..shorter] == theirs[..shorter]
-    prove details_in(ours[..shorter]) == details_in(theirs[..shorter])
-    prove ours.size == theirs.size
   }
 }
 

@@ -35,18 +35,12 @@ pub fn load(rows: [Row], saved: Gate) -> Gate {
         and count < trip_rows(order[done], saved.record(order[done])).size
     }
 
-    prove done < order.size
     spec id = order[done]
     spec own_rows = trip_rows(id, saved.record(id))
     proof rows_around(saved, order, done)
     prove saved.trips.has(id) and not order[..done].has(id)
     proof trip_has_a_row(saved.record(id), id)
     prove row == own_rows[count]
-    proof if count == 0 { trip_begins(loaded, saved, order[..done], id) }
-    prove is_loading(loaded, saved, order[..done], id, count)
-    prove if saved.record(id).released_to is not none {
-      every earlier in order[..done] { not saved.is_ready(earlier) }
-    }
 
     proof row_applies(loaded, saved, order[..done], id, count)
 
@@ -55,7 +49,6 @@ pub fn load(rows: [Row], saved: Gate) -> Gate {
     spec count += 1
     prove is_loading(loaded, saved, order[..done], id, count)
     proof if count == own_rows.size { trip_ends(loaded, saved, order[..done], id) }
-    prove order[..done + 1] == order[..done] + [id]
     spec done += if count == own_rows.size { 1 } else { 0 }
     spec count = if count == own_rows.size { 0 } else { count }
   }
@@ -108,13 +101,6 @@ spec fn is_loading(loaded: Gate, saved: Gate, done: [TripId], next: TripId, coun
       loaded.given_to(validator)
         == saved.given_among(done, validator) + loaded.given_among([next], validator)
     }
-}
-
-proof fn trip_begins(loaded: Gate, saved: Gate, done: [TripId], next: TripId) {
-  require has_loaded(loaded, saved, done), not done.has(next), saved.trips.has(next)
-  claim is_loading(loaded, saved, done, next, 0)
-
-  unfold is_loading(loaded, saved, done, next, 0)
 }
 
 proof fn row_applies(before: Gate, saved: Gate, done: [TripId], next: TripId, count: Int) {
@@ -171,9 +157,7 @@ proof fn queue_after_message(
   claim after.queue() == ahead + after.ready_among([next])
 
   prove ahead.filter(each => each != next) == ahead
-  prove before.ready_among([next]).filter(each => each != next) == []
   prove before.queue().filter(each => each != next) == ahead
-  prove after.ready_among([next]) == if after.is_ready(next) { [next] } else { [] }
   prove before.ready_among([next]) == if before.is_ready(next) { [next] } else { [] }
 }
 
@@ -194,8 +178,6 @@ proof fn rows_around(saved: Gate, ids: [TripId], index: Int) {
   claim saved.rows_of(ids[..index + 1])
     == saved.rows_of(ids[..index]) + trip_rows(ids[index], saved.record(ids[index]))
   claim saved.rows_of(ids) == saved.rows_of(ids[..index + 1]) + saved.rows_of(ids[index + 1..])
-
-  prove ids == ids[..index + 1] + ids[index + 1..]
 }
 
 proof fn order_has_each_trip_once(saved: Gate) {
@@ -243,12 +225,6 @@ proof fn held_trips_are_listed(saved: Gate) {
   claim every id: TripId {
     saved.held_ids().count(each => each == id) == if saved.is_held(id) { 1 } else { 0 }
   }
-
-  saved.held.is_ascending_when_valid()
-  prove every id: TripId { saved.held_ids().has(id) == saved.is_held(id) }
-  prove every later in 0..saved.held_ids().size {
-    every earlier in 0..later { saved.held_ids()[earlier] != saved.held_ids()[later] }
-  }
 }
 
 proof fn released_trips_are_listed(saved: Gate) {
@@ -258,7 +234,6 @@ proof fn released_trips_are_listed(saved: Gate) {
   } by {
     released_ids_are_right(saved, saved.released.size)
     if saved.record(id).released_to is some(validator) {
-      prove saved.given_among(released, validator) == saved.given_to(validator)
       prove saved.given_among(released, validator).count(each => each == id)
         == released.count(each => each == id)
     }
@@ -279,7 +254,6 @@ proof fn released_ids_are_right(saved: Gate, count: Int) {
   if count > 0 {
     released_ids_are_right(saved, count - 1)
     last = saved.released.entry_list()[count - 1]
-    prove saved.released_ids(count) == saved.released_ids(count - 1) + last.value
     prove last.value == saved.given_to(last.key)
     prove every id in last.value { saved.record(id).released_to == last.key }
     prove every validator: Name {

@@ -32,9 +32,6 @@ proof fn next_row_applies(before: Trip, saved: Trip, id: TripId, count: Int) {
   stored_messages_are_held(saved)
   if count < stored.size {
     part_agrees(before, saved, stored[count])
-    prove stored[..count + 1] == stored[..count] + [stored[count]]
-    prove before.receipt_for(stored[count]) is not :conflicting
-    prove trip_rows(id, saved)[count] == Row.received(id, stored[count])
   } else {
     same_messages_same_records(before, saved)
     if count > stored.size or saved.released_to is none {
@@ -50,7 +47,6 @@ proof fn all_rows_give_same_trip(loaded: Trip, saved: Trip, id: TripId) {
   require is_part_way(loaded, saved, trip_rows(id, saved).size)
   claim loaded.is_same_as(saved)
 
-  unfold trip_rows(id, saved)
   stored_messages_are_held(saved)
   same_messages_same_records(loaded, saved)
 }
@@ -112,7 +108,6 @@ proof fn same_messages_same_records(a: Trip, b: Trip) {
   if b.declaration is some(declared) { prove b.holds(:declaration(declared)) }
   if a.hauls.size > 0 { haul_is_within(a, b, a.hauls.size) }
   if b.hauls.size > 0 { haul_is_within(b, a, b.hauls.size) }
-  prove a.hauls.size == b.hauls.size
   prove every index in 0..a.hauls.size { a.hauls[index].parts == b.hauls[index].parts } by {
     haul_is_within(a, b, index + 1)
     haul_is_within(b, a, index + 1)
@@ -155,17 +150,4 @@ proof fn haul_is_within(part: Trip, whole: Trip, haul: HaulNumber) {
 proof fn trip_has_a_row(record: Trip, id: TripId) {
   require record.hauls.size > 0 or record.declaration is not none
   claim trip_rows(id, record).size > 0
-
-  unfold trip_rows(id, record)
-  stored_messages_are_held(record)
-  if record.hauls.last() is some(last)
-      and last.parts.find_where(slot => slot is not none) is some(index)
-      and last.parts[index] is some(catches) {
-    prove record.holds(:fragment(Fragment {
-      haul: record.hauls.size,
-      part: index + 1,
-      part_count: last.parts.size,
-      catches,
-    }))
-  }
 }
