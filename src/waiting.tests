@@ -1,5 +1,6 @@
+import tasks
 import server/scenarios { checkpoint, close, send_sigterm, set_disk_fault, wait, write_bytes }
-import ./scenes { receive, release_of, send, sign_in, store, store_trip, with_server }
+import ./scenes { receive, reconnect, release_of, send, sign_in, store, store_trip, with_server }
 
 with scenarios
 
@@ -84,5 +85,120 @@ test "a shutdown ends a wait" {
     send_sigterm()
     expect since.exit_codes() == [0] and checkpoint().at - since.at < 2000
     expect receive("ann") == "OK 0"
+  })
+}
+
+// ## Against a plain line
+
+type Desk = ann | bo | cy
+type Burst = Int where 1 <= it <= 3
+
+type Event =
+  | asks(Desk, is_patient: Bool)
+  | hangs_up(Desk)
+  | trips_arrive(Burst)  // They're sent together, so several may be ready before any is taken.
+
+type Events = List<Event> where it.size <= 14
+
+type PlainLine { waiting: List<Desk> = [], ready: List<Text> = [], trip_count: Int = 0 }
+
+fn PlainLine.act(edit self, event: Event) {
+  match event {
+    :asks(desk, _) if @waiting.has(desk) => {}
+    :asks(desk, is_patient) => {
+      reply = write_bytes(desk.name, if is_patient { "NEXT 3600\n" } else { "NEXT\n" }, 1s).bytes()
+      if not @ready.is_empty() {
+        expect reply == "{release_of(@ready.remove(0), desk.name)}\n"
+      } else if is_patient {
+        expect reply == ""
+        @waiting.push(desk)
+      } else {
+        expect reply == "OK 0\n"
+      }
+    }
+    :hangs_up(desk) => {
+      reconnect(desk.name)
+      @waiting.retain(other => other != desk)
+    }
+    :trips_arrive(count) => {
+      trips = List.filled_by(count, index => "t{@trip_count + index}")
+      for trip in trips { store(["FRAGMENT {trip} 1 1/1 COD=5"]) }
+      expect send("aurora", trips.map(trip => "DECLARE {trip} 1 COD=5").join("\n"))
+        == trips.map(_ => "OK stored").join("\n")
+      @trip_count += count
+      @ready.extend(trips)
+    }
+  }
+}
+
+// Nobody who's waiting is told anything else, or is left waiting while there's a trip.
+fn PlainLine.check_deliveries(edit self) {
+  while not @waiting.is_empty() and not @ready.is_empty() {
+    desk = @waiting.remove(0)
+    expect receive(desk.name, 1s) == release_of(@ready.remove(0), desk.name)
+  }
+
+  for desk in @waiting { expect receive(desk.name, 100ms) == "" }
+}
+
+test "the trip that's been ready longest goes to the validator who's waited longest" (
+  events: Events,
+) {
+  with_server(() => {
+    for name in ["bo", "cy"] { sign_in(name) }
+    var line = PlainLine {}
+    for event in events {
+      line.act(event)
+      line.check_deliveries()
+    }
+  })
+}
+
+test "trips that become ready in one write to the disk go to the validators in order" {
+  with_server(() => {
+    for name in ["borealis", "bo", "cy"] { sign_in(name) }
+    expect send("second link", "VESSEL aurora-0123456789abcdef") == "OK aurora"
+    store(["FRAGMENT t1 1 1/1 COD=5", "FRAGMENT t2 1 1/1 COD=5"])
+    for name in ["cy", "ann", "bo"] { begin(name, "NEXT 600") }
+
+    set_disk_fault(:slow(500ms))
+    begin("borealis", "DECLARE other 1")
+    begin("aurora", "DECLARE t2 1 COD=5")
+    begin("second link", "DECLARE t1 1 COD=5")
+    expect receive("cy", 10s) == release_of("t2", "cy")
+    expect receive("ann", 10s) == release_of("t1", "ann")
+    expect receive("bo") == ""
+  })
+}
+
+test "a validator keeps their place if the trip that woke them is held back again" {
+  with_server(() => {
+    sign_in("bo")
+    expect send("second link", "VESSEL aurora-0123456789abcdef") == "OK aurora"
+    store(["FRAGMENT t1 1 1/1 COD=5"])
+    for name in ["ann", "bo"] { begin(name, "NEXT 600") }
+
+    // The surplus haul races with the release. It's a conflict if it loses.
+    lines = [("aurora", "DECLARE t1 1 COD=5"), ("second link", "FRAGMENT t1 2 1/1")]
+    replies = simulate(only: [], () => tasks.map(lines, ((link, line)) => send(link, line)))
+    store_trip("t2")
+    if replies[1] == "OK stored" {
+      expect receive("ann") == release_of("t2", "ann") and receive("bo") == ""
+    } else {
+      expect replies[1] == "ERR conflict"
+      expect receive("ann") == release_of("t1", "ann") and receive("bo") == release_of("t2", "bo")
+    }
+  })
+}
+
+test "a validator who won't wait can't take the trip of one who has" {
+  with_server(() => {
+    sign_in("bo")
+    store(["FRAGMENT t1 1 1/1 COD=5"])
+    begin("ann", "NEXT 600")
+    set_disk_fault(:slow(500ms))
+    begin("aurora", "DECLARE t1 1 COD=5")
+    expect send("bo", "NEXT") == "OK 0"
+    expect receive("ann", 10s) == release_of("t1", "ann")
   })
 }
