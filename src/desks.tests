@@ -136,3 +136,18 @@ test "whatever fails, a trip ends up with exactly one validator, who can find it
     }
   })
 }
+
+test "MINE finds every release, even if they take several pages" {
+  with_server(() => {
+    trips = List.filled_by(101, i => "t{101 - i}")
+    for trip in trips {
+      store_trip(trip)
+      expect send("ann", "NEXT") == release_of(trip, "ann")
+    }
+
+    lines = trips.map(trip => "\naurora {trip} released ann")
+    expect send("ann", "MINE") == "OK 100{lines[..100].join("")}"
+    expect send("ann", "MINE 100") == "OK 1{lines[100]}"
+    expect send("ann", "MINE 101") == "OK 0"
+  })
+}

@@ -1,0 +1,70 @@
+// What the server has confirmed has to outlast any failure.
+import server/scenarios { send_sigterm, start }
+import ./scenes { reconnect, release_of, send, sign_in, store, store_trip, with_server }
+
+with scenarios
+
+// Leaves trips at every stage, and with every kind of record and conflict.
+fn fill_gate() {
+  sign_in("bo")
+  for trip in ["r3", "r2", "r1", "q2", "q1", "surplus"] { store_trip(trip) }
+  for name in ["bo", "ann", "bo"] { _ = send(name, "NEXT") }
+  store(["FRAGMENT surplus 3 1/2", "FRAGMENT gaps 2 2/3 HAD=4"])
+  for line in ["FRAGMENT r1 2 1/1", "DECLARE r1 1 COD=6", "FRAGMENT gaps 2 1/2"] {
+    expect send("aurora", line) == "ERR conflict"
+  }
+}
+
+fn expect_filled_gate() {
+  for name in ["ann", "bo"] { reconnect(name) }
+  expect send("ann", "HELD") == """
+    OK 2
+    aurora gaps held missing 1 2:1,3 declaration conflicts 1
+    aurora surplus held surplus 3
+    """
+  expect send("ann", "MINE") == "OK 1\naurora r2 released ann"
+  expect send("bo", "MINE") == "OK 2\naurora r3 released bo\naurora r1 released bo conflicts 2"
+  expect send("bo", "SHOW aurora r1") == """
+    OK 5
+    aurora r1 released bo conflicts 2
+    haul 1 COD=5
+    landed COD=5
+    conflict fragment 2 1/1
+    conflict declaration 1 COD=6
+    """
+  for trip in ["q2", "q1"] { expect send("ann", "NEXT") == release_of(trip, "ann") }
+  expect send("ann", "NEXT") == "OK 0"
+}
+
+test "nothing is lost or released again, whatever fails while a snapshot is saved and loaded" {
+  with_server(() => {
+    fill_gate()
+    simulate(() => {
+      send_sigterm()
+      start([])
+    })
+
+    expect_filled_gate()
+  })
+}
+
+test "a line that's confirmed is kept, and one that's refused for now isn't, whatever fails" {
+  with_server(() => {
+    lines = ["FRAGMENT t1 1 1/2 COD=2", "DECLARE t1 1 COD=5", "FRAGMENT t1 1 2/2 COD=3"]
+    replies = simulate(() => lines.map(line => send("aurora", line)))
+
+    scenarios.power_loss()
+    start([])
+    for name in ["aurora", "ann"] { reconnect(name) }
+    for index, line in lines {
+      retry = send("aurora", line)
+      match replies[index] {
+        "OK stored" => expect retry == "OK repeated"
+        "ERR later" => expect retry == "OK stored"
+        else => expect retry is "OK stored" | "OK repeated"
+      }
+    }
+
+    expect send("ann", "NEXT") == "OK 3\naurora t1 released ann\nhaul 1 COD=2 COD=3\nlanded COD=5"
+  })
+}
