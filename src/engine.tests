@@ -1,5 +1,5 @@
 // What the server has confirmed has to outlast any failure.
-import server/scenarios { send_sigterm, start }
+import server/scenarios { kill, power_loss, send_sigterm, set_disk_fault, start, write_bytes }
 import ./scenes { reconnect, release_of, send, sign_in, store, store_trip, with_server }
 
 with scenarios
@@ -53,7 +53,7 @@ test "a line that's confirmed is kept, and one that's refused for now isn't, wha
     lines = ["FRAGMENT t1 1 1/2 COD=2", "DECLARE t1 1 COD=5", "FRAGMENT t1 1 2/2 COD=3"]
     replies = simulate(() => lines.map(line => send("aurora", line)))
 
-    scenarios.power_loss()
+    power_loss()
     start([])
     for name in ["aurora", "ann"] { reconnect(name) }
     for index, line in lines {
@@ -67,4 +67,42 @@ test "a line that's confirmed is kept, and one that's refused for now isn't, wha
 
     expect send("ann", "NEXT") == "OK 3\naurora t1 released ann\nhaul 1 COD=2 COD=3\nlanded COD=5"
   })
+}
+
+test "a validator isn't shown a release that a power failure could still undo" {
+  with_server(() => {
+    expect send("second desk", "VALIDATOR ann-0123456789abcdef") == "OK ann"
+    store_trip("t1")
+    set_disk_fault(:slow(2s))
+    expect write_bytes("ann", "NEXT\n", 50ms).bytes() == ""
+    expect write_bytes("second desk", "{each("MINE", "SHOW aurora t1")}\n", 500ms).bytes() == ""
+
+    power_loss()
+    set_disk_fault(:ok)
+    start([])
+    sign_in("bo")
+    expect send("bo", "NEXT") == release_of("t1", "bo")
+  })
+}
+
+test "a release whose sync fails is answered as unconfirmed, and MINE says what became of it" {
+  with_server(() => {
+    store_trip("t1")
+    set_disk_fault(:error)
+    expect write_bytes("ann", "NEXT\n", 1m).bytes() == "ERR unconfirmed\n"
+
+    set_disk_fault(:ok)
+    kill()
+    start([])
+    reconnect("ann")
+    outcome = (send("ann", "MINE"), send("ann", "NEXT"))
+    expect outcome == ("OK 1\naurora t1 released ann", "OK 0")
+      or outcome == ("OK 0", release_of("t1", "ann"))
+  })
+}
+
+test "only new records are refused when memory is short" {
+  declared = records.Declaration { last_haul: 1, landed: [] }
+  expect may_grow(:receive(TripId { vessel: "aurora", trip: "t1" }, :declaration(declared)))
+  expect not may_grow(:release_next("ann"))
 }

@@ -40,3 +40,14 @@ test "the server won't start with a name that isn't one word, or a token that ha
     expect since.exit_codes() == [2]
   })
 }
+
+test "a client has a minute to sign in, and may then be silent for days" {
+  with_server(() => {
+    expect not write_bytes("stranger", "", 59s).is_closed()
+    expect write_bytes("stranger", "", 2s).is_closed()
+
+    wait(scenarios.day * 3)
+    expect send("ann", "HELD") == "OK 0"
+    expect send("aurora", "DECLARE t1 1") == "OK stored"
+  })
+}
