@@ -104,7 +104,11 @@ pub spec fn Gate.has_released(self, earlier: Gate, validator: Name) -> Bool {
 
 // ## Changes and queries
 
-pub fn Gate.new() -> Gate { Gate {} }
+pub fn Gate.new() -> Gate {
+  claim result.trips.is_empty()
+
+  Gate {}
+}
 
 pub fn Gate.receive(edit self, id: TripId, message: Message) -> Receipt {
   claim result == (old self).record(id).receipt_for(message)
@@ -228,4 +232,8 @@ pub fn Gate.held_trips_after(self, after: TripId?, count: Size) -> List<TripId> 
 
 spec fn keys_in(entries: [sorted.Entry<TripId, ()>]) -> [TripId] { entries.map(entry => entry.key) }
 
-pub fn Gate.trip(self, id: TripId) -> read Trip? { @trips.get(id) }
+pub fn Gate.trip(self, id: TripId) -> read Trip? {
+  claim identical(result, @trips.get(id))
+
+  @trips.get(id)
+}

@@ -144,7 +144,12 @@ pub spec fn Trip.follows(self, earlier: Trip) -> Bool {
       or (@released_to == earlier.released_to and @hauls == earlier.hauls))
 }
 
-pub fn Trip.new() -> Trip { Trip {} }
+pub fn Trip.new() -> Trip {
+  claim every message: Message { result.receipt_for(message) is :stored }
+  claim result.conflicts.is_empty()
+
+  Trip {}
+}
 
 pub fn Trip.stage(self) -> Stage {
   claim (result is :ready) == (@released_to is none and @is_fit_for_release())

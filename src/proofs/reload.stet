@@ -2,7 +2,7 @@
 part of gate
 
 // Loads the rows as the engine does. `each_row` claims that these are the rows that it writes.
-pub fn load(rows: [Row], saved: Gate) -> Gate {
+pub fn load(rows: [Row], saved: ProofOnly<Gate>) -> Gate {
   proved require rows == saved.rows()
 
   // It has the same trips, with the same records, conflicts and validators, and the same lists.
