@@ -4,6 +4,7 @@
 - **Can a vessel correct a mistake?** The spec has no corrections, so the first copy of a fragment or a declaration stands. A trip whose totals disagree stays held back for good, and the vessel has to send it again under a new name.
 - **Should a conflict hold a trip back?** The spec only says that it's reported. So a trip that's otherwise complete is released, and its conflicts go to the validator with it.
 - **How does the server know a trip's last haul?** The spec doesn't say, so the declaration gives its number. A haul with a higher number holds the trip back.
+- **Who may see a conflict?** The spec doesn't say, so any validator may, as with a held trip's mismatched totals. A conflicting copy can give away most of a haul, though only one validator can read the trip's log.
 - **When may a released trip be forgotten?** The spec doesn't say, so never. That's also what stops a very late copy of a trip from being released again.
 
 ## Rules that must always hold
@@ -14,6 +15,8 @@
 5. A complete trip isn't kept waiting: trips go out in the order they became ready, to validators in the order they asked.
 6. Nothing that the server has confirmed is lost in a crash or a power failure.
 7. A vessel can only add to its own trips, and only the validator who got a trip can read its haul log.
+8. A held trip always shows why, and the gaps that are shown and asked for are exactly what hasn't arrived.
+9. A validator can always find the trips that were released to them, even if a reply was lost.
 
 ## Other rules
 - A fragment holds whole catches. A haul may have none, and a species that's in several of its parts is added up, but listed once for each part in the log.
@@ -21,6 +24,7 @@
 - A fragment conflicts if it gives its haul another number of parts, even for a part that hasn't arrived.
 - A trip has at least one haul, so a declaration of none is refused.
 - A haul above the declared last one holds back even a trip that was ready. After the release, it's a conflict.
+- A vessel isn't told when its trip is released. It can find out by sending such a haul, and so learn a little about the queue, though that holds the trip back if it wasn't.
 - A trip's mismatches are only shown once it has no gaps, and its vessel isn't told about them.
 - A conflict is also written to the server's log, including one after the trip's first 100.
 - The server can't tell a lost declaration from a trip that's still at sea, so it asks for it in both cases.

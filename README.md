@@ -79,16 +79,39 @@ A release is never made again, even if its reply is lost. So after a lost connec
 A trip can have 1,000 hauls of 20 parts. A fragment can list 20 species and a declaration 200, each once and with up to 99,999,999 kg. A name has up to 64 letters, digits, dots, dashes and underscores, and a request has up to 4,096 bytes.
 
 ## What's proved
-These are about the rules in src/haul.stet, src/trip.stet and src/gate.stet, for any messages in any order.
-- A released trip has every haul from one to its declared last, each whole, and no other. For every species, they add up to the declared landing. The log that's built for its validator has those numbers and totals too.
-- No message changes a complete haul, a part that has arrived or a declaration. One that disagrees with those is answered as a conflict, and is kept with the trip unless that already has 100.
-- A trip is released at most once. After that its hauls and its validator never change, and its log is built for that validator alone.
-- Every complete trip that hasn't been released is in the queue, once, and trips leave it for validators in the order they became ready.
+These hold for any messages in any order. They're about the commands and queries that the server runs (src/engine.stet), so they start after a line is parsed, and stop before its reply is written. They cover the calls that return, and don't rule out a panic.
+
+**Releases**
+- A released trip has every haul from one to its declared last, each whole, and no other. For every species, they add up to the declared landing. Its validator's log has each haul's own catches under that haul's number.
+- A trip is released at most once. After that its hauls and its validator never change.
+- Every complete trip that hasn't been released is in the queue, once, and trips leave it in the order they became ready. The rules only refuse a release if none is ready.
+
+**Messages**
+- No message changes a complete haul, a part that has arrived or a declaration, and a trip has nothing that wasn't sent for it.
+- A message is a repeat if the trip already has it. Otherwise it's a conflict if it disagrees with the trip's records or comes after the release, and else it's stored. The rules only refuse one that would start a trip for a vessel that's at its quota.
+- A conflict is kept with the trip for good, unless that already has 100. `NEXT` and `SHOW` give all that are kept.
+
+**Lists and gaps**
+- A trip's gaps are exactly what hasn't arrived, up to its declared last haul, or until then the highest one that's been heard of. So no gap names a part that has arrived.
+- Its surplus hauls are listed exactly, and so are its mismatches once it has no gaps. A held trip always shows one of those three reasons, and no other trip does.
+- The pages of `HELD` have exactly the held trips, in order, and those behind `RESEND` have exactly that vessel's. The pages of `MINE` have exactly that validator's releases, in the order they were made. A page is only empty if there are no more.
+
+**Snapshots** (src/snapshot.stet and src/proofs/reload.stet)
+- Loading a snapshot's rows in order gives the same trips, conflicts, queue, held list and owners, and each validator's list in the same order. The proof stops at the rows: it counts those that are passed to `write`, and takes it that the same ones come back from the disk.
+
+**Privacy** (src/proofs/privacy.stet)
+- A connection only adds to trips, takes one or reads a log in the role and the name that signing in gave it. A vessel's message changes no other vessel's trips.
+- Given a vessel's own trips as they stand, its receipts, its quota and its gaps don't depend on anyone else's. That leaves out timing, a full disk or memory, and when its trips are released, which depends on the queue that all vessels share.
+- Only the validator who got a trip is given its log. What `SHOW` tells any other doesn't depend on the released trip's hauls or landing, though it does have the conflicts.
 
 ## What's only tested
-- Parsing requests, writing replies, signing in, and passing the right names to the rules.
-- The lists of held trips, gaps and mismatches, the resend requests, and `MINE`.
-- That validators are served in the order they asked.
-- That a restart brings everything back, and so that the rules hold across one. The tests simulate crashes, power failures and a failing disk.
+- Parsing requests, writing replies, and checking tokens.
+- That a `RESEND` is sent for each trip that has gaps, at sign-in and at each interval. Also that gaps are in order, with runs of hauls joined.
+- That validators are served in the order they asked, and woken when a trip is ready.
+- That what's confirmed is on disk, that nothing is shown before it is, and that the disk gives back the same rows and commands. The rules only hold across a restart if it does. The tests simulate crashes, power failures and a failing disk, during a snapshot too.
+- The numbers in the limits, and which commands count as needing memory. Really running short of memory was only tried by hand.
 
-The tests also script vessels on a lossy link, compare the server with a plain model, and run the largest trip through the built program.
+The tests also compare every reply with a plain model of two vessels and two validators, script vessels on a lossy link, and run the largest trip through the built program.
+
+## What's checked as it runs
+A name, a species, a weight or a number that's out of range is refused when its line is parsed. Indexes and sums that aren't proved safe are checked too. If such a check failed inside a command, the server would stop, and wouldn't give a wrong answer.
