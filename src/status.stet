@@ -193,8 +193,17 @@ pub fn held_page(state: Gate, after: TripId?) -> List<Status> {
 pub fn vessel_page(state: Gate, vessel: Name, after: Name?) -> List<Status> {
   claim is_vessel_page(result, state, vessel, after)
 
-  first_page(state, state.held_trips_of(vessel)
-    .filter(id => if after is some(last) { id.trip > last } else { true }))
+  ids = state.held_trips_of(vessel)
+    .filter(id => if after is some(last) { id.trip > last } else { true })
+
+  // Without these steps, the proof takes a long search.
+  proof {
+    start: TripId? = if after is some(trip) { TripId { vessel, trip } } else { none }
+    prove is_ascending(ids)
+    prove every id: TripId { ids.has(id) == is_due(state, id, vessel, start) }
+  }
+
+  first_page(state, ids)
 }
 
 fn first_page(state: Gate, ids: [TripId]) -> List<Status> {
