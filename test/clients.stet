@@ -1,0 +1,90 @@
+// What the scripts share: starting the built server, talking to it, and the largest trip.
+import exec
+import net
+import server/listener
+
+const max_reply_line_size = 1 << 20
+
+pub fn start_server(port: net.Port) -> exec.Child {
+  program = Env.get("PROGRAM") else panic("PROGRAM isn't set")
+  command = exec.any_program(program, ["--listen", "127.0.0.1:{port}"])
+  tokens: List<exec.EnvVar> = [
+    exec.EnvVar { name: "VESSELS", value: "aurora:aurora-0123456789abcdef" },
+    exec.EnvVar { name: "VALIDATORS", value: "ann:ann-0123456789abcdef" },
+  ]
+  :started(server) = exec.start(command, exec.Start {
+    output: :pipe,
+    error: :inherit,
+    settings: tokens,
+  }) else panic("the server didn't start")
+
+  if Exec.stream(server, :output)?.next() is none { panic("the server didn't start") }
+  server
+}
+
+pub fn stop_server(server: exec.Child) {
+  if exec.stop(server, :term, 30s) is not :exited(0) { panic("the server didn't stop cleanly") }
+}
+
+pub fn with_client<E>(
+  port: net.Port,
+  role: Str,
+  name: Str,
+  talk: fn(edit listener.Connection) fails E,
+) {
+  socket = net.connect("127.0.0.1", port)
+  var client = listener.wrap_outgoing(socket.id(), 120s)
+  client.send("{role} {name}-0123456789abcdef\n")
+  expect_line(edit client, "OK {name}")
+  talk(edit client)
+}
+
+pub fn read_line(edit client: listener.Connection) -> Text {
+  client.read_line(max_reply_line_size).utf8_lossy()
+}
+
+pub fn expect_line(edit client: listener.Connection, wanted: Str) {
+  line = read_line(edit client)
+  if line != wanted {
+    panic("wanted {wanted.first_bytes(80)}, but got {line.first_bytes(80)}")
+  }
+}
+
+pub fn store(edit vessel: listener.Connection, lines: [Text]) {
+  for line in lines { vessel.send("{line}\n") }
+  for _ in lines { expect_line(edit vessel, "OK stored") }
+}
+
+// ## The largest trip
+// It has 1,000 hauls of 20 parts, each with 20 of the 200 species that are landed.
+
+pub fn catches(first_species: Int, count: Size, kilograms: Int) -> Text {
+  List
+    .filled_by(count, i => {
+      number = first_species + i
+      " A{Char(u8('A' + number / 26))}{Char(u8('A' + number % 26))}={kilograms}"
+    })
+    .join("")
+}
+
+fn catches_of_part(part: Int) -> Text { catches(part % 10 * 20, 20, 49_999) }
+fn landing() -> Text { catches(0, 200, 2000 * 49_999) }
+
+pub fn send_largest_trip(edit vessel: listener.Connection) {
+  store(edit vessel, ["DECLARE large 1000{landing()}"])
+  for haul in [1000] + List.filled_by(999, i => i + 1) {
+    store(
+      edit vessel,
+      List.filled_by(20, i => "FRAGMENT large {haul} {20 - i}/20{catches_of_part(20 - i)}"),
+    )
+  }
+}
+
+pub fn expect_largest_trip(edit desk: listener.Connection, request: Str) {
+  desk.send("{request}\n")
+  expect_line(edit desk, "OK 1002")
+  expect_line(edit desk, "aurora large released ann")
+  whole_haul = List.filled_by(20, i => catches_of_part(i + 1)).join("")
+  for haul in 1..=1000 { expect_line(edit desk, "haul {haul}{whole_haul}") }
+  expect_line(edit desk, "landed{landing()}")
+}
