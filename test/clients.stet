@@ -5,17 +5,19 @@ import server/listener
 
 const max_reply_line_size = 1 << 20
 
-pub fn start_server(port: net.Port) -> exec.Child {
+pub fn start_server(port: net.Port, memory_limit: Setting? = none) -> exec.Child {
   program = Env.get("PROGRAM") else panic("PROGRAM isn't set")
   command = exec.any_program(program, ["--listen", "127.0.0.1:{port}"])
-  tokens: List<exec.EnvVar> = [
+  var variables: List<exec.EnvVar> = [
     exec.EnvVar { name: "VESSELS", value: "aurora:aurora-0123456789abcdef" },
     exec.EnvVar { name: "VALIDATORS", value: "ann:ann-0123456789abcdef" },
   ]
+  if memory_limit is some(value) { variables.push(exec.EnvVar { name: "STET_MEMORY", value }) }
+
   :started(server) = exec.start(command, exec.Start {
     output: :pipe,
     error: :inherit,
-    settings: tokens,
+    settings: variables,
   }) else panic("the server didn't start")
 
   if Exec.stream(server, :output)?.next() is none { panic("the server didn't start") }
