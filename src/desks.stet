@@ -22,21 +22,27 @@ pub fn serve(edit connection: listener.Connection, validator: Name) {
   loop {
     connection.mark_idle()
     line = connection.read_line(max_line_size)
-    reply = answer(edit connection, validator, line) catch error.Error(e) { replies.failure(e) }
-    connection.send(reply)
+    answer(edit connection, validator, line) catch error.Error(e) {
+      connection.send(replies.failure(e))
+    }
+
     connection.flush()  // The next request may wait.
   }
 }
 
-fn answer(edit connection: listener.Connection, validator: Name, line: [u8]) -> Text {
-  request = requests.parse_desk_request(line) else return replies.bad_request
+fn answer(edit connection: listener.Connection, validator: Name, line: [u8]) {
+  request = requests.parse_desk_request(line) else return connection.send(replies.bad_request)
   match request {
     :next(timeout) => {
       released = waiting.next_trip(edit connection, validator, timeout)
-      replies.report(released else return replies.none_ready)
+      trip = released else return connection.send(replies.none_ready)
+      replies.write_report(trip, text => connection.send(text))
     }
-    :held(after) => replies.statuses(engine.held_page(after))
-    :mine(skipped) => replies.statuses(engine.released_page(validator, skipped))
-    :show(id) => replies.report(engine.report(id, validator) else return replies.unknown_trip)
+    :held(after) => connection.send(replies.statuses(engine.held_page(after)))
+    :mine(skipped) => connection.send(replies.statuses(engine.released_page(validator, skipped)))
+    :show(id) => {
+      trip = engine.report(id, validator) else return connection.send(replies.unknown_trip)
+      replies.write_report(trip, text => connection.send(text))
+    }
   }
 }

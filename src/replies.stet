@@ -20,17 +20,25 @@ pub table receipt(outcome: Receipt) -> Str {
   :conflicting => "ERR conflict\n"
 }
 
-pub fn statuses(trips: [Status]) -> Text { listing(trips.map(trip => status_line(trip))) }
+pub fn statuses(trips: [Status]) -> Text {
+  var reply = "OK {trips.size}\n"
+  for trip in trips { reply.add("{status_line(trip)}\n") }
+  reply
+}
 
-pub fn report(trip: Report) -> Text {
-  var lines: List<Text> = [status_line(trip.status)]
+// Goes a line at a time, since there may be no memory for the text of a whole log.
+pub fn write_report<E>(trip: Report, write: fn(Str) fails E) {
+  log_size = if trip.log is some(log) { log.hauls.size + 1 } else { 0 }
+  write("OK {1 + log_size + trip.conflicts.size}\n{status_line(trip.status)}\n")
   if trip.log is some(log) {
-    for haul in log.hauls { lines.push("haul {haul.number}{catch_words(haul.catches)}") }
-    lines.push("landed{catch_words(log.declaration.landed)}")
+    for haul in log.hauls {
+      write("haul {haul.number}{catch_words(haul.record.catches())}\n")
+    }
+
+    write("landed{catch_words(log.declaration.landed)}\n")
   }
 
-  for message in trip.conflicts { lines.push("conflict {describe(message)}") }
-  listing(lines)
+  for message in trip.conflicts { write("conflict {describe(message)}\n") }
 }
 
 pub fn resend_request(trip: Status) -> Text {
@@ -47,12 +55,6 @@ pub fn describe(message: Message) -> Text {
 
 fn catch_words(catches: [Catch]) -> Text {
   catches.map(entry => " {entry.species}={entry.kilograms}").join("")
-}
-
-fn listing(lines: [Text]) -> Text {
-  var reply = "OK {lines.size}\n"
-  for line in lines { reply.add("{line}\n") }
-  reply
 }
 
 fn status_line(trip: Status) -> Text {

@@ -42,7 +42,7 @@ spec fn received_rows(id: TripId, messages: [Message]) -> [Row] {
   messages.map(message => Row.received(id, message))
 }
 
-spec fn fragments_of(hauls: [Haul]) -> [Message] {
+spec fn fragments_of(hauls: [Frozen<Haul>]) -> [Message] {
   last = hauls.last() else return []
   number = HaulNumber.of(hauls.size) else return []
   fragments_of(hauls[..hauls.size - 1]) + first_fragments(last, number, last.parts.size)

@@ -9,7 +9,7 @@ import ./records {
 import ./trip { HaulLog, Stage, Trip }
 
 const max_trips_per_page = 100
-const max_details_per_page = 10_000
+const max_details_per_page = 1000  // so that a page can still be sent when memory is full
 
 pub type Gap =
   | hauls(first: HaulNumber, last: HaulNumber)  // Nothing of these has arrived.

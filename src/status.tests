@@ -118,7 +118,7 @@ test "HELD lists every vessel's trips that aren't ready, in order" {
 }
 
 test "pages are limited in trips and in detail, and together they list each trip once" {
-  (begun_hauls, page_sizes) = each((1, "100 10"), (400, "25 25 25 25 10"))
+  (begun_hauls, page_sizes) = each((1, "100 10"), (40, "25 25 25 25 10"))
   ids = List.filled_by(110, i => TripId { vessel: "aurora", trip: "t{i.zero_pad(3)}" })
   var state = Gate.new()
   for id in ids {

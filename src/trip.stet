@@ -8,13 +8,14 @@ const max_conflicts_kept = 100
 
 pub type Stage = held | ready | released(validator: Name)
 
-// What a validator gets to check.
+// What a validator gets to check. It shares the trip's hauls, since there may be no memory for a
+// copy of them.
 pub data HaulLog { hauls: List<LoggedHaul>, declaration: Declaration }
-pub data LoggedHaul { number: HaulNumber, catches: List<Catch> }
+pub data LoggedHaul { number: HaulNumber, record: Frozen<Haul> }
 
 pub type Trip {
   // Haul n is at index n - 1, and the list reaches the highest haul that's been heard of.
-  pub readonly hauls: List<Haul> = [],
+  pub readonly hauls: List<Frozen<Haul>> = [],
   pub readonly declaration: Declaration? = none,
   // For each species, the kilograms in the hauls less the kilograms that were declared.
   pub readonly balances: Map<Species, Int> = Map(),
@@ -63,8 +64,7 @@ pub spec fn HaulLog.is_sound(self) -> Bool {
   @hauls.size == @declaration.last_haul
     and every index in 0..@hauls.size { @hauls[index].number == index + 1 }
     and every species: Species {
-      @hauls.sum(each => weight_of(each.catches, species))
-        == weight_of(@declaration.landed, species)
+      @hauls.sum(each => each.record.weight(species)) == weight_of(@declaration.landed, species)
     }
 }
 
@@ -73,7 +73,7 @@ pub spec fn HaulLog.is_log_of(self, record: Trip) -> Bool {
   record.declaration == @declaration
     and @hauls.size == record.hauls.size
     and every index, logged in @hauls {
-      logged.number == index + 1 and logged.catches == record.hauls[index].arrived_catches()
+      logged.number == index + 1 and logged.record == record.hauls[index]
     }
 }
 
@@ -197,8 +197,8 @@ fn Trip.receive_fragment(edit self, fragment: Fragment) -> Receipt {
   // It's too late to hold the trip back for a haul that wasn't declared.
   if @released_to is not none and fragment.haul > @hauls.size { return :conflicting }
 
-  @hauls.grow_to(fragment.haul, Haul.new())
-  receipt = @hauls[fragment.haul - 1].receive(fragment)
+  @hauls.grow_to(fragment.haul, Frozen.of(Haul.new()))
+  receipt = @hauls[fragment.haul - 1].edit_value(begun => begun.receive(fragment))
   if receipt is :stored { tally(edit @balances, fragment.catches, 1) }
   receipt
 }
@@ -243,9 +243,7 @@ pub fn Trip.log_for(self, validator: Name) -> HaulLog? {
   if @released_to != validator { return none }
 
   var logged = List<LoggedHaul>()
-  for index, each in @hauls {
-    logged.push(LoggedHaul { number: index + 1, catches: each.catches() })
-  }
+  for index, each in @hauls { logged.push(LoggedHaul { number: index + 1, record: each }) }
 
   HaulLog { hauls: logged, declaration: @declaration else panic("a released trip was declared") }
 }

@@ -59,7 +59,7 @@ proof fn stored_messages_are_held(record: Trip) {
   fragments_are_held(record.hauls)
 }
 
-proof fn fragments_are_held(hauls: [Haul]) {
+proof fn fragments_are_held(hauls: [Frozen<Haul>]) {
   require hauls.size <= records.max_hauls
   claim every message: Message {
     fragments_of(hauls).has(message)
