@@ -8,7 +8,7 @@ import ./clients {
   stop_server, store, with_client,
 }
 
-const desk_count = 4
+const desk_count = 20
 const gappy_trip_count = 10
 
 // ## The trips that make the longest replies
@@ -93,10 +93,10 @@ fn main() {
     expect_held_trips(edit desk)
     expect_largest_trip(edit desk, "NEXT")
     expect_disputed_trip(edit desk, "NEXT")
-    expect_disputed_trip(edit desk, "SHOW aurora disputed")
   })
 
   _ = tasks.map_index(desk_count, _ => with_client(port, "VALIDATOR", "ann", desk => {
+    expect_disputed_trip(edit desk, "SHOW aurora disputed")
     expect_largest_trip(edit desk, "SHOW aurora large")
   }))
 
