@@ -27,7 +27,8 @@ pub data Status {
   conflict_count: Size,
 }
 
-pub data Report { status: Status, log: HaulLog?, conflicts: List<Message> }
+// Like the log, the conflicts are shared with the trip, and not copied.
+pub data Report { status: Status, log: HaulLog?, conflicts: Frozen<List<Message>> }
 
 // ## What a status has to say
 

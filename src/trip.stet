@@ -20,7 +20,7 @@ pub type Trip {
   // For each species, the kilograms in the hauls less the kilograms that were declared.
   pub readonly balances: Map<Species, Int> = Map(),
   // The different messages that disagreed with an earlier one. They count toward nothing.
-  pub readonly conflicts: List<Message> = [],
+  pub readonly conflicts: Frozen<List<Message>> = Frozen.of([]),
   pub readonly released_to: Name? = none,
 }
   claim @hauls.size <= records.max_hauls
@@ -187,7 +187,7 @@ pub fn Trip.receive(edit self, message: Message) -> Receipt {
   }
 
   if receipt is :conflicting and @conflicts.size < max_conflicts_kept {
-    @conflicts.push_unique(message)
+    @conflicts.edit_value(kept => kept.push_unique(message))
   }
 
   receipt
