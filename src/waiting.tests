@@ -78,6 +78,18 @@ test "a release that can't be saved isn't made, and the trip is still there afte
   })
 }
 
+test "a validator whose time is up behind a slow release isn't told that no trip is ready" {
+  with_server(() => {
+    sign_in("bo")
+    for trip in ["t1", "t2"] { store_trip(trip) }
+    set_disk_fault(:slow(1500ms))
+    begin("ann", "NEXT 600")
+    expect send("bo", "NEXT") == "ERR later"
+    expect receive("ann") == release_of("t1", "ann")
+    expect send("bo", "NEXT") == release_of("t2", "bo")
+  })
+}
+
 test "a shutdown ends a wait" {
   with_server(() => {
     begin("ann", "NEXT 600")
