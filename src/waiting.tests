@@ -214,3 +214,42 @@ test "a validator who won't wait can't take the trip of one who has" {
     expect receive("ann", 10s) == release_of("t1", "ann")
   })
 }
+
+// ## When the line is slow
+
+type SyncMilliseconds = Int where 1 <= it <= 4000
+type WaitSeconds = Int where 0 <= it <= 3
+type Waits = List<WaitSeconds> where it.size <= 6
+type TripCount = Int where 0 <= it <= 6
+
+test "however slow the line is, nobody is told that there's no trip while one is left" (
+  sync: SyncMilliseconds,
+  waits: Waits,
+  trip_count: TripCount,
+) {
+  with_server(() => {
+    for index in 0..trip_count { store_trip("t{index}") }
+    for index in 0..waits.size {
+      expect send("desk {index}", "VALIDATOR bo-0123456789abcdef") == "OK bo"
+    }
+
+    set_disk_fault(:slow(Duration.from_ms(sync)))
+    replies = tasks.map_index(waits.size, index => {
+      write_bytes("desk {index}", "NEXT {waits[index]}\n", 1m).bytes().utf8_lossy()
+    })
+
+    // The trips that were taken are the oldest, and the rest are still there.
+    set_disk_fault(:ok)
+    taken = replies.filter(reply => reply is not "OK 0\n" | "ERR later\n")
+    expect taken.sorted()
+      == List.filled_by(taken.size, index => release_of("t{index}", "bo") + "\n")
+    for index in taken.size..trip_count {
+      expect send("ann", "NEXT") == release_of("t{index}", "ann")
+    }
+
+    if replies.has("OK 0\n") { expect taken.size == trip_count }
+
+    // Nobody is put off if the line moves quickly.
+    if sync * waits.size < 1000 { expect not replies.has("ERR later\n") }
+  })
+}
