@@ -11,7 +11,7 @@ import ./status { Report }
 
 const queue_name = "trips"
 
-pub shared port WaitingLine = Line { alert, alert_count, note_none_ready, answer }
+pub shared port WaitingLine = Line { alert, alert_count, note_none_ready, may_have_trip, answer }
 
 // A trip may be ready if there's been an alert since the engine was last found to have none. These
 // are counts, and not a flag, so that an alert isn't lost while that answer is on its way.
@@ -34,9 +34,11 @@ fn Line.note_none_ready(edit self, alerts_when_asked: Int) {
   @alerts_answered = max(@alerts_answered, alerts_when_asked)
 }
 
+fn Line.may_have_trip(self) -> Bool { @alerts > @alerts_answered }
+
 // Lets one validator ask at a time, even if several trips are ready, so that nobody is overtaken.
 fn Line.answer(edit self, query: waiters.Query, must_join: Bool) -> waiters.Reply {
-  turns: Size = if @alerts > @alerts_answered and not must_join { 1 } else { 0 }
+  turns: Size = if @may_have_trip() and not must_join { 1 } else { 0 }
   @validators.answer(query, _ => turns)
 }
 
@@ -54,14 +56,15 @@ fn Newcomer.take_must_join(edit self) -> Bool { replace(edit @must_join, false) 
 
 type Attempt = released(Report) | failed(error.Error)
 
-// Returns none if no trip came in time, or if the server is stopping.
+// Returns none if the wait ends with no trip ready. It fails if one may be, as when the time is up
+// while those ahead are still being served.
 pub fn next_trip(
   edit connection: listener.Connection,
   validator: Name,
   timeout: Duration,
 ) -> Report? {
   attempt = with Arrival = Newcomer { must_join: timeout > 0s } {
-    try waiters.wait_in_queue(
+    waiters.wait_in_queue(
       edit connection,
       [queue_name],
       timeout,
@@ -72,8 +75,10 @@ pub fn next_trip(
   }
 
   match take attempt {
-    :released(report) => report
-    :failed(cause) => fail cause
+    some(:released(report)) => report
+    some(:failed(cause)) => fail cause
+    none if WaitingLine.may_have_trip() => fail error.new(503, "The wait ended before its turn.")
+    none => none
   }
 }
 
