@@ -8,7 +8,7 @@ Give each vessel and each validator a name and a random token of at least 16 byt
     export VESSELS=aurora:aurora-0123456789abcdef VALIDATORS=ann:ann-0123456789abcdef
     tmp/main --listen 127.0.0.1:7000 --data data --resend-every 5m
 
-The last two options are shown with their defaults. Tokens and records aren't encrypted, so use a private network or a tunnel. Every trip stays in memory, where one of 30 hauls takes about 12 KB. When memory runs short, new records are refused, and ready trips are still released. Stop the server with SIGTERM before you upgrade it, since a new build won't start on the log that a crash left.
+The last two options are shown with their defaults. Tokens and records aren't encrypted, so use a private network or a tunnel. Every trip stays in memory, where one of 30 hauls takes about 12 KB. At 70% of the memory limit, which is the machine's memory unless you set one as in `STET_MEMORY=2G`, new records are refused. Ready trips are still released, and their logs can still be read. Stop the server with SIGTERM before you upgrade it, since a new build won't start on the log that a crash left.
 
 A vessel sends a trip, out of order (`>` is sent, and `<` is received):
 
@@ -58,14 +58,14 @@ The reply is `OK stored`, `OK repeated` or `ERR conflict`, and comes once that's
 
 | A validator sends | To get |
 |-|-|
-| `NEXT [seconds]` | The next ready trip, waiting in line for up to that long. The reply is `OK 0` if there's none |
+| `NEXT [seconds]` | The next ready trip, waiting in line for up to that long. The reply is `OK 0` if there's none, or `ERR later` if the time is up while those ahead are still being served |
 | `HELD [vessel trip]` | A page of the trips that are held back, after the one that's named |
 | `MINE [count]` | A page of the trips that were released to this validator, oldest first, after that many |
 | `SHOW vessel trip` | One trip and its conflicts, with its haul log if it was released to this validator |
 
 The reply is `OK n` and then n lines. Ask for pages until one is empty. A trip's line has its vessel, its name, and `held`, `ready` or `released validator`. Then come any of `missing gap…`, `surplus haul…`, `mismatch COD=caught/declared…` and `conflicts count`.
 
-A release is never made again, even if its reply is lost. So after a lost connection or `ERR unconfirmed`, a validator should check `MINE`.
+A release is never made again, even if its reply is lost. So after a lost connection or `ERR unconfirmed`, a validator should check `MINE`. A connection that was lost during a wait may keep its place in line for a few minutes, and be given a trip. So check again once that wait would have ended.
 
 | Error | Meaning |
 |-|-|
@@ -107,9 +107,9 @@ These hold for any messages in any order. They're about the commands and queries
 ## What's only tested
 - Parsing requests, writing replies, and checking tokens.
 - That a `RESEND` is sent for each trip that has gaps, at sign-in and at each interval. Also that gaps are in order, with runs of hauls joined.
-- That validators are served in the order they asked, and woken when a trip is ready.
+- That validators are served in the order they asked, are woken when a trip is ready, and aren't told `OK 0` while one is.
 - That what's confirmed is on disk, that nothing is shown before it is, and that the disk gives back the same rows and commands. The rules only hold across a restart if it does. The tests simulate crashes, power failures and a failing disk, during a snapshot too.
-- The numbers in the limits, and which commands count as needing memory. Really running short of memory was only tried by hand.
+- The numbers in the limits, and which commands count as needing memory. Also that the longest log, conflicts and gaps can be read once memory is full.
 
 The tests also compare every reply with a plain model of two vessels and two validators, script vessels on a lossy link, and run the largest trip through the built program.
 
