@@ -5,7 +5,9 @@ import bytes { Bytes }
 import sorted { SortedMap }
 import server/state_machine
 import ./haul { Haul }
-import ./records { Fragment, HaulNumber, Message, Name, Receipt, TripId, comes_after, is_ascending }
+import ./records {
+  Correction, Fragment, HaulNumber, Message, Name, Receipt, TripId, comes_after, is_ascending,
+}
 import ./trip { Trip }
 
 pub const max_held_per_vessel = 1000
@@ -17,7 +19,7 @@ pub type Gate {
   released: Map<Name, List<TripId>> = Map(),  // for each validator, in the order of release
 }
   // Something has arrived of every trip.
-  claim every _, record in @trips { record.hauls.size > 0 or record.declaration is not none }
+  claim every _, record in @trips { not record.has_same_records(Trip.new()) }
   // Each trip that's fit for release and hasn't had it is in the queue once, and no other is.
   claim every id: TripId {
     @ready.count(each => each == id) == if @is_ready(id) { 1 } else { 0 }

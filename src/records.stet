@@ -5,6 +5,8 @@ pub const max_hauls = 1000
 pub const max_parts = 20
 pub const max_species_per_fragment = 20
 pub const max_species_landed = 200
+pub const max_species_per_correction = 200
+pub const max_corrections = 100
 
 const name_characters =
   ascii_set_where(c => c is 'a'..='z' | 'A'..='Z' | '0'..='9' | '-' | '_' | '.')
@@ -21,6 +23,7 @@ pub type Species = Text where it.size == 3 and it.bytes.all(c => c is 'A'..='Z')
 pub type Kilograms = Int where 0 <= it <= 99_999_999
 pub type HaulNumber = Int where 1 <= it <= max_hauls
 pub type PartNumber = Int where 1 <= it <= max_parts
+pub type CorrectionNumber = Int where 1 <= it <= max_corrections
 
 // Each vessel names its own trips.
 pub data TripId { vessel: Name, trip: Name }
@@ -49,7 +52,17 @@ pub data Fragment {
 // What was landed at the end of a trip, and how many hauls the trip had.
 pub data Declaration { last_haul: HaulNumber, landed: List<Catch> }
 
-pub type Message = fragment(Fragment) | declaration(Declaration)
+// What a correction puts in place of the original. A haul's catches are shared with the log.
+pub type Change =
+  | haul(number: HaulNumber, catches: Frozen<List<Catch>>)
+  | strike(number: HaulNumber)
+  | declaration(Declaration)
+
+// One of a set of corrections, whose last has the number `end`.
+pub data Correction { number: CorrectionNumber, end: CorrectionNumber, change: Change }
+  where number <= end
+
+pub type Message = fragment(Fragment) | declaration(Declaration) | correction(Correction)
 pub Message is Bytes
 
 // What became of something that a vessel sent. Only `stored` changes a trip's records.

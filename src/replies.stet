@@ -1,6 +1,6 @@
 // Writes the lines that the server sends. README.md describes them.
 import error
-import ./records { Catch, Message, Receipt }
+import ./records { Catch, Change, Message, Receipt }
 import ./status { Gap, Report, Status }
 
 pub const bad_request = "ERR bad\n"
@@ -50,6 +50,15 @@ pub fn describe(message: Message) -> Text {
     :fragment(sent) =>
       "fragment {sent.haul} {sent.part}/{sent.part_count}{catch_words(sent.catches)}"
     :declaration(sent) => "declaration {sent.last_haul}{catch_words(sent.landed)}"
+    :correction(sent) => "correction {sent.number}/{sent.end} {describe_change(sent.change)}"
+  }
+}
+
+fn describe_change(change: Change) -> Text {
+  match change {
+    :haul(number, catches) => "haul {number}{catch_words(catches)}"
+    :strike(number) => "strike {number}"
+    :declaration(sent) => "declaration {sent.last_haul}{catch_words(sent.landed)}"
   }
 }
 
@@ -71,7 +80,12 @@ fn status_line(trip: Status) -> Text {
       "mismatch",
       trip.mismatches.map(each => "{each.species}={each.caught}/{each.declared}"),
     )
-    + if trip.conflict_count > 0 { " conflicts {trip.conflict_count}" } else { "" }
+    + counted("corrections", trip.correction_count)
+    + counted("conflicts", trip.conflict_count)
+}
+
+fn counted(label: Str, count: Size) -> Text {
+  if count > 0 { " {label} {count}" } else { "" }
 }
 
 fn section(label: Str, words: [Text]) -> Text {

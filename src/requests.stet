@@ -1,7 +1,8 @@
 // Parses the lines that clients send. README.md describes them.
 import ./accounts { Role }
 import ./records {
-  Catch, Declaration, Fragment, HaulNumber, Kilograms, Message, Name, PartNumber, Species, TripId,
+  Catch, Change, Correction, CorrectionNumber, Declaration, Fragment, HaulNumber, Kilograms,
+  Message, Name, PartNumber, Species, TripId,
 }
 
 pub const max_line_size = 4096
@@ -31,6 +32,10 @@ pub fn parse_transmission(line: [u8]) -> Transmission? {
       trip: try Name.of(trip),
       message: :declaration(try parse_declaration(last_haul, words[3..])),
     }
+    ["CORRECT", trip, position, ..] => Transmission {
+      trip: try Name.of(trip),
+      message: :correction(try parse_correction(position, words[3..])),
+    }
     else => none
   }
 }
@@ -53,6 +58,27 @@ fn parse_declaration(last_haul: Str, landed: [Str]) -> Declaration? {
   Declaration {
     last_haul: try HaulNumber.of(try last_haul.parse_digits(10)),
     landed: try parse_catches(landed, records.max_species_landed),
+  }
+}
+
+fn parse_correction(position: Str, change: [Str]) -> Correction? {
+  (number_text, end_text) = position.cut('/')
+  number = try CorrectionNumber.of(try number_text.parse_digits(10))
+  end = try CorrectionNumber.of(try (try end_text).parse_digits(10))
+  if number > end { return none }
+
+  Correction { number, end, change: try parse_change(change) }
+}
+
+fn parse_change(words: [Str]) -> Change? {
+  match words {
+    ["HAUL", haul, ..] => :haul(
+      try HaulNumber.of(try haul.parse_digits(10)),
+      Frozen.of(try parse_catches(words[2..], records.max_species_per_correction)),
+    )
+    ["STRIKE", haul] => :strike(try HaulNumber.of(try haul.parse_digits(10)))
+    ["DECLARATION", last_haul, ..] => :declaration(try parse_declaration(last_haul, words[2..]))
+    else => none
   }
 }
 

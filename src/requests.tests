@@ -45,3 +45,10 @@ expect parse_transmission("DECLARE t1 1000 {many_catches(201)}") is none
 expect parse_transmission("DECLARE t1 0") is none
 expect parse_transmission("DECLARE t1 1001") is none
 expect "DECLARE {"t".repeat(64)} 1000 {many_catches(200)}".size <= max_line_size
+
+expect parse_transmission("CORRECT t1 100/100 HAUL 1000 {many_catches(200)}") is not none
+expect parse_transmission("CORRECT t1 1/1 HAUL 1 {many_catches(201)}") is none
+expect parse_transmission("CORRECT t1 100/100 DECLARATION 1000 {many_catches(200)}") is not none
+expect parse_transmission("CORRECT t1 1/1 DECLARATION 1 {many_catches(201)}") is none
+expect parse_transmission("CORRECT t1 1/1{each("", " HAUL", " STRIKE", " STRIKE 0", " 1")}") is none
+expect "CORRECT {"t".repeat(64)} 100/100 DECLARATION 1000 {many_catches(200)}".size <= max_line_size

@@ -35,7 +35,12 @@ spec fn trip_rows(id: TripId, record: Trip) -> [Row] {
 
 spec fn stored_messages(record: Trip) -> [Message] {
   fragments_of(record.hauls)
-    + if record.declaration is some(declared) { [Message.declaration(declared)] } else { [] }
+    + (if record.declaration is some(declared) { [Message.declaration(declared)] } else { [] })
+    + corrections_in(record.corrections.slots)
+}
+
+spec fn corrections_in(slots: [Correction?]) -> [Message] {
+  slots.filter_map(slot => slot).map(correction => Message.correction(correction))
 }
 
 spec fn received_rows(id: TripId, messages: [Message]) -> [Row] {
@@ -121,6 +126,7 @@ fn save_trip(id: TripId, record: Trip, save: fn(take Row)) {
   }
 
   if record.declaration is some(declared) { _ = write(:received(id, :declaration(declared)), save) }
+  save_corrections(id, record.corrections.slots, save)
   if record.released_to is some(validator) { _ = write(:released(validator), save) }
   spec before = written()
   for index, message in record.conflicts {
@@ -139,6 +145,16 @@ fn save_haul(id: TripId, begun: Haul, haul: HaulNumber, save: fn(take Row)) {
     catches = part else continue
     fragment = Fragment { haul, part: index + 1, part_count: begun.parts.size, catches }
     _ = write(:received(id, :fragment(fragment)), save)
+  }
+}
+
+fn save_corrections(id: TripId, slots: [Correction?], save: fn(take Row)) {
+  claim written() == received_rows(id, corrections_in(slots))
+
+  for index, slot in slots {
+    invariant written() == received_rows(id, corrections_in(slots[..index]))
+
+    if slot is some(correction) { _ = write(:received(id, :correction(correction)), save) }
   }
 }
 

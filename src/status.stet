@@ -24,6 +24,7 @@ pub data Status {
   gaps: List<Gap>,
   surplus: List<HaulNumber>,   // hauls that are numbered above the declared last one
   mismatches: List<Mismatch>,  // empty while there are gaps, since the totals aren't known yet
+  correction_count: Size,
   conflict_count: Size,
 }
 
@@ -105,6 +106,7 @@ pub spec fn Status.describes(self, record: Trip) -> Bool {
     } else {
       @mismatches.is_empty()
     })
+    and @correction_count == record.corrections.arrived().size
     and @conflict_count == record.conflicts.size
 }
 
@@ -257,6 +259,7 @@ fn status_of(id: TripId, record: Trip) -> Status {
     surplus: surplus(record),
     mismatches: if missing.is_empty() { mismatches(record) } else { [] },
     gaps: missing,
+    correction_count: record.corrections.count(),
     conflict_count: record.conflicts.size,
   }
 }

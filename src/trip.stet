@@ -1,7 +1,8 @@
 // One fishing trip, as far as its records have arrived.
+import ./corrections { Corrections }
 import ./haul { Haul }
 import ./records {
-  Catch, Declaration, Fragment, HaulNumber, Message, Name, Receipt, Species, weight_of,
+  Catch, Correction, Declaration, Fragment, HaulNumber, Message, Name, Receipt, Species, weight_of,
 }
 
 const max_conflicts_kept = 100
@@ -17,6 +18,7 @@ pub type Trip {
   // Haul n is at index n - 1, and the list reaches the highest haul that's been heard of.
   pub readonly hauls: List<Frozen<Haul>> = [],
   pub readonly declaration: Declaration? = none,
+  pub readonly corrections: Frozen<Corrections> = Frozen.of(Corrections.new()),
   // For each species, the kilograms in the hauls less the kilograms that were declared.
   pub readonly balances: Map<Species, Int> = Map(),
   // The different messages that disagreed with an earlier one. They count toward nothing.
@@ -82,6 +84,7 @@ pub spec fn Trip.holds(self, message: Message) -> Bool {
   match message {
     :fragment(fragment) => @hauls.get(fragment.haul - 1) is some(begun) and begun.holds(fragment)
     :declaration(declared) => @declaration == declared
+    :correction(correction) => @corrections.holds(correction)
   }
 }
 
@@ -90,6 +93,7 @@ pub spec fn Trip.contradicts(self, message: Message) -> Bool {
     :fragment(fragment) =>
       @hauls.get(fragment.haul - 1) is some(begun) and begun.contradicts(fragment)
     :declaration(declared) => @declaration is some(first_copy) and first_copy != declared
+    :correction(correction) => @corrections.contradicts(correction)
   }
 }
 
@@ -110,38 +114,40 @@ pub spec fn Trip.has_received(self, earlier: Trip, message: Message) -> Bool {
   @released_to == earlier.released_to
     and @conflicts
       == (if is_new_conflict { earlier.conflicts + [message] } else { earlier.conflicts })
-    and (receipt is :stored or (@hauls == earlier.hauls and @declaration == earlier.declaration))
+    and (receipt is :stored or @has_same_records(earlier))
     and every other: Message {
       @holds(other) == (earlier.holds(other) or (other == message and receipt is :stored))
     }
 }
 
+pub spec fn Trip.has_same_records(self, other: Trip) -> Bool {
+  @hauls == other.hauls and @declaration == other.declaration and @corrections == other.corrections
+}
+
 // The balances are left out, since they follow from the rest.
 pub spec fn Trip.is_same_as(self, other: Trip) -> Bool {
-  @hauls == other.hauls
-    and @declaration == other.declaration
-    and @conflicts == other.conflicts
-    and @released_to == other.released_to
+  @has_same_records(other) and @conflicts == other.conflicts and @released_to == other.released_to
 }
 
 // The trip is the earlier one, and has now been released to the validator.
 pub spec fn Trip.is_release_of(self, earlier: Trip, validator: Name) -> Bool {
-  @released_to == validator
-    and @hauls == earlier.hauls
-    and @declaration == earlier.declaration
-    and @conflicts == earlier.conflicts
+  @released_to == validator and @has_same_records(earlier) and @conflicts == earlier.conflicts
 }
 
-// What can never be undone: a haul that's complete, a declaration, a conflict and a release.
+// What can never be undone: a haul that's complete, a declaration, a correction, a conflict and a
+// release.
 pub spec fn Trip.follows(self, earlier: Trip) -> Bool {
   @hauls.size >= earlier.hauls.size
     and every index, each in earlier.hauls {
       if each.is_whole() { @hauls[index] == each }
     }
     and (earlier.declaration is none or @declaration == earlier.declaration)
+    and every correction: Correction {
+      if earlier.corrections.holds(correction) { @corrections.holds(correction) }
+    }
     and earlier.conflicts.is_prefix_of(@conflicts)
     and (earlier.released_to is none
-      or (@released_to == earlier.released_to and @hauls == earlier.hauls))
+      or (@released_to == earlier.released_to and @has_same_records(earlier)))
 }
 
 pub fn Trip.new() -> Trip {
@@ -184,6 +190,7 @@ pub fn Trip.receive(edit self, message: Message) -> Receipt {
   receipt = match message {
     :fragment(fragment) => @receive_fragment(fragment)
     :declaration(declared) => @receive_declaration(declared)
+    :correction(correction) => @receive_correction(correction)
   }
 
   if receipt is :conflicting and @conflicts.size < max_conflicts_kept {
@@ -210,6 +217,15 @@ fn Trip.receive_declaration(edit self, declared: Declaration) -> Receipt {
 
   @declaration = declared
   tally(edit @balances, declared.landed, -1)
+  :stored
+}
+
+fn Trip.receive_correction(edit self, correction: Correction) -> Receipt {
+  receipt = @corrections.compare(correction)
+  if receipt is not :stored { return receipt }
+  if @released_to is not none { return :conflicting }
+
+  @corrections.edit_value(arrived => arrived.store(correction))
   :stored
 }
 

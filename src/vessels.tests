@@ -48,6 +48,8 @@ test "a vessel with a thousand held trips has to finish one before it starts ano
       write_bytes_until("aurora", lines.join(""), 60s, sofar => sofar.bytes().size >= expected.size)
     expect replies.bytes() == expected
     expect send("aurora", "DECLARE extra 1") == "ERR quota"
+    expect send("aurora", "CORRECT extra 1/1 STRIKE 1") == "ERR quota"
+    store(["CORRECT t0 1/1 STRIKE 2"])
 
     sign_in("borealis")
     expect send("borealis", "DECLARE extra 1") == "OK stored"

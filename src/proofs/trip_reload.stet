@@ -148,6 +148,6 @@ proof fn haul_is_within(part: Trip, whole: Trip, haul: HaulNumber) {
 }
 
 proof fn trip_has_a_row(record: Trip, id: TripId) {
-  require record.hauls.size > 0 or record.declaration is not none
+  require not record.has_same_records(Trip.new())
   claim trip_rows(id, record).size > 0
 }

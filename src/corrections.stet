@@ -1,0 +1,49 @@
+// The corrections that have arrived for one trip.
+import ./records { Correction, Receipt }
+
+// Correction n is at index n - 1, and is none until it arrives. The slots reach the highest `end`
+// of those that have.
+pub type Corrections { pub readonly slots: List<Correction?> = [] }
+  claim @slots.size <= records.max_corrections
+  claim every index, slot in @slots {
+    if slot is some(stored) { stored.number == index + 1 and stored.end <= @slots.size }
+  }
+  claim @slots.is_empty()
+    or any slot in @slots { slot is some(stored) and stored.end == @slots.size }
+
+// Whether this very correction has arrived.
+pub spec fn Corrections.holds(self, correction: Correction) -> Bool {
+  @slots.get(correction.number - 1) is some(some(stored)) and stored == correction
+}
+
+// Whether another has taken its number.
+pub spec fn Corrections.contradicts(self, correction: Correction) -> Bool {
+  @slots.get(correction.number - 1) is some(some(stored)) and stored != correction
+}
+
+// Those that have arrived, by number.
+pub spec fn Corrections.arrived(self) -> [Correction] { @slots.filter_map(slot => slot) }
+
+pub fn Corrections.new() -> Corrections { Corrections {} }
+
+pub fn Corrections.count(self) -> Size {
+  claim result == @arrived().size
+
+  @slots.count(slot => slot is not none)
+}
+
+// Says what receiving the correction would do. The first to take a number always keeps it.
+pub fn Corrections.compare(self, correction: Correction) -> Receipt {
+  some(some(first_copy)) = @slots.get(correction.number - 1) else return :stored
+  if first_copy == correction { :repeated } else { :conflicting }
+}
+
+pub fn Corrections.store(edit self, correction: Correction) {
+  proved require not @contradicts(correction)
+  claim every other: Correction {
+    @holds(other) == ((old self).holds(other) or other == correction)
+  }
+
+  @slots.grow_to(correction.end, none)
+  @slots[correction.number - 1] = correction
+}
