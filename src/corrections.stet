@@ -1,5 +1,5 @@
 // The corrections that have arrived for one trip.
-import ./records { Correction, Receipt }
+import ./records { Correction, CorrectionNumber, Receipt }
 
 // Correction n is at index n - 1, and is none until it arrives. The slots reach the highest `end`
 // of those that have.
@@ -21,6 +21,13 @@ pub spec fn Corrections.contradicts(self, correction: Correction) -> Bool {
   @slots.get(correction.number - 1) is some(some(stored)) and stored != correction
 }
 
+// A correction that has arrived says that this number is in use, but nothing has come under it.
+pub spec fn Corrections.lacks(self, number: Int) -> Bool { @slots.get(number - 1) is some(none) }
+
+pub spec fn Corrections.lacks_none(self) -> Bool {
+  every slot in @slots { slot is not none }
+}
+
 // Those that have arrived, by number.
 pub spec fn Corrections.arrived(self) -> [Correction] { @slots.filter_map(slot => slot) }
 
@@ -30,6 +37,24 @@ pub fn Corrections.count(self) -> Size {
   claim result == @arrived().size
 
   @slots.count(slot => slot is not none)
+}
+
+pub fn Corrections.is_complete(self) -> Bool {
+  claim result == @lacks_none()
+
+  @slots.all(slot => slot is not none)
+}
+
+pub fn Corrections.missing(self) -> List<CorrectionNumber> {
+  claim every number: CorrectionNumber { result.has(number) == @lacks(number) }
+  claim result.is_empty() == @lacks_none()
+
+  var numbers = List<CorrectionNumber>()
+  for index, slot in @slots {
+    if slot is none { numbers.push(index + 1) }
+  }
+
+  numbers
 }
 
 // Says what receiving the correction would do. The first to take a number always keeps it.

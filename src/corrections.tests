@@ -1,6 +1,8 @@
 import tasks
 import server/scenarios
-import ./scenes { release_of, restart_either_way, send, sign_in, store, store_trip, with_server }
+import ./scenes {
+  release_of, restart_either_way, send, sign_in, store, store_trip, told_at_sign_in, with_server,
+}
 
 with scenarios
 
@@ -20,6 +22,24 @@ test "the first correction to take a number keeps it, and anything different is 
       conflict correction 1/1 strike 1
       conflict correction 1/1 declaration 1 COD=40 HAD=5
       """
+  })
+}
+
+test "a trip is held back for every correction up to the highest end that's stored" {
+  with_server(() => {
+    store(["FRAGMENT t1 2 1/1", "CORRECT t1 2/3 STRIKE 9"])
+    expect send("aurora", "CORRECT t1 2/9 STRIKE 9") == "ERR conflict"
+    expect told_at_sign_in() == "RESEND t1 1 declaration correction:1,3"
+    store(["FRAGMENT t1 1 1/1", "DECLARE t1 2", "CORRECT t1 1/1 STRIKE 9"])
+
+    restart_either_way()
+    expect told_at_sign_in() == "RESEND t1 correction:3"
+    store(["CORRECT t1 3/4 STRIKE 9"])
+    expect send("ann", "HELD")
+      == "OK 1\naurora t1 held missing correction:4 corrections 3 conflicts 1"
+    expect send("ann", "NEXT") == "OK 0"
+    store(["CORRECT t1 4/4 STRIKE 9"])
+    expect send("ann", "NEXT").contains("aurora t1 released ann corrections 4 conflicts 1")
   })
 }
 

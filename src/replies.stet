@@ -97,5 +97,6 @@ fn gap_word(gap: Gap) -> Text {
     :hauls(first, last) => if first == last { "{first}" } else { "{first}-{last}" }
     :parts(haul, parts) => "{haul}:{parts.map(part => "{part}").join(",")}"
     :declaration => "declaration"
+    :corrections(numbers) => "correction:{numbers.map(number => "{number}").join(",")}"
   }
 }

@@ -42,6 +42,12 @@ pub fn reconnect(name: Str) {
   sign_in(name)
 }
 
+// Has aurora sign in again, and returns the lines that it's sent about its trips.
+pub fn told_at_sign_in() -> Text {
+  close("aurora")
+  send("aurora", "VESSEL aurora-0123456789abcdef").trim_prefix("OK aurora").trim()
+}
+
 // Runs the test both ways. After a power failure the server loads its log, and after a clean stop
 // it loads a snapshot.
 pub fn restart_either_way() {

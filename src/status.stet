@@ -4,7 +4,8 @@ part proofs/pages
 import ./gate { Gate }
 import ./haul { Haul }
 import ./records {
-  Fragment, HaulNumber, Message, Name, PartNumber, Species, TripId, comes_after, is_ascending,
+  CorrectionNumber, Fragment, HaulNumber, Message, Name, PartNumber, Species, TripId, comes_after,
+  is_ascending,
 }
 import ./trip { HaulLog, Stage, Trip }
 
@@ -15,6 +16,7 @@ pub type Gap =
   | hauls(first: HaulNumber, last: HaulNumber)  // Nothing of these has arrived.
   | parts(haul: HaulNumber, missing: List<PartNumber>)
   | declaration
+  | corrections(missing: List<CorrectionNumber>)
 
 pub data Mismatch { species: Species, caught: Int, declared: Int }
 
@@ -52,6 +54,8 @@ spec fn Gap.is_open_in(self, record: Trip) -> Bool {
       and missing.size > 0
       and every part in missing { lacks_part(record, number, part) }
     :declaration => record.declaration is none
+    :corrections(missing) => missing.size > 0
+      and every number: CorrectionNumber { missing.has(number) == record.corrections.lacks(number) }
   }
 }
 
@@ -59,7 +63,7 @@ spec fn Gap.asks_for(self, number: Int, part: Int) -> Bool {
   match self {
     :hauls(first, last) => first <= number <= last
     :parts(begun, missing) => begun == number and any each in missing { each == part }
-    :declaration => false
+    :declaration | :corrections(_) => false
   }
 }
 
@@ -71,6 +75,7 @@ spec fn is_missing(record: Trip, number: Int, part: Int) -> Bool {
 spec fn are_gaps_of(listed: [Gap], record: Trip) -> Bool {
   every gap in listed { gap.is_open_in(record) }
     and listed.has(:declaration) == (record.declaration is none)
+    and (record.corrections.lacks_none() or listed.last() is some(:corrections(_)))
     and every number in 1..=last_expected(record) {
       every part in 1..=records.max_parts {
         if is_missing(record, number, part) {
@@ -290,6 +295,7 @@ fn gaps(record: Trip) -> List<Gap> {
   }
 
   if record.declaration is none { found.push(:declaration) }
+  if not record.corrections.is_complete() { found.push(:corrections(record.corrections.missing())) }
   found
 }
 

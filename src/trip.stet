@@ -53,10 +53,11 @@ pub spec fn Trip.landed(self, species: Species) -> Int {
 }
 
 // The trip has every haul from one to its last, each whole, and no other. For every species, they
-// add up to the declared landing.
+// add up to the declared landing. It lacks none of a set of corrections.
 pub spec fn Trip.is_fit_for_release(self) -> Bool {
   @declaration is some(declared)
     and @hauls.size == declared.last_haul
+    and @corrections.lacks_none()
     and every each in @hauls { each.is_whole() }
     and every species: Species { @caught(species) == @landed(species) }
 }
@@ -174,6 +175,7 @@ fn Trip.is_complete(self) -> Bool {
 
   declared = @declaration else return false
   @hauls.size == declared.last_haul
+    and @corrections.is_complete()
     and @hauls.all(each => each.is_complete())
     and @balances.all((_, balance) => balance == 0)
 }
