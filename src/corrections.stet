@@ -1,5 +1,5 @@
 // The corrections that have arrived for one trip.
-import ./records { Correction, CorrectionNumber, Receipt }
+import ./records { Correction, CorrectionNumber, Receipt, Subject }
 
 // Correction n is at index n - 1, and is none until it arrives. The slots reach the highest `end`
 // of those that have.
@@ -31,6 +31,22 @@ pub spec fn Corrections.lacks_none(self) -> Bool {
 // Those that have arrived, by number.
 pub spec fn Corrections.arrived(self) -> [Correction] { @slots.filter_map(slot => slot) }
 
+// The highest-numbered correction of the subject that has arrived.
+pub spec fn Corrections.latest(self, subject: Subject) -> Correction? {
+  opaque
+
+  claim if result is some(found) { @holds(found) and found.change.subject() == subject }
+  claim every other: Correction {
+    if @holds(other) and other.change.subject() == subject {
+      result is some(found) and other.number <= found.number
+    }
+  }
+
+  @slots[
+    try @slots.find_last_where(slot => slot is some(stored) and stored.change.subject() == subject)
+  ]
+}
+
 pub fn Corrections.new() -> Corrections { Corrections {} }
 
 pub fn Corrections.count(self) -> Size {
@@ -55,6 +71,22 @@ pub fn Corrections.missing(self) -> List<CorrectionNumber> {
   }
 
   numbers
+}
+
+// Returns the correction that stands in place of the original, if there is one.
+pub fn Corrections.standing(self, subject: Subject) -> read Correction? {
+  claim result == @latest(subject)
+
+  for _, slot in reverse @slots {
+    if slot is some(stored) and stored.change.subject() == subject { return stored }
+  }
+
+  none
+}
+
+// Whether a correction with a higher number has already dealt with this one's subject.
+pub fn Corrections.supersedes(self, correction: Correction) -> Bool {
+  @standing(correction.change.subject()) is some(other) and other.number > correction.number
 }
 
 // Says what receiving the correction would do. The first to take a number always keeps it.

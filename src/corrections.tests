@@ -43,6 +43,20 @@ test "a trip is held back for every correction up to the highest end that's stor
   })
 }
 
+test "the highest-numbered declaration stands, whatever arrives after it" {
+  with_server(() => {
+    store(["FRAGMENT t1 1 1/1 COD=5", "CORRECT t1 2/2 DECLARATION 1 COD=6"])
+    expect told_at_sign_in() == "RESEND t1 correction:1"
+    store(["CORRECT t1 1/2 DECLARATION 1 COD=5", "DECLARE t1 3 HAD=7"])
+    expect send("aurora", "DECLARE t1 1 COD=6") == "ERR conflict"  // It differs from the original.
+
+    restart_either_way()
+    expect send("ann", "HELD") == "OK 1\naurora t1 held mismatch COD=5/6 corrections 2 conflicts 1"
+    store(["CORRECT t1 3/3 DECLARATION 1 COD=5"])
+    expect send("ann", "NEXT").contains("\nhaul 1 COD=5\nlanded COD=5\n")
+  })
+}
+
 test "a released trip can't be corrected" {
   with_server(() => {
     store_trip("t1")

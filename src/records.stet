@@ -58,6 +58,16 @@ pub type Change =
   | strike(number: HaulNumber)
   | declaration(Declaration)
 
+// What a change is about. Of the corrections with one subject, only the highest-numbered counts.
+pub type Subject = haul(number: HaulNumber) | declaration
+
+pub fn Change.subject(self) -> Subject {
+  match self {
+    :haul(number, _) | :strike(number) => :haul(number)
+    :declaration(_) => :declaration
+  }
+}
+
 // One of a set of corrections, whose last has the number `end`.
 pub data Correction { number: CorrectionNumber, end: CorrectionNumber, change: Change }
   where number <= end

@@ -37,7 +37,7 @@ pub data Report { status: Status, log: HaulLog?, conflicts: Frozen<List<Message>
 
 // Until the declaration arrives, the gaps only reach the highest haul that's been heard of.
 spec fn last_expected(record: Trip) -> Int {
-  if record.declaration is some(declared) { declared.last_haul } else { record.hauls.size }
+  if record.declared() is some(declared) { declared.last_haul } else { record.hauls.size }
 }
 
 // The haul has begun, and has this part, which hasn't arrived.
@@ -53,7 +53,7 @@ spec fn Gap.is_open_in(self, record: Trip) -> Bool {
     :parts(number, missing) => number <= last_expected(record)
       and missing.size > 0
       and every part in missing { lacks_part(record, number, part) }
-    :declaration => record.declaration is none
+    :declaration => record.declared() is none
     :corrections(missing) => missing.size > 0
       and every number: CorrectionNumber { missing.has(number) == record.corrections.lacks(number) }
   }
@@ -74,7 +74,7 @@ spec fn is_missing(record: Trip, number: Int, part: Int) -> Bool {
 // The gaps are exactly what hasn't arrived.
 spec fn are_gaps_of(listed: [Gap], record: Trip) -> Bool {
   every gap in listed { gap.is_open_in(record) }
-    and listed.has(:declaration) == (record.declaration is none)
+    and listed.has(:declaration) == (record.declared() is none)
     and (record.corrections.lacks_none() or listed.last() is some(:corrections(_)))
     and every number in 1..=last_expected(record) {
       every part in 1..=records.max_parts {
@@ -282,7 +282,7 @@ fn gaps(record: Trip) -> List<Gap> {
     }
   }
 
-  last_haul: Int = record.declaration?.last_haul else record.hauls.size
+  last_haul: Int = record.standing_declaration()?.last_haul else record.hauls.size
   var found = List<Gap>()
   for number in 1..=last_haul {
     if record.hauls.get(number - 1) is some(begun) and not begun.parts.is_empty() {
@@ -294,7 +294,7 @@ fn gaps(record: Trip) -> List<Gap> {
     }
   }
 
-  if record.declaration is none { found.push(:declaration) }
+  if record.standing_declaration() is none { found.push(:declaration) }
   if not record.corrections.is_complete() { found.push(:corrections(record.corrections.missing())) }
   found
 }
@@ -315,7 +315,7 @@ fn missing_parts(begun: Haul) -> List<PartNumber> {
 fn surplus(record: Trip) -> List<HaulNumber> {
   claim is_surplus_of(result, record)
 
-  declared = record.declaration else return []
+  declared = record.standing_declaration() else return []
   var numbers = List<HaulNumber>()
   for index in declared.last_haul..record.hauls.size {
     if not record.hauls[index].parts.is_empty() { numbers.push(index + 1) }
@@ -325,9 +325,9 @@ fn surplus(record: Trip) -> List<HaulNumber> {
 }
 
 fn mismatches(record: Trip) -> List<Mismatch> {
-  claim if record.declaration is not none { are_mismatches_of(result, record) }
+  claim if record.declared() is not none { are_mismatches_of(result, record) }
 
-  landing = record.declaration else return []
+  landing = record.standing_declaration() else return []
   var found = List<Mismatch>()
   for species, balance in record.balances {
     invariant every each in found {

@@ -14,12 +14,15 @@ pub type Stage = held | ready | released(validator: Name)
 pub data HaulLog { hauls: List<LoggedHaul>, declaration: Declaration }
 pub data LoggedHaul { number: HaulNumber, record: Frozen<Haul> }
 
+// The hauls and the declaration are the originals, which a correction never overwrites. To read the
+// trip as corrected, use the methods whose names begin with `standing`.
 pub type Trip {
   // Haul n is at index n - 1, and the list reaches the highest haul that's been heard of.
   pub readonly hauls: List<Frozen<Haul>> = [],
   pub readonly declaration: Declaration? = none,
   pub readonly corrections: Frozen<Corrections> = Frozen.of(Corrections.new()),
-  // For each species, the kilograms in the hauls less the kilograms that were declared.
+  // For each species, the kilograms in the hauls less the kilograms that were declared, both as
+  // corrected.
   pub readonly balances: Map<Species, Int> = Map(),
   // The different messages that disagreed with an earlier one. They count toward nothing.
   pub readonly conflicts: Frozen<List<Message>> = Frozen.of([]),
@@ -48,14 +51,23 @@ pub spec fn Trip.has_begun(self, number: Int) -> Bool {
 
 pub spec fn Trip.caught(self, species: Species) -> Int { @hauls.sum(each => each.weight(species)) }
 
+// The declaration, as corrected.
+pub spec fn Trip.declared(self) -> Declaration? {
+  if @corrections.latest(:declaration)?.change is some(:declaration(corrected)) {
+    corrected
+  } else {
+    @declaration
+  }
+}
+
 pub spec fn Trip.landed(self, species: Species) -> Int {
-  if @declaration is some(declared) { weight_of(declared.landed, species) } else { 0 }
+  if @declared() is some(declared) { weight_of(declared.landed, species) } else { 0 }
 }
 
 // The trip has every haul from one to its last, each whole, and no other. For every species, they
 // add up to the declared landing. It lacks none of a set of corrections.
 pub spec fn Trip.is_fit_for_release(self) -> Bool {
-  @declaration is some(declared)
+  @declared() is some(declared)
     and @hauls.size == declared.last_haul
     and @corrections.lacks_none()
     and every each in @hauls { each.is_whole() }
@@ -73,7 +85,7 @@ pub spec fn HaulLog.is_sound(self) -> Bool {
 
 // The log has this trip's declaration, and under each number just the catches of that haul.
 pub spec fn HaulLog.is_log_of(self, record: Trip) -> Bool {
-  record.declaration == @declaration
+  record.declared() == @declaration
     and @hauls.size == record.hauls.size
     and every index, logged in @hauls {
       logged.number == index + 1 and logged.record == record.hauls[index]
@@ -173,11 +185,22 @@ pub fn Trip.stage(self) -> Stage {
 fn Trip.is_complete(self) -> Bool {
   claim result == @is_fit_for_release()
 
-  declared = @declaration else return false
+  declared = @standing_declaration() else return false
   @hauls.size == declared.last_haul
     and @corrections.is_complete()
     and @hauls.all(each => each.is_complete())
     and @balances.all((_, balance) => balance == 0)
+}
+
+pub fn Trip.standing_declaration(self) -> read Declaration? {
+  claim result == @declared()
+
+  if @corrections.standing(:declaration) is some(correction)
+      and correction.change is :declaration(corrected) {
+    return corrected
+  }
+
+  @declaration
 }
 
 // ## Receiving
@@ -217,8 +240,10 @@ fn Trip.receive_declaration(edit self, declared: Declaration) -> Receipt {
     return if first_copy == declared { :repeated } else { :conflicting }
   }
 
+  if @released_to is not none { return :conflicting }
+
   @declaration = declared
-  tally(edit @balances, declared.landed, -1)
+  if @corrections.standing(:declaration) is none { tally(edit @balances, declared.landed, -1) }
   :stored
 }
 
@@ -226,6 +251,12 @@ fn Trip.receive_correction(edit self, correction: Correction) -> Receipt {
   receipt = @corrections.compare(correction)
   if receipt is not :stored { return receipt }
   if @released_to is not none { return :conflicting }
+
+  if not @corrections.supersedes(correction) and correction.change is :declaration(declared) {
+    replaced: List<Catch> = @standing_declaration()?.landed else []
+    tally(edit @balances, replaced, 1)
+    tally(edit @balances, declared.landed, -1)
+  }
 
   @corrections.edit_value(arrived => arrived.store(correction))
   :stored
@@ -263,5 +294,8 @@ pub fn Trip.log_for(self, validator: Name) -> HaulLog? {
   var logged = List<LoggedHaul>()
   for index, each in @hauls { logged.push(LoggedHaul { number: index + 1, record: each }) }
 
-  HaulLog { hauls: logged, declaration: @declaration else panic("a released trip was declared") }
+  HaulLog {
+    hauls: logged,
+    declaration: @standing_declaration() else panic("a released trip was declared"),
+  }
 }
