@@ -1,5 +1,5 @@
 // The corrections that have arrived for one trip.
-import ./records { Correction, CorrectionNumber, Receipt, Subject }
+import ./records { Correction, CorrectionNumber, HaulNumber, Receipt, Subject }
 
 // Correction n is at index n - 1, and is none until it arrives. The slots reach the highest `end`
 // of those that have.
@@ -82,6 +82,23 @@ pub fn Corrections.standing(self, subject: Subject) -> read Correction? {
   }
 
   none
+}
+
+// Returns the highest haul that's corrected or struck, or 0.
+pub fn Corrections.highest_haul(self) -> Int {
+  claim 0 <= result <= records.max_hauls
+  claim every number: HaulNumber {
+    if number > result { @latest(:haul(number)) is none }
+  }
+
+  var highest = 0
+  for slot in @slots {
+    if slot is some(stored) and stored.change.subject() is :haul(number) {
+      highest = max(highest, number)
+    }
+  }
+
+  highest
 }
 
 // Whether a correction with a higher number has already dealt with this one's subject.

@@ -1,10 +1,15 @@
 import tasks
 import server/scenarios
 import ./scenes {
-  release_of, restart_either_way, send, sign_in, store, store_trip, told_at_sign_in, with_server,
+  receive, release_of, restart_either_way, send, sign_in, store, store_trip, told_at_sign_in,
+  with_server,
 }
 
 with scenarios
+
+fn shown() -> Text {
+  send("ann", "SHOW aurora t1").trim_prefix("OK 1\naurora t1 ")
+}
 
 test "the first correction to take a number keeps it, and anything different is a conflict" {
   with_server(() => {
@@ -54,6 +59,77 @@ test "the highest-numbered declaration stands, whatever arrives after it" {
     expect send("ann", "HELD") == "OK 1\naurora t1 held mismatch COD=5/6 corrections 2 conflicts 1"
     store(["CORRECT t1 3/3 DECLARATION 1 COD=5"])
     expect send("ann", "NEXT").contains("\nhaul 1 COD=5\nlanded COD=5\n")
+  })
+}
+
+test "a corrected haul isn't asked for, and its late fragments count toward nothing" {
+  with_server(() => {
+    store(["FRAGMENT t1 1 1/3 HAD=9", "CORRECT t1 2/2 HAUL 3 COD=2"])
+    expect shown() == "held missing 1:2,3 2 declaration correction:1 corrections 1"
+    store(["CORRECT t1 1/2 HAUL 3 COD=50", "CORRECT t1 3/3 HAUL 1 COD=3", "DECLARE t1 3 COD=5"])
+    store(["FRAGMENT t1 1 2/3 HAD=1", "FRAGMENT t1 3 1/1 COD=20"])
+
+    restart_either_way()
+    expect shown() == "held missing 2 corrections 3"
+    store(["FRAGMENT t1 2 1/1"])
+    expect send("ann", "NEXT").contains("\nhaul 1 COD=3\nhaul 2\nhaul 3 COD=2\nlanded COD=5")
+  })
+}
+
+test "a struck haul is no gap, and only holds a trip back if it isn't above the last" {
+  with_server(() => {
+    store(["FRAGMENT t1 9 1/2 COD=1", "CORRECT t1 1/1 STRIKE 2", "CORRECT t1 2/2 STRIKE 5"])
+    expect shown() == "held missing 1 3-4 6-8 9:2 declaration struck 2 5 corrections 2"
+    store(["FRAGMENT t1 3 1/1 COD=4", "CORRECT t1 3/3 STRIKE 9"])
+    expect shown() == "held missing 1 declaration struck 2 corrections 3"
+    store(["FRAGMENT t1 1 1/1", "DECLARE t1 2"])
+    expect shown() == "held surplus 3 struck 2 mismatch COD=4/0 corrections 3"
+    store(["CORRECT t1 4/5 STRIKE 3", "CORRECT t1 5/5 DECLARATION 1"])
+    expect shown() == "ready corrections 5"
+    store(["CORRECT t1 6/6 HAUL 9"])
+    expect shown() == "held surplus 9 corrections 6"
+  })
+}
+
+test "an original that's first heard of after the release is a conflict, even if it was replaced" {
+  with_server(() => {
+    store(["FRAGMENT t1 2 1/2", "CORRECT t1 1/3 HAUL 1", "CORRECT t1 2/3 STRIKE 2"])
+    store(["CORRECT t1 3/3 DECLARATION 1"])
+    log = send("ann", "NEXT").lines()[2..].join("\n")
+    for line in ["FRAGMENT t1 1 1/1", "FRAGMENT t1 2 2/2", "DECLARE t1 1"] {
+      expect send("aurora", line) == "ERR conflict"
+    }
+
+    restart_either_way()
+    expect send("aurora", "FRAGMENT t1 2 1/2") == "OK repeated"
+    expect send("ann", "SHOW aurora t1").lines()[1..].join("\n") == """
+      aurora t1 released ann corrections 3 conflicts 3
+      {log}
+      conflict fragment 1 1/1
+      conflict fragment 2 2/2
+      conflict declaration 1
+      """
+  })
+}
+
+test "a correction that makes a trip ready wakes a validator who's waiting" {
+  with_server(() => {
+    store(["FRAGMENT t1 1 1/1 COD=5", "DECLARE t1 1 COD=6"])
+    expect send("ann", "NEXT 600") == ""
+    store(["CORRECT t1 1/1 HAUL 1 COD=6"])
+    expect receive("ann").contains("released ann corrections 1\nhaul 1 COD=6\n")
+  })
+}
+
+test "a correction that races a release either holds the trip back or is a conflict" {
+  with_server(() => {
+    store_trip("t1")
+    (receipt, log) = simulate(only: [], () => {
+      tasks.all(() => send("aurora", "CORRECT t1 1/2 HAUL 1 COD=6"), () => send("ann", "NEXT"))
+    })
+
+    expect (receipt, log) == ("OK stored", "OK 0")
+      or (receipt, log) == ("ERR conflict", release_of("t1", "ann"))
   })
 }
 

@@ -128,7 +128,8 @@ pub fn Gate.receive(edit self, id: TripId, message: Message) -> Receipt {
   receipt = record.receive(message)
   match record.stage() {
     :held => {
-      if was_ready { @ready.retain(each => each != id) }  // A surplus haul has turned up.
+      // A surplus haul or a correction can hold back a trip that was ready.
+      if was_ready { @ready.retain(each => each != id) }
       _ = @held.put(id, ())
     }
     :ready => if not was_ready {

@@ -76,6 +76,7 @@ fn status_line(trip: Status) -> Text {
   "{trip.id.vessel} {trip.id.trip} {stage}"
     + section("missing", trip.gaps.map(gap => gap_word(gap)))
     + section("surplus", trip.surplus.map(number => "{number}"))
+    + section("struck", trip.struck.map(number => "{number}"))
     + section(
       "mismatch",
       trip.mismatches.map(each => "{each.species}={each.caught}/{each.declared}"),

@@ -25,6 +25,7 @@ pub data Status {
   stage: Stage,
   gaps: List<Gap>,
   surplus: List<HaulNumber>,   // hauls that are numbered above the declared last one
+  struck: List<HaulNumber>,    // hauls that are struck out, and aren't above the last one
   mismatches: List<Mismatch>,  // empty while there are gaps, since the totals aren't known yet
   correction_count: Size,
   conflict_count: Size,
@@ -37,19 +38,19 @@ pub data Report { status: Status, log: HaulLog?, conflicts: Frozen<List<Message>
 
 // Until the declaration arrives, the gaps only reach the highest haul that's been heard of.
 spec fn last_expected(record: Trip) -> Int {
-  if record.declared() is some(declared) { declared.last_haul } else { record.hauls.size }
+  if record.declared() is some(declared) { declared.last_haul } else { record.highest_heard() }
 }
 
-// The haul has begun, and has this part, which hasn't arrived.
+// The haul has begun, isn't corrected or struck, and has this part, which hasn't arrived.
 spec fn lacks_part(record: Trip, number: Int, part: Int) -> Bool {
-  record.hauls.get(number - 1) is some(begun) and begun.parts.get(part - 1) is some(none)
+  record.haul(number) is :original(begun) and begun.parts.get(part - 1) is some(none)
 }
 
 // The gap names something, and all that it names is expected and hasn't arrived.
 spec fn Gap.is_open_in(self, record: Trip) -> Bool {
   match self {
     :hauls(first, last) => first <= last <= last_expected(record)
-      and every number in first..=last { not record.has_begun(number) }
+      and every number in first..=last { record.haul(number) is :unheard }
     :parts(number, missing) => number <= last_expected(record)
       and missing.size > 0
       and every part in missing { lacks_part(record, number, part) }
@@ -68,10 +69,10 @@ spec fn Gap.asks_for(self, number: Int, part: Int) -> Bool {
 }
 
 spec fn is_missing(record: Trip, number: Int, part: Int) -> Bool {
-  not record.has_begun(number) or lacks_part(record, number, part)
+  record.haul(number) is :unheard or lacks_part(record, number, part)
 }
 
-// The gaps are exactly what hasn't arrived.
+// The gaps are exactly what hasn't arrived, and hasn't been corrected or struck.
 spec fn are_gaps_of(listed: [Gap], record: Trip) -> Bool {
   every gap in listed { gap.is_open_in(record) }
     and listed.has(:declaration) == (record.declared() is none)
@@ -87,7 +88,13 @@ spec fn are_gaps_of(listed: [Gap], record: Trip) -> Bool {
 
 spec fn is_surplus_of(listed: [HaulNumber], record: Trip) -> Bool {
   every number: HaulNumber {
-    listed.has(number) == (number > last_expected(record) and record.has_begun(number))
+    listed.has(number) == (number > last_expected(record) and record.haul(number).is_heard_of())
+  }
+}
+
+spec fn are_struck_in(listed: [HaulNumber], record: Trip) -> Bool {
+  every number: HaulNumber {
+    listed.has(number) == (number <= last_expected(record) and record.haul(number) is :struck)
   }
 }
 
@@ -106,6 +113,7 @@ pub spec fn Status.describes(self, record: Trip) -> Bool {
   @stage == record.stage()
     and are_gaps_of(@gaps, record)
     and is_surplus_of(@surplus, record)
+    and are_struck_in(@struck, record)
     and (if @gaps.is_empty() {
       are_mismatches_of(@mismatches, record)
     } else {
@@ -174,7 +182,9 @@ pub spec fn is_released_page(page: [Status], state: Gate, validator: Name, skipp
 }
 
 spec fn details_in(page: [Status]) -> Int {
-  page.sum(entry => entry.gaps.size + entry.surplus.size + entry.mismatches.size)
+  page.sum(
+    entry => entry.gaps.size + entry.surplus.size + entry.struck.size + entry.mismatches.size
+  )
 }
 
 // ## Queries
@@ -231,7 +241,7 @@ fn first_page(state: Gate, ids: [TripId]) -> List<Status> {
   var page = List<Status>(), details = 0
   for id in ids.first_items(max_trips_per_page) {
     entry = status_of(id, state.trip(id) else panic("a listed trip exists"))
-    details += entry.gaps.size + entry.surplus.size + entry.mismatches.size
+    details += entry.gaps.size + entry.surplus.size + entry.struck.size + entry.mismatches.size
     page.push(entry)
     if details >= max_details_per_page { break }
   }
@@ -255,18 +265,25 @@ fn status_of(id: TripId, record: Trip) -> Status {
 
   // A trip is never held back without a reason being shown, and no other trip shows one.
   claim (result.stage is :held)
-    == (result.gaps.size + result.surplus.size + result.mismatches.size > 0)
+    == (result.gaps.size + result.surplus.size + result.struck.size + result.mismatches.size > 0)
 
   missing = gaps(record)
   Status {
     id,
     stage: record.stage(),
     surplus: surplus(record),
+    struck: struck(record),
     mismatches: if missing.is_empty() { mismatches(record) } else { [] },
     gaps: missing,
     correction_count: record.corrections.count(),
     conflict_count: record.conflicts.size,
   }
+}
+
+fn last_haul(record: Trip) -> Int {
+  claim result == last_expected(record)
+
+  record.standing_declaration()?.last_haul else record.highest_standing_haul()
 }
 
 fn gaps(record: Trip) -> List<Gap> {
@@ -277,20 +294,25 @@ fn gaps(record: Trip) -> List<Gap> {
     is_asked_for = any gap in result { gap.asks_for(fragment.haul, fragment.part) }
     match record.receipt_for(:fragment(fragment)) {
       :repeated => not is_asked_for
-      :stored => is_asked_for or fragment.haul > last_expected(record)
+      :stored => is_asked_for
+        == (fragment.haul <= last_expected(record)
+          and record.haul(fragment.haul) is :unheard | :original(_))
       :conflicting => true
     }
   }
 
-  last_haul: Int = record.standing_declaration()?.last_haul else record.hauls.size
   var found = List<Gap>()
-  for number in 1..=last_haul {
-    if record.hauls.get(number - 1) is some(begun) and not begun.parts.is_empty() {
-      if not begun.is_complete() { found.push(:parts(number, missing_parts(begun))) }
-    } else if found.last() is some(:hauls(first, last)) and last == number - 1 {
-      found[found.size - 1] = :hauls(first, number)
-    } else {
-      found.push(:hauls(number, number))
+  for number in 1..=last_haul(record) {
+    match record.standing_haul(number) {
+      :original(begun) => if not begun.is_complete() {
+        found.push(:parts(number, missing_parts(begun)))
+      }
+      :unheard => if found.last() is some(:hauls(first, last)) and last == number - 1 {
+        found[found.size - 1] = :hauls(first, number)
+      } else {
+        found.push(:hauls(number, number))
+      }
+      :corrected(_) | :struck => {}
     }
   }
 
@@ -315,10 +337,20 @@ fn missing_parts(begun: Haul) -> List<PartNumber> {
 fn surplus(record: Trip) -> List<HaulNumber> {
   claim is_surplus_of(result, record)
 
-  declared = record.standing_declaration() else return []
   var numbers = List<HaulNumber>()
-  for index in declared.last_haul..record.hauls.size {
-    if not record.hauls[index].parts.is_empty() { numbers.push(index + 1) }
+  for number in last_haul(record) + 1..=record.highest_standing_haul() {
+    if record.standing_haul(number).is_heard_of() { numbers.push(number) }
+  }
+
+  numbers
+}
+
+fn struck(record: Trip) -> List<HaulNumber> {
+  claim are_struck_in(result, record)
+
+  var numbers = List<HaulNumber>()
+  for number in 1..=min(last_haul(record), record.corrections.highest_haul()) {
+    if record.standing_haul(number) is :struck { numbers.push(number) }
   }
 
   numbers

@@ -4,6 +4,7 @@ import ./haul { Haul }
 import ./records {
   Catch, Correction, Declaration, Fragment, HaulNumber, Message, Name, Receipt, Species, weight_of,
 }
+import ./standing { Standing }
 
 const max_conflicts_kept = 100
 
@@ -12,12 +13,12 @@ pub type Stage = held | ready | released(validator: Name)
 // What a validator gets to check. It shares the trip's hauls, since there may be no memory for a
 // copy of them.
 pub data HaulLog { hauls: List<LoggedHaul>, declaration: Declaration }
-pub data LoggedHaul { number: HaulNumber, record: Frozen<Haul> }
+pub data LoggedHaul { number: HaulNumber, record: Standing }
 
 // The hauls and the declaration are the originals, which a correction never overwrites. To read the
 // trip as corrected, use the methods whose names begin with `standing`.
 pub type Trip {
-  // Haul n is at index n - 1, and the list reaches the highest haul that's been heard of.
+  // Haul n is at index n - 1, and the list reaches the highest haul that has a fragment.
   pub readonly hauls: List<Frozen<Haul>> = [],
   pub readonly declaration: Declaration? = none,
   pub readonly corrections: Frozen<Corrections> = Frozen.of(Corrections.new()),
@@ -49,7 +50,30 @@ pub spec fn Trip.has_begun(self, number: Int) -> Bool {
   @hauls.get(number - 1) is some(each) and each.parts.size > 0
 }
 
-pub spec fn Trip.caught(self, species: Species) -> Int { @hauls.sum(each => each.weight(species)) }
+// The haul, as corrected.
+pub spec fn Trip.haul(self, number: Int) -> Standing {
+  valid = HaulNumber.of(number) else return :unheard
+  match @corrections.latest(:haul(valid))?.change {
+    some(:haul(_, catches)) => :corrected(catches)
+    some(:strike(_)) => :struck
+    else => if @has_begun(number) { :original(@hauls[number - 1]) } else { :unheard }
+  }
+}
+
+// The highest haul that's been heard of, or 0.
+pub spec fn Trip.highest_heard(self) -> Int { @highest_heard_up_to(records.max_hauls) }
+
+spec fn Trip.highest_heard_up_to(self, limit: Int) -> Int {
+  claim 0 <= result <= max(limit, 0) and (result == 0 or @haul(result).is_heard_of())
+  claim every number in result + 1..=limit { not @haul(number).is_heard_of() }
+
+  if limit <= 0 { return 0 }
+  if @haul(limit).is_heard_of() { limit } else { @highest_heard_up_to(limit - 1) }
+}
+
+pub spec fn Trip.caught(self, species: Species) -> Int {
+  range_list(1, records.max_hauls + 1).sum(number => @haul(number).weight(species))
+}
 
 // The declaration, as corrected.
 pub spec fn Trip.declared(self) -> Declaration? {
@@ -64,13 +88,13 @@ pub spec fn Trip.landed(self, species: Species) -> Int {
   if @declared() is some(declared) { weight_of(declared.landed, species) } else { 0 }
 }
 
-// The trip has every haul from one to its last, each whole, and no other. For every species, they
-// add up to the declared landing. It lacks none of a set of corrections.
+// As corrected, the trip has every haul from one to its last, each whole, and no other. For every
+// species, they add up to the declared landing. It lacks none of a set of corrections.
 pub spec fn Trip.is_fit_for_release(self) -> Bool {
   @declared() is some(declared)
-    and @hauls.size == declared.last_haul
+    and @highest_heard() == declared.last_haul
     and @corrections.lacks_none()
-    and every each in @hauls { each.is_whole() }
+    and every number in 1..=declared.last_haul { @haul(number).is_whole() }
     and every species: Species { @caught(species) == @landed(species) }
 }
 
@@ -83,12 +107,13 @@ pub spec fn HaulLog.is_sound(self) -> Bool {
     }
 }
 
-// The log has this trip's declaration, and under each number just the catches of that haul.
+// The log has this trip's declaration, and under each number just the catches of that haul, all as
+// corrected.
 pub spec fn HaulLog.is_log_of(self, record: Trip) -> Bool {
   record.declared() == @declaration
-    and @hauls.size == record.hauls.size
+    and @hauls.size == record.highest_heard()
     and every index, logged in @hauls {
-      logged.number == index + 1 and logged.record == record.hauls[index]
+      logged.number == index + 1 and logged.record == record.haul(index + 1)
     }
 }
 
@@ -186,10 +211,31 @@ fn Trip.is_complete(self) -> Bool {
   claim result == @is_fit_for_release()
 
   declared = @standing_declaration() else return false
-  @hauls.size == declared.last_haul
-    and @corrections.is_complete()
-    and @hauls.all(each => each.is_complete())
-    and @balances.all((_, balance) => balance == 0)
+  if @highest_standing_haul() != declared.last_haul { return false }
+  for number in 1..=declared.last_haul {
+    if not @standing_haul(number).is_complete() { return false }
+  }
+
+  @corrections.is_complete() and @balances.all((_, balance) => balance == 0)
+}
+
+pub fn Trip.standing_haul(self, number: HaulNumber) -> Standing {
+  claim result == @haul(number)
+
+  if @corrections.standing(:haul(number)) is some(correction) {
+    return if correction.change is :haul(_, catches) { :corrected(catches) } else { :struck }
+  }
+
+  begun = @hauls.get(number - 1) else return :unheard
+  if begun.parts.is_empty() { :unheard } else { :original(begun) }
+}
+
+pub fn Trip.highest_standing_haul(self) -> Int {
+  claim result == @highest_heard()
+
+  var number = max(@hauls.size, @corrections.highest_haul())
+  while number > 0 and not @standing_haul(number).is_heard_of() { number -= 1 }
+  number
 }
 
 pub fn Trip.standing_declaration(self) -> read Declaration? {
@@ -226,12 +272,18 @@ pub fn Trip.receive(edit self, message: Message) -> Receipt {
 }
 
 fn Trip.receive_fragment(edit self, fragment: Fragment) -> Receipt {
-  // It's too late to hold the trip back for a haul that wasn't declared.
-  if @released_to is not none and fragment.haul > @hauls.size { return :conflicting }
+  // A released trip never changes, not even in the originals that its corrections replaced.
+  if @released_to is not none {
+    begun = @hauls.get(fragment.haul - 1) else return :conflicting
+    return if begun.compare(fragment) is :repeated { :repeated } else { :conflicting }
+  }
 
   @hauls.grow_to(fragment.haul, Frozen.of(Haul.new()))
   receipt = @hauls[fragment.haul - 1].edit_value(begun => begun.receive(fragment))
-  if receipt is :stored { tally(edit @balances, fragment.catches, 1) }
+  if receipt is :stored and @corrections.standing(:haul(fragment.haul)) is none {
+    tally(edit @balances, fragment.catches, 1)
+  }
+
   receipt
 }
 
@@ -252,10 +304,16 @@ fn Trip.receive_correction(edit self, correction: Correction) -> Receipt {
   if receipt is not :stored { return receipt }
   if @released_to is not none { return :conflicting }
 
-  if not @corrections.supersedes(correction) and correction.change is :declaration(declared) {
-    replaced: List<Catch> = @standing_declaration()?.landed else []
-    tally(edit @balances, replaced, 1)
-    tally(edit @balances, declared.landed, -1)
+  if not @corrections.supersedes(correction) {
+    match correction.change {
+      :haul(number, catches) =>
+        retally(edit @balances, @standing_haul(number).catches(), catches, 1)
+      :strike(number) => retally(edit @balances, @standing_haul(number).catches(), [], 1)
+      :declaration(declared) => {
+        replaced: List<Catch> = @standing_declaration()?.landed else []
+        retally(edit @balances, replaced, declared.landed, -1)
+      }
+    }
   }
 
   @corrections.edit_value(arrived => arrived.store(correction))
@@ -275,6 +333,11 @@ fn tally(edit balances: Map<Species, Int>, catches: [Catch], sign: Sign) {
   }
 }
 
+fn retally(edit balances: Map<Species, Int>, replaced: [Catch], catches: [Catch], sign: Sign) {
+  tally(edit balances, replaced, -sign)
+  tally(edit balances, catches, sign)
+}
+
 // ## Releasing
 
 pub fn Trip.release(edit self, validator: Name) {
@@ -291,11 +354,11 @@ pub fn Trip.log_for(self, validator: Name) -> HaulLog? {
 
   if @released_to != validator { return none }
 
+  declaration = @standing_declaration() else panic("a released trip was declared")
   var logged = List<LoggedHaul>()
-  for index, each in @hauls { logged.push(LoggedHaul { number: index + 1, record: each }) }
-
-  HaulLog {
-    hauls: logged,
-    declaration: @standing_declaration() else panic("a released trip was declared"),
+  for number in 1..=declaration.last_haul {
+    logged.push(LoggedHaul { number, record: @standing_haul(number) })
   }
+
+  HaulLog { hauls: logged, declaration }
 }
