@@ -91,6 +91,43 @@ test "a struck haul is no gap, and only holds a trip back if it isn't above the 
   })
 }
 
+test "a log ends with what was replaced, by haul and part, and then the corrections by number" {
+  with_server(() => {
+    store([
+      "CORRECT t1 4/4 DECLARATION 2 HAD=2 COD=3",
+      "FRAGMENT t1 7 1/1 POK=1",
+      "FRAGMENT t1 2 3/3 HAD=20",
+      "CORRECT t1 3/4 HAUL 2 HAD=2",
+      "CORRECT t1 1/2 STRIKE 7",
+      "FRAGMENT t1 2 1/3 HAD=1 COD=1",
+      "FRAGMENT t1 1 1/1 COD=3",
+      "DECLARE t1 7",
+      "CORRECT t1 2/2 STRIKE 5",
+    ])
+    log = """
+      OK 12
+      aurora t1 released ann corrections 4
+      haul 1 COD=3
+      haul 2 HAD=2
+      landed COD=3 HAD=2
+      replaced fragment 2 1/3 COD=1 HAD=1
+      replaced fragment 2 3/3 HAD=20
+      replaced fragment 7 1/1 POK=1
+      replaced declaration 7
+      correction 1/2 strike 7
+      correction 2/2 strike 5
+      correction 3/4 haul 2 HAD=2
+      correction 4/4 declaration 2 COD=3 HAD=2
+      """
+    expect send("ann", "NEXT") == log
+
+    restart_either_way()
+    sign_in("bo")
+    expect send("ann", "SHOW aurora t1") == log
+    expect send("bo", "SHOW aurora t1") == "OK 1\naurora t1 released ann corrections 4"
+  })
+}
+
 test "an original that's first heard of after the release is a conflict, even if it was replaced" {
   with_server(() => {
     store(["FRAGMENT t1 2 1/2", "CORRECT t1 1/3 HAUL 1", "CORRECT t1 2/3 STRIKE 2"])

@@ -1,7 +1,8 @@
 // Writes the lines that the server sends. README.md describes them.
 import error
-import ./records { Catch, Change, Message, Receipt }
+import ./records { Catch, Change, Fragment, Message, Receipt }
 import ./status { Gap, Report, Status }
+import ./trip { HaulLog }
 
 pub const bad_request = "ERR bad\n"
 pub const denied = "ERR denied\n"
@@ -28,17 +29,41 @@ pub fn statuses(trips: [Status]) -> Text {
 
 // Goes a line at a time, since there may be no memory for the text of a whole log.
 pub fn write_report<E>(trip: Report, write: fn(Str) fails E) {
-  log_size = if trip.log is some(log) { log.hauls.size + 1 } else { 0 }
+  log_size = if trip.log is some(log) { line_count(log) } else { 0 }
   write("OK {1 + log_size + trip.conflicts.size}\n{status_line(trip.status)}\n")
-  if trip.log is some(log) {
-    for haul in log.hauls {
-      write("haul {haul.number}{catch_words(haul.record.catches())}\n")
-    }
+  if trip.log is some(log) { write_log(log, write) }
+  for message in trip.conflicts { write("conflict {describe(message)}\n") }
+}
 
-    write("landed{catch_words(log.declaration.landed)}\n")
+fn line_count(log: HaulLog) -> Int {
+  fragments = log.replaced_hauls.sum(haul => haul.original.parts.count(part => part is not none))
+  declarations = if log.replaced_declaration is none { 1 } else { 2 }
+  log.hauls.size + fragments + declarations + log.corrections.count()
+}
+
+fn write_log<E>(log: HaulLog, write: fn(Str) fails E) {
+  for haul in log.hauls {
+    write("haul {haul.number}{catch_words(haul.record.catches())}\n")
   }
 
-  for message in trip.conflicts { write("conflict {describe(message)}\n") }
+  write("landed{catch_words(log.declaration.landed)}\n")
+
+  for haul in log.replaced_hauls {
+    part_count = haul.original.parts.size
+    for index, part in haul.original.parts {
+      catches = part else continue
+      fragment = Fragment { haul: haul.number, part: index + 1, part_count, catches }
+      write("replaced {describe(:fragment(fragment))}\n")
+    }
+  }
+
+  if log.replaced_declaration is some(original) {
+    write("replaced {describe(:declaration(original))}\n")
+  }
+
+  for slot in log.corrections.slots {
+    if slot is some(correction) { write("{describe(:correction(correction))}\n") }
+  }
 }
 
 pub fn resend_request(trip: Status) -> Text {

@@ -10,10 +10,20 @@ const max_conflicts_kept = 100
 
 pub type Stage = held | ready | released(validator: Name)
 
-// What a validator gets to check. It shares the trip's hauls, since there may be no memory for a
-// copy of them.
-pub data HaulLog { hauls: List<LoggedHaul>, declaration: Declaration }
+// What a validator gets to check. It shares the trip's hauls and corrections, since there may be no
+// memory for a copy of them.
+pub data HaulLog {
+  hauls: List<LoggedHaul>,   // as corrected
+  declaration: Declaration,  // as corrected
+  replaced_hauls: List<ReplacedHaul>,
+  replaced_declaration: Declaration?,
+  corrections: Frozen<Corrections>,
+}
+
 pub data LoggedHaul { number: HaulNumber, record: Standing }
+
+// What arrived of a haul that's corrected or struck.
+pub data ReplacedHaul { number: HaulNumber, original: Frozen<Haul> }
 
 // The hauls and the declaration are the originals, which a correction never overwrites. To read the
 // trip as corrected, use the methods whose names begin with `standing`.
@@ -108,13 +118,34 @@ pub spec fn HaulLog.is_sound(self) -> Bool {
 }
 
 // The log has this trip's declaration, and under each number just the catches of that haul, all as
-// corrected.
+// corrected. It also has every correction, and just the originals that they replaced.
 pub spec fn HaulLog.is_log_of(self, record: Trip) -> Bool {
   record.declared() == @declaration
     and @hauls.size == record.highest_heard()
     and every index, logged in @hauls {
       logged.number == index + 1 and logged.record == record.haul(index + 1)
     }
+    and @corrections == record.corrections
+    and @replaced_declaration
+      == (if record.corrections.latest(:declaration) is none { none } else { record.declaration })
+    and record.has_replaced(@replaced_hauls)
+}
+
+// These are the hauls that have a fragment and are corrected or struck, in order.
+spec fn Trip.has_replaced(self, listed: [ReplacedHaul]) -> Bool {
+  every index in 1..listed.size { listed[index - 1].number < listed[index].number }
+    and every each in listed {
+      @is_replaced(each.number) and each.original == @hauls[each.number - 1]
+    }
+    and every number: HaulNumber {
+      if @is_replaced(number) {
+        any each in listed { each.number == number }
+      }
+    }
+}
+
+spec fn Trip.is_replaced(self, number: Int) -> Bool {
+  @has_begun(number) and @haul(number) is :corrected(_) | :struck
 }
 
 // Whether this very message is among the trip's records.
@@ -360,5 +391,25 @@ pub fn Trip.log_for(self, validator: Name) -> HaulLog? {
     logged.push(LoggedHaul { number, record: @standing_haul(number) })
   }
 
-  HaulLog { hauls: logged, declaration }
+  is_redeclared = @corrections.standing(:declaration) is not none
+  HaulLog {
+    hauls: logged,
+    declaration,
+    replaced_hauls: @replaced_hauls(),
+    replaced_declaration: if is_redeclared { @declaration } else { none },
+    corrections: @corrections,
+  }
+}
+
+fn Trip.replaced_hauls(self) -> List<ReplacedHaul> {
+  claim @has_replaced(result)
+
+  var replaced = List<ReplacedHaul>()
+  for index, original in @hauls {
+    if not original.parts.is_empty() and @corrections.standing(:haul(index + 1)) is not none {
+      replaced.push(ReplacedHaul { number: index + 1, original })
+    }
+  }
+
+  replaced
 }
