@@ -18,7 +18,7 @@ type Interval = Duration where it >= 1s
 data Options is cli.Cli {
   listen: net.Address,          // where vessels and validators connect
   data: cli.File?,              // the folder that holds the trips (data by default)
-  resend_every: Interval = 5m,  // how often a connected vessel is asked for its gaps
+  resend_every: Interval = 5m,  // how often a connected vessel is told of its gaps and mistakes
 }
 
 fn run_listener(address: net.Address, known: Accounts, resend_every: Interval) {

@@ -105,15 +105,25 @@ fn ModelTrip.mismatch(self, species: Str, kilograms: fn(Piece) -> Int) -> Text {
   if caught == declared or @gaps() != "" { "" } else { " {species}={caught}/{declared}" }
 }
 
+fn ModelTrip.mistakes(self) -> Text {
+  mismatches = @mismatch("COD", piece => piece.cod) + @mismatch("HAD", piece => piece.haddock)
+  labeled(" surplus", @surplus()) + labeled(" mismatch", mismatches)
+}
+
+fn labeled(label: Str, words: Str) -> Text {
+  if words == "" { "" } else { "{label}{words}" }
+}
+
+fn ModelTrip.reminders(self) -> Text {
+  labeled("\nRESEND {@name}", @gaps()) + labeled("\nCHECK {@name}", @mistakes())
+}
+
 fn ModelTrip.status(self) -> Text {
   var text = "{@vessel} {@name} "
   text.add(
     if @owner is some(desk) { "released {desk}" } else if @is_ready() { "ready" } else { "held" }
   )
-  mismatches = @mismatch("COD", piece => piece.cod) + @mismatch("HAD", piece => piece.haddock)
-  if @gaps() != "" { text.add(" missing{@gaps()}") }
-  if @surplus() != "" { text.add(" surplus{@surplus()}") }
-  if mismatches != "" { text.add(" mismatch{mismatches}") }
+  text.add(labeled(" missing", @gaps()) + @mistakes())
   if not @conflicts.is_empty() { text.add(" conflicts {@conflicts.size}") }
   text
 }
@@ -216,16 +226,16 @@ fn Model.check_desk(self, desk: Str) {
   }
 }
 
-// A vessel is asked for its gaps whenever it signs in.
-fn Model.check_resends(self, vessel: Str) {
-  asked = @trips.filter(trip => trip.vessel == vessel and trip.is_held() and trip.gaps() != "")
+// A vessel is told its gaps and mistakes whenever it signs in.
+fn Model.check_reminders(self, vessel: Str) {
+  held = @trips.filter(trip => trip.vessel == vessel and trip.is_held())
   close(vessel)
   expect send(vessel, "VESSEL {vessel}-0123456789abcdef")
-    == "OK {vessel}" + asked.map(trip => "\nRESEND {trip.name}{trip.gaps()}").join("")
+    == "OK {vessel}" + held.map(trip => trip.reminders()).join("")
 }
 
 fn Model.check_everything(self) {
-  for vessel in Vessel.all { @check_resends(vessel.name) }
+  for vessel in Vessel.all { @check_reminders(vessel.name) }
   for desk in Desk.all { @check_desk(desk.name) }
   for slot in Slot.all { @check_held(slot) }
 }

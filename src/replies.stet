@@ -66,8 +66,16 @@ fn write_log<E>(log: HaulLog, write: fn(Str) fails E) {
   }
 }
 
-pub fn resend_request(trip: Status) -> Text {
-  "RESEND {trip.id.trip} {trip.gaps.map(gap => gap_word(gap)).join(" ")}\n"
+// What a vessel is told about a held trip: the gaps to resend, and then what it has to correct.
+pub fn reminders(trip: Status) -> Text {
+  var lines = ""
+  if not trip.gaps.is_empty() {
+    lines.add("RESEND {trip.id.trip} {trip.gaps.map(gap => gap_word(gap)).join(" ")}\n")
+  }
+
+  to_check = mistakes(trip)
+  if not to_check.is_empty() { lines.add("CHECK {trip.id.trip}{to_check}\n") }
+  lines
 }
 
 pub fn describe(message: Message) -> Text {
@@ -100,14 +108,19 @@ fn status_line(trip: Status) -> Text {
 
   "{trip.id.vessel} {trip.id.trip} {stage}"
     + section("missing", trip.gaps.map(gap => gap_word(gap)))
-    + section("surplus", trip.surplus.map(number => "{number}"))
+    + mistakes(trip)
+    + counted("corrections", trip.correction_count)
+    + counted("conflicts", trip.conflict_count)
+}
+
+// The sections of a trip's line that point to a mistake, and not to a lost line.
+fn mistakes(trip: Status) -> Text {
+  section("surplus", trip.surplus.map(number => "{number}"))
     + section("struck", trip.struck.map(number => "{number}"))
     + section(
       "mismatch",
       trip.mismatches.map(each => "{each.species}={each.caught}/{each.declared}"),
     )
-    + counted("corrections", trip.correction_count)
-    + counted("conflicts", trip.conflict_count)
 }
 
 fn counted(label: Str, count: Size) -> Text {

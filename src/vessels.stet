@@ -1,4 +1,4 @@
-// Serves a vessel that has signed in: stores what it sends, and asks it for what's missing.
+// Serves a vessel that has signed in: stores what it sends, and tells it what's missing or wrong.
 import tasks
 import server/listener
 import ./engine
@@ -8,7 +8,7 @@ import ./requests { max_line_size }
 
 const never_woken = tasks.Notify.new()
 
-// Asks for the gaps at once, and then at intervals. It doesn't ask as soon as one opens, since a
+// Reminds the vessel at once, and then at intervals. It doesn't ask as soon as a gap opens, since a
 // fragment that's only late would then cross the link twice.
 pub fn serve(edit connection: listener.Connection, vessel: Name, resend_every: Duration) {
   // A vessel only adds to its own trips, and only asks the engine about those.
@@ -19,7 +19,7 @@ pub fn serve(edit connection: listener.Connection, vessel: Name, resend_every: D
   var next_round = Clock.monotonic()
   loop {
     if Clock.monotonic() >= next_round {
-      ask_for_gaps(edit connection, vessel)
+      remind_of_held_trips(edit connection, vessel)
       next_round = Clock.monotonic() + resend_every
     }
 
@@ -33,7 +33,7 @@ pub fn serve(edit connection: listener.Connection, vessel: Name, resend_every: D
   }
 }
 
-fn ask_for_gaps(edit connection: listener.Connection, vessel: Name) {
+fn remind_of_held_trips(edit connection: listener.Connection, vessel: Name) {
   var after: Name? = none
   loop {
     page = engine.vessel_page(vessel, after) catch e {
@@ -41,10 +41,7 @@ fn ask_for_gaps(edit connection: listener.Connection, vessel: Name) {
     }
 
     after = (page.last() else return).id.trip
-    for trip in page {
-      if not trip.gaps.is_empty() { connection.send(replies.resend_request(trip)) }
-    }
-
+    for trip in page { connection.send(replies.reminders(trip)) }
     connection.flush()
   }
 }

@@ -1,6 +1,8 @@
 import tasks
 import server/scenarios { close, wait, write_bytes, write_bytes_until }
-import ./scenes { receive, restart_either_way, send, sign_in, store, store_trip, with_server }
+import ./scenes {
+  receive, restart_either_way, send, sign_in, store, store_trip, told_at_sign_in, with_server,
+}
 
 with scenarios
 
@@ -57,23 +59,38 @@ test "a vessel with a thousand held trips has to finish one before it starts ano
   })
 }
 
-test "a vessel is asked for its own gaps every five minutes, until it has filled them" {
+test "a vessel is told its own gaps and mistakes every five minutes, until they're mended" {
   with_server(() => {
     sign_in("borealis")
     store_trip("whole")
     store(["FRAGMENT mismatched 1 1/1 COD=1", "DECLARE mismatched 1"])
     store(["FRAGMENT t1 2 2/3", "DECLARE t1 4", "FRAGMENT t2 1 1/1"])
     expect receive("aurora", 290s) == ""
-    expect receive("aurora", 10s) == "RESEND t1 1 2:1,3 3-4\nRESEND t2 declaration"
+    expect receive("aurora", 10s)
+      == "CHECK mismatched mismatch COD=1/0\nRESEND t1 1 2:1,3 3-4\nRESEND t2 declaration"
     expect receive("borealis") == ""
 
     store([
       "FRAGMENT t1 1 1/1", "FRAGMENT t1 2 1/3", "FRAGMENT t1 3 1/1", "FRAGMENT t1 4 1/1",
       "DECLARE t2 1",
     ])
-    expect receive("aurora", 5m) == "RESEND t1 2:3"
-    store(["FRAGMENT t1 2 3/3"])
+    expect receive("aurora", 5m) == "CHECK mismatched mismatch COD=1/0\nRESEND t1 2:3"
+    store(["FRAGMENT t1 2 3/3", "CORRECT mismatched 1/1 HAUL 1"])
     expect receive("aurora", 6m) == ""
+  })
+}
+
+test "each trip's CHECK follows its RESEND, and has the same sections as HELD" {
+  with_server(() => {
+    store(["DECLARE b 1 COD=1", "FRAGMENT b 2 1/1", "CORRECT b 1/1 STRIKE 1"])
+    store(["DECLARE a 1", "FRAGMENT a 3 1/1", "DECLARE c 1"])
+    expect send("aurora", "DECLARE b 2") == "ERR conflict"
+    expect told_at_sign_in() == """
+      RESEND a 1
+      CHECK a surplus 3
+      CHECK b surplus 2 struck 1 mismatch COD=0/1
+      RESEND c 1
+      """
   })
 }
 
