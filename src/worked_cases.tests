@@ -1,0 +1,124 @@
+// A vessel corrects six trips, one after another on the same server. These are the owner's cases.
+import server/scenarios
+import ./scenes { restart_either_way, send, sign_in, store, told_at_sign_in, with_server }
+
+with scenarios
+
+fn expect_only_held(line: Str) { expect send("ann", "HELD") == "OK 1\n{line}" }
+
+fn declaration_is_1_kg_out() {
+  store(["FRAGMENT t1 1 1/1 COD=120", "FRAGMENT t1 2 1/1 COD=80", "DECLARE t1 2 COD=201"])
+  expect told_at_sign_in() == "CHECK t1 mismatch COD=200/201"
+  store(["CORRECT t1 1/1 DECLARATION 2 COD=200"])
+  expect send("aurora", "DECLARE t1 2 COD=201") == "OK repeated"
+  expect send("ann", "NEXT") == """
+    OK 6
+    aurora t1 released ann corrections 1
+    haul 1 COD=120
+    haul 2 COD=80
+    landed COD=200
+    replaced declaration 2 COD=201
+    correction 1/1 declaration 2 COD=200
+    """
+}
+
+fn after_the_release() {
+  expect send("aurora", "CORRECT t1 1/1 DECLARATION 2 COD=200") == "OK repeated"
+  expect send("aurora", "CORRECT t1 2/2 HAUL 1 COD=119") == "ERR conflict"
+  expect send("bo", "SHOW aurora t1") == """
+    OK 2
+    aurora t1 released ann corrections 1 conflicts 1
+    conflict correction 2/2 haul 1 COD=119
+    """
+}
+
+fn everything_out_of_order() {
+  store(["CORRECT t2 2/2 HAUL 1 HAD=5 COD=40"])
+  expect told_at_sign_in() == "RESEND t2 declaration correction:1"
+  store(["DECLARE t2 1 COD=40 HAD=5", "FRAGMENT t2 1 2/2 COD=400"])
+  expect_only_held("aurora t2 held missing correction:1 corrections 1")
+  store(["CORRECT t2 1/2 HAUL 1 COD=44"])
+  expect send("aurora", "CORRECT t2 1/3 HAUL 1 COD=44") == "ERR conflict"
+  expect send("ann", "NEXT") == """
+    OK 7
+    aurora t2 released ann corrections 2 conflicts 1
+    haul 1 COD=40 HAD=5
+    landed COD=40 HAD=5
+    replaced fragment 1 2/2 COD=400
+    correction 1/2 haul 1 COD=44
+    correction 2/2 haul 1 COD=40 HAD=5
+    conflict correction 1/3 haul 1 COD=44
+    """
+}
+
+fn haul_2_was_typed_as_20() {
+  store(["FRAGMENT t3 1 1/1 COD=10", "FRAGMENT t3 20 1/1 COD=7", "DECLARE t3 2 COD=17"])
+  expect told_at_sign_in() == "RESEND t3 2\nCHECK t3 surplus 20"
+  store(["CORRECT t3 1/1 STRIKE 20", "FRAGMENT t3 2 1/1 COD=7"])
+  expect send("aurora", "FRAGMENT t3 20 1/1 COD=7") == "OK repeated"
+  expect send("bo", "NEXT") == """
+    OK 6
+    aurora t3 released bo corrections 1
+    haul 1 COD=10
+    haul 2 COD=7
+    landed COD=17
+    replaced fragment 20 1/1 COD=7
+    correction 1/1 strike 20
+    """
+}
+
+fn the_wrong_haul_is_struck() {
+  store(["FRAGMENT t4 1 1/1 COD=9", "FRAGMENT t4 30 1/1 COD=1"])
+  store(["CORRECT t4 1/1 STRIKE 1", "CORRECT t4 2/2 STRIKE 30"])
+  expect_only_held("aurora t4 held missing declaration corrections 2")
+  store(["DECLARE t4 1 COD=9"])
+  expect told_at_sign_in() == "CHECK t4 struck 1 mismatch COD=0/9"
+  expect send("aurora", "FRAGMENT t4 1 1/1 COD=9") == "OK repeated"
+  expect send("ann", "NEXT") == "OK 0"
+  store(["CORRECT t4 3/3 HAUL 1 COD=9"])
+  expect send("ann", "SHOW aurora t4") == "OK 1\naurora t4 ready corrections 3"
+}
+
+fn the_queue_and_a_restart() {
+  store(["FRAGMENT t5 1 1/1", "DECLARE t5 1", "FRAGMENT t6 1 1/1", "DECLARE t6 1"])
+  store(["CORRECT t4 4/4 STRIKE 8", "CORRECT t5 1/2 HAUL 1 POK=0"])
+  expect_only_held("aurora t5 held missing correction:2 corrections 1")
+  store(["CORRECT t5 2/2 DECLARATION 1 POK=0"])
+
+  restart_either_way()
+  expect send("ann", "NEXT") == """
+    OK 9
+    aurora t4 released ann corrections 4
+    haul 1 COD=9
+    landed COD=9
+    replaced fragment 1 1/1 COD=9
+    replaced fragment 30 1/1 COD=1
+    correction 1/1 strike 1
+    correction 2/2 strike 30
+    correction 3/3 haul 1 COD=9
+    correction 4/4 strike 8
+    """
+  expect send("ann", "NEXT") == "OK 3\naurora t6 released ann\nhaul 1\nlanded"
+  expect send("ann", "NEXT") == """
+    OK 7
+    aurora t5 released ann corrections 2
+    haul 1 POK=0
+    landed POK=0
+    replaced fragment 1 1/1
+    replaced declaration 1
+    correction 1/2 haul 1 POK=0
+    correction 2/2 declaration 1 POK=0
+    """
+}
+
+test "a vessel hears what's wrong, and puts it right where the validator can see" {
+  with_server(() => {
+    sign_in("bo")
+    declaration_is_1_kg_out()
+    after_the_release()
+    everything_out_of_order()
+    haul_2_was_typed_as_20()
+    the_wrong_haul_is_struck()
+    the_queue_and_a_restart()
+  })
+}
