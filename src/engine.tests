@@ -1,6 +1,10 @@
 // What the server has confirmed has to outlast any failure.
-import server/scenarios { kill, power_loss, send_sigterm, set_disk_fault, start, write_bytes }
-import ./scenes { reconnect, release_of, send, sign_in, store, store_trip, with_server }
+import server/scenarios {
+  kill, power_loss, send_sigterm, set_disk_fault, start, write_bytes, write_file,
+}
+import ./scenes {
+  reconnect, release_of, send, sign_in, store, store_trip, told_at_sign_in, with_server,
+}
 
 with scenarios
 
@@ -10,6 +14,10 @@ fn fill_gate() {
   for trip in ["r3", "r2", "r1", "q2", "q1", "surplus"] { store_trip(trip) }
   for name in ["bo", "ann", "bo"] { _ = send(name, "NEXT") }
   store(["FRAGMENT surplus 3 1/2", "FRAGMENT gaps 2 2/3 HAD=4"])
+  store_trip("fixed")
+  store(["CORRECT fixed 2/2 HAUL 1 COD=6", "CORRECT fixed 4/5 DECLARATION 2 COD=6"])
+  store(["CORRECT fixed 1/2 STRIKE 2"])
+  expect send("aurora", "CORRECT fixed 1/2 STRIKE 1") == "ERR conflict"
   for line in ["FRAGMENT r1 2 1/1", "DECLARE r1 1 COD=6", "FRAGMENT gaps 2 1/2"] {
     expect send("aurora", line) == "ERR conflict"
   }
@@ -18,7 +26,8 @@ fn fill_gate() {
 fn expect_filled_gate() {
   for name in ["ann", "bo"] { reconnect(name) }
   expect send("ann", "HELD") == """
-    OK 2
+    OK 3
+    aurora fixed held missing correction:3,5 struck 2 corrections 3 conflicts 1
     aurora gaps held missing 1 2:1,3 declaration conflicts 1
     aurora surplus held surplus 3
     """
@@ -98,6 +107,33 @@ test "a release whose sync fails is answered as unconfirmed, and MINE says what 
     outcome = (send("ann", "MINE"), send("ann", "NEXT"))
     expect outcome == ("OK 1\naurora t1 released ann", "OK 0")
       or outcome == ("OK 0", release_of("t1", "ann"))
+  })
+}
+
+// The last build that had no corrections wrote this folder, and was then stopped with SIGTERM.
+const old_data = embed "golden/before_corrections/"
+
+test "data from before there were corrections still opens, and its held trip can be corrected" {
+  with_server(() => {
+    send_sigterm()
+    for (name, contents) in old_data { write_file("data/{name}", contents) }
+    start([])
+    reconnect("ann")
+    expect send("ann", "MINE") == "OK 1\naurora gone released ann conflicts 1"
+    expect told_at_sign_in() == "CHECK wrong surplus 20 mismatch COD=5/6 HAD=1/0"
+    store(["CORRECT wrong 1/2 STRIKE 20", "CORRECT wrong 2/2 DECLARATION 1 COD=5"])
+    expect send("ann", "NEXT") == release_of("queued", "ann")
+    expect send("ann", "NEXT") == """
+      OK 8
+      aurora wrong released ann corrections 2 conflicts 1
+      haul 1 COD=5
+      landed COD=5
+      replaced fragment 20 1/2 HAD=1
+      replaced declaration 1 COD=6
+      correction 1/2 strike 20
+      correction 2/2 declaration 1 COD=5
+      conflict declaration 1 COD=5
+      """
   })
 }
 
