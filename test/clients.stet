@@ -90,3 +90,43 @@ pub fn expect_largest_trip(edit desk: listener.Connection, request: Str) {
   for haul in 1..=1000 { expect_line(edit desk, "haul {haul}{whole_haul}") }
   expect_line(edit desk, "landed{landing()}")
 }
+
+// ## The most corrections
+// A trip of the largest hauls, whose first 100 are each corrected with all 200 species.
+
+fn corrected_haul() -> Text { catches(0, 200, 2 * 49_999) }
+
+// The corrections go first, so that every fragment is checked against them.
+pub fn send_corrected_trip(edit vessel: listener.Connection, haul_count: Int) {
+  store(
+    edit vessel,
+    List.filled_by(100, i => "CORRECT mended {i + 1}/100 HAUL {i + 1}{corrected_haul()}"),
+  )
+  store(edit vessel, ["DECLARE mended {haul_count}{catches(0, 200, haul_count * 2 * 49_999)}"])
+  for haul in reverse 1..=haul_count {
+    store(
+      edit vessel,
+      List.filled_by(20, i => "FRAGMENT mended {haul} {i + 1}/20{catches_of_part(i + 1)}"),
+    )
+  }
+}
+
+pub fn expect_corrected_trip(edit desk: listener.Connection, request: Str, haul_count: Int) {
+  desk.send("{request}\n")
+  expect_line(edit desk, "OK {haul_count + 2102}")
+  expect_line(edit desk, "aurora mended released ann corrections 100")
+  corrected = corrected_haul()
+  parts = List.filled_by(20, i => catches_of_part(i + 1))
+  for haul in 1..=100 { expect_line(edit desk, "haul {haul}{corrected}") }
+  for haul in 101..=haul_count { expect_line(edit desk, "haul {haul}{parts.join("")}") }
+  expect_line(edit desk, "landed{catches(0, 200, haul_count * 2 * 49_999)}")
+  for haul in 1..=100 {
+    for index, part in parts {
+      expect_line(edit desk, "replaced fragment {haul} {index + 1}/20{part}")
+    }
+  }
+
+  for haul in 1..=100 {
+    expect_line(edit desk, "correction {haul}/100 haul {haul}{corrected}")
+  }
+}

@@ -4,8 +4,8 @@ import settings
 import tasks
 import server/listener
 import ./clients {
-  catches, expect_largest_trip, expect_line, read_line, send_largest_trip, start_server,
-  stop_server, store, with_client,
+  catches, expect_corrected_trip, expect_largest_trip, expect_line, read_line, send_corrected_trip,
+  send_largest_trip, start_server, stop_server, store, with_client,
 }
 
 const desk_count = 20
@@ -81,6 +81,7 @@ fn main() {
   with_client(port, "VESSEL", "aurora", vessel => {
     send_largest_trip(edit vessel)
     send_disputed_trip(edit vessel)
+    send_corrected_trip(edit vessel, 100)
     send_gappy_trips(edit vessel)
     fill_memory(edit vessel)
   })
@@ -93,10 +94,12 @@ fn main() {
     expect_held_trips(edit desk)
     expect_largest_trip(edit desk, "NEXT")
     expect_disputed_trip(edit desk, "NEXT")
+    expect_corrected_trip(edit desk, "NEXT", 100)
   })
 
   _ = tasks.map_index(desk_count, _ => with_client(port, "VALIDATOR", "ann", desk => {
     expect_disputed_trip(edit desk, "SHOW aurora disputed")
+    expect_corrected_trip(edit desk, "SHOW aurora mended", 100)
     expect_largest_trip(edit desk, "SHOW aurora large")
   }))
 

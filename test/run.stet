@@ -5,8 +5,8 @@ import net
 import settings
 import tasks
 import ./clients {
-  expect_largest_trip, expect_line, read_line, send_largest_trip, start_server, stop_server, store,
-  with_client,
+  expect_corrected_trip, expect_largest_trip, expect_line, read_line, send_corrected_trip,
+  send_largest_trip, start_server, stop_server, store, with_client,
 }
 
 const desk_count = 100
@@ -38,15 +38,27 @@ fn main() {
   port = settings.port("PORT") else panic("PORT isn't set")
 
   first = start_server(port)
-  with_client(port, "VESSEL", "aurora", vessel => send_largest_trip(edit vessel))
+  with_client(port, "VESSEL", "aurora", vessel => {
+    send_largest_trip(edit vessel)
+    send_corrected_trip(edit vessel, 1000)
+  })
+
   _ = exec.stop(first, :kill, 10s)
 
   second = start_server(port)
-  with_client(port, "VALIDATOR", "ann", desk => expect_largest_trip(edit desk, "NEXT"))
+  with_client(port, "VALIDATOR", "ann", desk => {
+    expect_largest_trip(edit desk, "NEXT")
+    expect_corrected_trip(edit desk, "NEXT", 1000)
+  })
+
   check_many_desks(port)
   stop_server(second)
 
   third = start_server(port)
-  with_client(port, "VALIDATOR", "ann", desk => expect_largest_trip(edit desk, "SHOW aurora large"))
+  with_client(port, "VALIDATOR", "ann", desk => {
+    expect_largest_trip(edit desk, "SHOW aurora large")
+    expect_corrected_trip(edit desk, "SHOW aurora mended", 1000)
+  })
+
   stop_server(third)
 }
