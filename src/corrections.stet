@@ -42,9 +42,9 @@ pub spec fn Corrections.latest(self, subject: Subject) -> Correction? {
     }
   }
 
-  @slots[
+  index =
     try @slots.find_last_where(slot => slot is some(stored) and stored.change.subject() == subject)
-  ]
+  @slots[index]
 }
 
 pub fn Corrections.new() -> Corrections { Corrections {} }
@@ -86,7 +86,8 @@ pub fn Corrections.standing(self, subject: Subject) -> read Correction? {
 
 // Returns the highest haul that's corrected or struck, or 0.
 pub fn Corrections.highest_haul(self) -> Int {
-  claim 0 <= result <= records.max_hauls
+  claim result == 0
+    or (HaulNumber.of(result) is some(number) and @latest(:haul(number)) is not none)
   claim every number: HaulNumber {
     if number > result { @latest(:haul(number)) is none }
   }
@@ -116,6 +117,18 @@ pub fn Corrections.store(edit self, correction: Correction) {
   proved require not @contradicts(correction)
   claim every other: Correction {
     @holds(other) == ((old self).holds(other) or other == correction)
+  }
+
+  // It only stands if none with a higher number has its subject, and no other subject is affected.
+  claim every subject: Subject {
+    earlier = (old self).latest(subject)
+    is_outranked = earlier is some(other) and other.number > correction.number
+    @latest(subject)
+      == if subject == correction.change.subject() and not is_outranked {
+        correction
+      } else {
+        earlier
+      }
   }
 
   @slots.grow_to(correction.end, none)

@@ -1,5 +1,5 @@
 // All the trips. Nothing here waits or uses a port, so the engine can run it again after a crash.
-part snapshot, proofs/reload, proofs/trip_reload
+part snapshot, proofs/corrections, proofs/reload, proofs/trip_reload
 
 import bytes { Bytes }
 import sorted { SortedMap }

@@ -62,6 +62,12 @@ pub type Change =
 pub type Subject = haul(number: HaulNumber) | declaration
 
 pub fn Change.subject(self) -> Subject {
+  claim (result is :declaration) == (self is :declaration(_))
+  claim every haul: HaulNumber {
+    (result == :haul(haul))
+      == (self == :strike(haul) or (self is :haul(given, _) and given == haul))
+  }
+
   match self {
     :haul(number, _) | :strike(number) => :haul(number)
     :declaration(_) => :declaration

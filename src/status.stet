@@ -77,13 +77,18 @@ spec fn are_gaps_of(listed: [Gap], record: Trip) -> Bool {
   every gap in listed { gap.is_open_in(record) }
     and listed.has(:declaration) == (record.declared() is none)
     and (record.corrections.lacks_none() or listed.last() is some(:corrections(_)))
-    and every number in 1..=last_expected(record) {
-      every part in 1..=records.max_parts {
-        if is_missing(record, number, part) {
-          any gap in listed { gap.asks_for(number, part) }
-        }
+    and asks_for_all(listed, record, last_expected(record))
+}
+
+// The gaps ask for every part that's missing, up to that haul.
+spec fn asks_for_all(listed: [Gap], record: Trip, last: Int) -> Bool {
+  every number in 1..=last {
+    every part in 1..=records.max_parts {
+      if is_missing(record, number, part) {
+        any gap in listed { gap.asks_for(number, part) }
       }
     }
+  }
 }
 
 spec fn is_surplus_of(listed: [HaulNumber], record: Trip) -> Bool {
@@ -268,15 +273,34 @@ fn status_of(id: TripId, record: Trip) -> Status {
     == (result.gaps.size + result.surplus.size + result.struck.size + result.mismatches.size > 0)
 
   missing = gaps(record)
+  proof if record.is_fit_for_release() { fit_trip_has_no_gap(record) }
+  prove if record.is_fit_for_release() { missing.is_empty() }
+  above = surplus(record)
+  prove if record.is_fit_for_release() { above.is_empty() }
+  struck_out = struck(record)
+  prove if record.is_fit_for_release() { struck_out.is_empty() }
   Status {
     id,
     stage: record.stage(),
-    surplus: surplus(record),
-    struck: struck(record),
+    surplus: above,
+    struck: struck_out,
     mismatches: if missing.is_empty() { mismatches(record) } else { [] },
     gaps: missing,
     correction_count: record.corrections.count(),
     conflict_count: record.conflicts.size,
+  }
+}
+
+proof fn fit_trip_has_no_gap(record: Trip) {
+  require record.is_fit_for_release()
+  claim every gap: Gap { not gap.is_open_in(record) } by {
+    if gap is :hauls(first, _) {
+      prove first > last_expected(record) or record.haul(first).is_whole()
+    }
+
+    if gap is :parts(number, _) {
+      prove number > last_expected(record) or record.haul(number).is_whole()
+    }
   }
 }
 
@@ -301,8 +325,28 @@ fn gaps(record: Trip) -> List<Gap> {
     }
   }
 
+  var found = haul_gaps(record)
+  if record.standing_declaration() is none { found.push(:declaration) }
+  if not record.corrections.is_complete() { found.push(:corrections(record.corrections.missing())) }
+  found
+}
+
+fn haul_gaps(record: Trip) -> List<Gap> {
+  claim every gap in result {
+    gap is :hauls(_, _) | :parts(_, _) and gap.is_open_in(record)
+  }
+
+  claim asks_for_all(result, record, last_expected(record))
+
   var found = List<Gap>()
-  for number in 1..=last_haul(record) {
+  for index in 0..last_haul(record) {
+    invariant every gap in found {
+      gap is :hauls(_, _) | :parts(_, _) and gap.is_open_in(record)
+    }
+
+    invariant asks_for_all(found, record, index)
+
+    number = index + 1
     match record.standing_haul(number) {
       :original(begun) => if not begun.is_complete() {
         found.push(:parts(number, missing_parts(begun)))
@@ -316,8 +360,6 @@ fn gaps(record: Trip) -> List<Gap> {
     }
   }
 
-  if record.standing_declaration() is none { found.push(:declaration) }
-  if not record.corrections.is_complete() { found.push(:corrections(record.corrections.missing())) }
   found
 }
 

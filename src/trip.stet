@@ -4,7 +4,7 @@ import ./haul { Haul }
 import ./records {
   Catch, Correction, Declaration, Fragment, HaulNumber, Message, Name, Receipt, Species, weight_of,
 }
-import ./standing { Standing }
+import ./standing { Standing, caught_in, declared_in, haul_in, highest_in, landed_in }
 
 const max_conflicts_kept = 100
 
@@ -61,41 +61,18 @@ pub spec fn Trip.has_begun(self, number: Int) -> Bool {
 }
 
 // The haul, as corrected.
-pub spec fn Trip.haul(self, number: Int) -> Standing {
-  valid = HaulNumber.of(number) else return :unheard
-  match @corrections.latest(:haul(valid))?.change {
-    some(:haul(_, catches)) => :corrected(catches)
-    some(:strike(_)) => :struck
-    else => if @has_begun(number) { :original(@hauls[number - 1]) } else { :unheard }
-  }
-}
+pub spec fn Trip.haul(self, number: Int) -> Standing { haul_in(@hauls, @corrections, number) }
 
 // The highest haul that's been heard of, or 0.
-pub spec fn Trip.highest_heard(self) -> Int { @highest_heard_up_to(records.max_hauls) }
+pub spec fn Trip.highest_heard(self) -> Int { highest_in(@hauls, @corrections, records.max_hauls) }
 
-spec fn Trip.highest_heard_up_to(self, limit: Int) -> Int {
-  claim 0 <= result <= max(limit, 0) and (result == 0 or @haul(result).is_heard_of())
-  claim every number in result + 1..=limit { not @haul(number).is_heard_of() }
-
-  if limit <= 0 { return 0 }
-  if @haul(limit).is_heard_of() { limit } else { @highest_heard_up_to(limit - 1) }
-}
-
-pub spec fn Trip.caught(self, species: Species) -> Int {
-  range_list(1, records.max_hauls + 1).sum(number => @haul(number).weight(species))
-}
+pub spec fn Trip.caught(self, species: Species) -> Int { caught_in(@hauls, @corrections, species) }
 
 // The declaration, as corrected.
-pub spec fn Trip.declared(self) -> Declaration? {
-  if @corrections.latest(:declaration)?.change is some(:declaration(corrected)) {
-    corrected
-  } else {
-    @declaration
-  }
-}
+pub spec fn Trip.declared(self) -> Declaration? { declared_in(@declaration, @corrections) }
 
 pub spec fn Trip.landed(self, species: Species) -> Int {
-  if @declared() is some(declared) { weight_of(declared.landed, species) } else { 0 }
+  landed_in(@declaration, @corrections, species)
 }
 
 // As corrected, the trip has every haul from one to its last, each whole, and no other. For every
@@ -315,6 +292,7 @@ fn Trip.receive_fragment(edit self, fragment: Fragment) -> Receipt {
     tally(edit @balances, fragment.catches, 1)
   }
 
+  proof standing.one_haul_changes(old @hauls, @corrections, @hauls, @corrections, fragment.haul)
   receipt
 }
 
@@ -348,6 +326,10 @@ fn Trip.receive_correction(edit self, correction: Correction) -> Receipt {
   }
 
   @corrections.edit_value(arrived => arrived.store(correction))
+
+  // A declaration changes no haul, so any number will do for it.
+  spec changed: HaulNumber = if correction.change.subject() is :haul(number) { number } else { 1 }
+  proof standing.one_haul_changes(@hauls, old @corrections, @hauls, @corrections, changed)
   :stored
 }
 
@@ -365,6 +347,12 @@ fn tally(edit balances: Map<Species, Int>, catches: [Catch], sign: Sign) {
 }
 
 fn retally(edit balances: Map<Species, Int>, replaced: [Catch], catches: [Catch], sign: Sign) {
+  claim every species: Species {
+    balance_of(balances, species)
+      == balance_of(old balances, species)
+        + sign * (weight_of(catches, species) - weight_of(replaced, species))
+  }
+
   tally(edit balances, replaced, -sign)
   tally(edit balances, catches, sign)
 }
@@ -386,19 +374,38 @@ pub fn Trip.log_for(self, validator: Name) -> HaulLog? {
   if @released_to != validator { return none }
 
   declaration = @standing_declaration() else panic("a released trip was declared")
-  var logged = List<LoggedHaul>()
-  for number in 1..=declaration.last_haul {
-    logged.push(LoggedHaul { number, record: @standing_haul(number) })
-  }
-
+  proof standing.total_ends_at_highest(@hauls, @corrections)
   is_redeclared = @corrections.standing(:declaration) is not none
   HaulLog {
-    hauls: logged,
+    hauls: @logged_hauls(declaration.last_haul),
     declaration,
     replaced_hauls: @replaced_hauls(),
     replaced_declaration: if is_redeclared { @declaration } else { none },
     corrections: @corrections,
   }
+}
+
+fn Trip.logged_hauls(self, last_haul: HaulNumber) -> List<LoggedHaul> {
+  claim result.size == last_haul
+  claim every index, each in result { each.number == index + 1 and each.record == @haul(index + 1) }
+  claim every species: Species {
+    result.sum(each => each.record.weight(species))
+      == range_list(1, last_haul + 1).sum(number => @haul(number).weight(species))
+  }
+
+  var logged = List<LoggedHaul>()
+  for index in 0..last_haul {
+    invariant logged.size == index
+    invariant every at, each in logged { each.number == at + 1 and each.record == @haul(at + 1) }
+    invariant every species: Species {
+      logged.sum(each => each.record.weight(species))
+        == range_list(1, index + 1).sum(number => @haul(number).weight(species))
+    }
+
+    logged.push(LoggedHaul { number: index + 1, record: @standing_haul(index + 1) })
+  }
+
+  logged
 }
 
 fn Trip.replaced_hauls(self) -> List<ReplacedHaul> {

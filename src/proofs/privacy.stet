@@ -44,11 +44,12 @@ pub fn message_changes_no_other_vessel(edit state: Gate, id: TripId, message: Me
 // ## Validators
 
 // What a validator is shown of a trip that went to someone else doesn't depend on its hauls or its
-// landing. They do see its conflicts.
+// landing, or on what its corrections say. They do see how many there are, and its conflicts.
 pub fn hidden_log_changes_no_report(a: Gate, b: Gate, id: TripId, reader: Name) -> Bool {
   proved require a.record(id).released_to is some(owner) and owner != reader
   proved require b.record(id).released_to == a.record(id).released_to
   proved require b.record(id).conflicts == a.record(id).conflicts
+  proved require b.record(id).corrections.arrived().size == a.record(id).corrections.arrived().size
   claim result
 
   look_up(a, :report(id, reader)) == look_up(b, :report(id, reader))

@@ -98,12 +98,19 @@ proof fn part_agrees(part: Trip, whole: Trip, message: Message) {
 
   if message is :fragment(fragment) { haul_is_within(part, whole, fragment.haul) }
   if part.declaration is some(declared) { prove part.holds(:declaration(declared)) }
+  if message is :correction(correction)
+      and part.corrections.slots.get(correction.number - 1) is some(some(stored)) {
+    prove part.holds(:correction(stored))
+  }
 }
 
 proof fn same_messages_same_records(a: Trip, b: Trip) {
   require every message: Message { a.holds(message) == b.holds(message) }
-  claim a.hauls == b.hauls and a.declaration == b.declaration
+  claim a.has_same_records(b)
 
+  corrections_are_within(a, b)
+  corrections_are_within(b, a)
+  prove a.corrections.slots == b.corrections.slots
   if a.declaration is some(declared) { prove a.holds(:declaration(declared)) }
   if b.declaration is some(declared) { prove b.holds(:declaration(declared)) }
   if a.hauls.size > 0 { haul_is_within(a, b, a.hauls.size) }
@@ -111,6 +118,24 @@ proof fn same_messages_same_records(a: Trip, b: Trip) {
   prove every index in 0..a.hauls.size { a.hauls[index].parts == b.hauls[index].parts } by {
     haul_is_within(a, b, index + 1)
     haul_is_within(b, a, index + 1)
+  }
+}
+
+proof fn corrections_are_within(part: Trip, whole: Trip) {
+  require every message: Message {
+    if part.holds(message) { whole.holds(message) }
+  }
+
+  claim part.corrections.slots.size <= whole.corrections.slots.size
+  claim every index, slot in part.corrections.slots {
+    slot is none or whole.corrections.slots[index] == slot
+  }
+
+  slots = part.corrections.slots
+  prove every index in 0..slots.size {
+    slots[index] is none or whole.corrections.slots.get(index) == some(slots[index])
+  } by {
+    if slots[index] is some(stored) { prove part.holds(:correction(stored)) }
   }
 }
 

@@ -1,0 +1,52 @@
+// Proves that a trip doesn't depend on when its lines arrive. The engine claims `has_received` of
+// every message, so these hold of what it does. Nothing calls this code.
+part of gate
+
+// What a correction says of a haul or the declaration lasts until a higher-numbered one of the same
+// subject arrives. No original, repeat or earlier correction undoes it.
+pub proof fn late_copy_undoes_no_correction(
+  before: Trip,
+  after: Trip,
+  message: Message,
+  standing: Correction,
+) {
+  spec subject = standing.change.subject()
+
+  require after.has_received(before, message), before.corrections.latest(subject) == standing
+  require not (message is :correction(later)
+    and later.change.subject() == subject
+    and later.number > standing.number)
+
+  claim match standing.change {
+    :haul(number, catches) => after.haul(number) == :corrected(catches)
+    :strike(number) => after.haul(number) is :struck
+    :declaration(declared) => after.declared() == declared
+  }
+
+  prove before.holds(:correction(standing))
+  prove after.holds(:correction(standing))
+  if after.corrections.latest(subject) is some(found) { prove after.holds(:correction(found)) }
+  prove after.corrections.latest(subject) == standing
+}
+
+// If two messages in a row aren't conflicts, they give the same trip the other way round. Any order
+// can be reached by such swaps.
+pub proof fn order_changes_nothing(
+  start: Trip,
+  first: Message,
+  second: Message,
+  in_order: (Trip, Trip),
+  swapped: (Trip, Trip),
+) {
+  require in_order.0.has_received(start, first), in_order.1.has_received(in_order.0, second)
+  require swapped.0.has_received(start, second), swapped.1.has_received(swapped.0, first)
+  require start.receipt_for(first) is not :conflicting
+  require in_order.0.receipt_for(second) is not :conflicting
+  claim start.receipt_for(second) is not :conflicting
+  claim swapped.0.receipt_for(first) is not :conflicting
+  claim swapped.1.is_same_as(in_order.1)
+
+  part_agrees(start, in_order.1, second)
+  part_agrees(swapped.0, in_order.1, first)
+  same_messages_same_records(swapped.1, in_order.1)
+}
