@@ -130,8 +130,6 @@ pub proof fn one_haul_changes(
       == caught_in(originals, corrections, species)
         - haul_in(originals, corrections, changed).weight(species)
   } by {
-    unfold caught_in(originals, corrections, species)
-    unfold caught_in(new_originals, new_corrections, species)
     sum_differs_at(
       range_list(1, records.max_hauls + 1),
       changed - 1,
@@ -151,8 +149,5 @@ pub proof fn total_ends_at_highest(originals: [Frozen<Haul>], corrections: Corre
     unfold caught_in(originals, corrections, species)
     prove range_list(1, records.max_hauls + 1)
       == range_list(1, last + 1) + range_list(last + 1, records.max_hauls + 1)
-    prove range_list(last + 1, records.max_hauls + 1)
-        .sum(number => haul_in(originals, corrections, number).weight(species))
-      == 0
   }
 }

@@ -340,6 +340,7 @@ fn haul_gaps(record: Trip) -> List<Gap> {
 
   var found = List<Gap>()
   for index in 0..last_haul(record) {
+    // The gaps so far are all real, and cover all that's missing of the first `index` hauls.
     invariant every gap in found {
       gap is :hauls(_, _) | :parts(_, _) and gap.is_open_in(record)
     }

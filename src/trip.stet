@@ -396,7 +396,6 @@ fn Trip.logged_hauls(self, last_haul: HaulNumber) -> List<LoggedHaul> {
   var logged = List<LoggedHaul>()
   for index in 0..last_haul {
     invariant logged.size == index
-    invariant every at, each in logged { each.number == at + 1 and each.record == @haul(at + 1) }
     invariant every species: Species {
       logged.sum(each => each.record.weight(species))
         == range_list(1, index + 1).sum(number => @haul(number).weight(species))

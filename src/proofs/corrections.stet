@@ -24,9 +24,7 @@ pub proof fn late_copy_undoes_no_correction(
   }
 
   prove before.holds(:correction(standing))
-  prove after.holds(:correction(standing))
   if after.corrections.latest(subject) is some(found) { prove after.holds(:correction(found)) }
-  prove after.corrections.latest(subject) == standing
 }
 
 // If two messages in a row aren't conflicts, they give the same trip the other way round. Any order

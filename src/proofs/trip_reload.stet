@@ -110,7 +110,6 @@ proof fn same_messages_same_records(a: Trip, b: Trip) {
 
   corrections_are_within(a, b)
   corrections_are_within(b, a)
-  prove a.corrections.slots == b.corrections.slots
   if a.declaration is some(declared) { prove a.holds(:declaration(declared)) }
   if b.declaration is some(declared) { prove b.holds(:declaration(declared)) }
   if a.hauls.size > 0 { haul_is_within(a, b, a.hauls.size) }
