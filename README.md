@@ -130,7 +130,7 @@ These hold for any messages in any order. They're about the commands and queries
 - That validators are served in the order they asked, are woken when a trip is ready, and aren't told `OK 0` while one is.
 - That what's confirmed is on disk, that nothing is shown before it is, and that the disk gives back the same rows and commands. The rules only hold across a restart if it does. The tests simulate crashes, power failures and a failing disk, during a snapshot too.
 - That a snapshot from before there were corrections still opens.
-- The numbers in the limits, and which commands count as needing memory. Also that the longest log, corrections, conflicts and gaps can be read once memory is full.
+- The numbers in the limits, and which commands count as needing memory. Also that the longest log, corrections, conflicts, gaps and `CHECK` can be read once memory is full.
 
 The tests also compare every reply with a plain model of two vessels and two validators, script vessels on a lossy link, and run the largest trip through the built program, both plain and with the most corrections.
 

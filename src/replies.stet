@@ -11,6 +11,8 @@ pub const over_quota = "ERR quota\n"
 pub const unknown_trip = "ERR unknown\n"
 pub const try_later = "ERR later\n"
 
+const check_piece_size = 4096  // A longer CHECK is sent in pieces, to save memory.
+
 pub fn failure(cause: error.Error) -> Text {
   if cause.had_no_effect() { try_later } else { "ERR unconfirmed\n" }
 }
@@ -67,15 +69,20 @@ fn write_log<E>(log: HaulLog, write: fn(Str) fails E) {
 }
 
 // What a vessel is told about a held trip: the gaps to resend, and then what it has to correct.
-pub fn reminders(trip: Status) -> Text {
-  var lines = ""
+pub fn write_reminders<E>(trip: Status, write: fn(Str) fails E) {
   if not trip.gaps.is_empty() {
-    lines.add("RESEND {trip.id.trip} {trip.gaps.map(gap => gap_word(gap)).join(" ")}\n")
+    write("RESEND {trip.id.trip} {trip.gaps.map(gap => gap_word(gap)).join(" ")}\n")
   }
 
-  to_check = mistakes(trip)
-  if not to_check.is_empty() { lines.add("CHECK {trip.id.trip}{to_check}\n") }
-  lines
+  if trip.surplus.size + trip.struck.size + trip.mismatches.size == 0 { return }
+
+  var unsent = "CHECK {trip.id.trip}"
+  write_mistakes(trip, text => {
+    unsent.add(text)
+    if unsent.size >= check_piece_size { write(replace(edit unsent, "")) }
+  })
+
+  write("{unsent}\n")
 }
 
 pub fn describe(message: Message) -> Text {
@@ -106,21 +113,21 @@ fn status_line(trip: Status) -> Text {
     :released(validator) => "released {validator}"
   }
 
-  "{trip.id.vessel} {trip.id.trip} {stage}"
-    + section("missing", trip.gaps.map(gap => gap_word(gap)))
-    + mistakes(trip)
-    + counted("corrections", trip.correction_count)
-    + counted("conflicts", trip.conflict_count)
+  var line = "{trip.id.vessel} {trip.id.trip} {stage}"
+  line.add(section("missing", trip.gaps.map(gap => gap_word(gap))))
+  write_mistakes(trip, text => line.add(text))
+  line.add(counted("corrections", trip.correction_count))
+  line.add(counted("conflicts", trip.conflict_count))
+  line
 }
 
-// The sections of a trip's line that point to a mistake, and not to a lost line.
-fn mistakes(trip: Status) -> Text {
-  section("surplus", trip.surplus.map(number => "{number}"))
-    + section("struck", trip.struck.map(number => "{number}"))
-    + section(
-      "mismatch",
-      trip.mismatches.map(each => "{each.species}={each.caught}/{each.declared}"),
-    )
+// The sections of a trip's line that point to a mistake, and not to a lost line. The mismatches go
+// one at a time, since a trip can have thousands and there may be no memory for their text.
+fn write_mistakes<E>(trip: Status, write: fn(Str) fails E) {
+  write(section("surplus", trip.surplus.map(number => "{number}")))
+  write(section("struck", trip.struck.map(number => "{number}")))
+  if not trip.mismatches.is_empty() { write(" mismatch") }
+  for each in trip.mismatches { write(" {each.species}={each.caught}/{each.declared}") }
 }
 
 fn counted(label: Str, count: Size) -> Text {

@@ -10,6 +10,7 @@ import ./clients {
 
 const desk_count = 20
 const gappy_trip_count = 10
+const mismatched_haul_count = 878
 
 // ## The trips that make the longest replies
 
@@ -27,6 +28,20 @@ fn send_gappy_trips(edit vessel: listener.Connection) {
   for trip in 0..gappy_trip_count {
     store(edit vessel, List.filled_by(1000, i => "FRAGMENT gappy{trip} {i + 1} 1/20"))
   }
+}
+
+// It has caught 17,560 species, which is nearly every code there is, and has landed none.
+fn send_mismatched_trip(edit vessel: listener.Connection) {
+  lines = List.filled_by(mismatched_haul_count, index => {
+    caught = List.filled_by(20, i => " {species(index * 20 + i)}=99999999").join("")
+    "FRAGMENT mismatched {index + 1} 1/1{caught}"
+  })
+
+  store(edit vessel, lines + ["DECLARE mismatched {mismatched_haul_count}"])
+}
+
+fn species(number: Int) -> Text {
+  [number / 676, number / 26 % 26, number % 26].map(letter => "{Char(u8('A' + letter))}").join("")
 }
 
 // Sends trips that are ready, since those have no quota, until a line is refused.
@@ -61,6 +76,10 @@ fn gaps() -> Text {
   List.filled_by(1000, i => "{i + 1}:{parts} ").join("") + "declaration"
 }
 
+fn mismatches() -> Text {
+  List.filled_by(mismatched_haul_count * 20, i => " {species(i)}=99999999/0").join("")
+}
+
 fn expect_held_trips(edit desk: listener.Connection) {
   var lines = List<Text>()
   while lines.size < gappy_trip_count {
@@ -83,11 +102,13 @@ fn main() {
     send_disputed_trip(edit vessel)
     send_corrected_trip(edit vessel, 100)
     send_gappy_trips(edit vessel)
+    send_mismatched_trip(edit vessel)
     fill_memory(edit vessel)
   })
 
   with_client(port, "VESSEL", "aurora", vessel => {
     for trip in 0..gappy_trip_count { expect_line(edit vessel, "RESEND gappy{trip} {gaps()}") }
+    expect_line(edit vessel, "CHECK mismatched mismatch{mismatches()}")
   })
 
   with_client(port, "VALIDATOR", "ann", desk => {
