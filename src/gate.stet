@@ -17,14 +17,16 @@ pub type Gate {
   held: SortedMap<TripId, ()> = SortedMap(),  // A SortedSet has no claims for a proof to use.
   ready: Deque<TripId> = Deque(),             // in the order that they became ready
   released: Map<Name, List<TripId>> = Map(),  // for each validator, in the order of release
+  withdrawn: List<TripId> = [],               // only for a snapshot to find them by
 }
   // Something has arrived of every trip.
   claim every _, record in @trips { not record.has_same_records(Trip.new()) }
-  // Each trip that's fit for release and hasn't had it is in the queue once, and no other is.
+  // Each trip that's fit for release, and isn't released or withdrawn, is in the queue once. No
+  // other is.
   claim every id: TripId {
     @ready.count(each => each == id) == if @is_ready(id) { 1 } else { 0 }
   }
-  // The held trips are those that have begun, and are neither ready nor released.
+  // The held trips are those that have begun, and aren't ready, released or withdrawn.
   claim @held.is_valid()
   claim every id: TripId { @held.has(id) == @is_held(id) }
   // Each released trip is on its own validator's list once, and no other trip is.
@@ -34,8 +36,12 @@ pub type Gate {
         == if @record(id).released_to == validator { 1 } else { 0 }
     }
   }
-  // No trip is forgotten, no complete haul changes, no conflict is dropped, and no release is
-  // undone or made again.
+  // Each withdrawn trip is on that list once, and no other trip is.
+  claim every id: TripId {
+    @withdrawn.count(each => each == id) == if @record(id).is_withdrawn { 1 } else { 0 }
+  }
+  // No trip is forgotten, no complete haul changes, no conflict is dropped, no release is undone or
+  // made again, and a withdrawn trip never changes.
   claim every method {
     every id, earlier in old @trips { @trips.get(id) is some(record) and record.follows(earlier) }
   }
@@ -43,7 +49,7 @@ pub type Gate {
 // ## Terms for the claims
 
 spec fn Gate.is_ready(self, id: TripId) -> Bool {
-  @trips.get(id) is some(record) and record.released_to is none and record.is_fit_for_release()
+  @trips.get(id) is some(record) and record.is_pending() and record.is_fit_for_release()
 }
 
 pub spec fn Gate.has_any_ready(self) -> Bool {
@@ -51,7 +57,7 @@ pub spec fn Gate.has_any_ready(self) -> Bool {
 }
 
 pub spec fn Gate.is_held(self, id: TripId) -> Bool {
-  @trips.get(id) is some(record) and record.released_to is none and not record.is_fit_for_release()
+  @trips.get(id) is some(record) and record.is_pending() and not record.is_fit_for_release()
 }
 
 // A trip that nothing has arrived for counts as an empty one.
@@ -116,11 +122,13 @@ pub fn Gate.receive(edit self, id: TripId, message: Message) -> Receipt {
   claim result == (old self).record(id).receipt_for(message)
   claim @has_received(old self, id, message)
 
-  // Whatever had arrived is kept, and a message that disagrees with it is a conflict.
+  // Whatever had arrived is kept, and a message that disagrees with it is a conflict, unless
+  // the trip is withdrawn.
   claim if (old @trips).get(id) is some(earlier) {
-    (result is :conflicting or not earlier.contradicts(message)) and every other: Message {
-      if earlier.holds(other) { @trips[id].holds(other) }
-    }
+    (result is :conflicting | :withdrawn or not earlier.contradicts(message))
+      and every other: Message {
+        if earlier.holds(other) { @trips[id].holds(other) }
+      }
   }
 
   edit record = @trips.get_or_insert(id, Trip.new())
@@ -135,6 +143,11 @@ pub fn Gate.receive(edit self, id: TripId, message: Message) -> Receipt {
     :ready => if not was_ready {
       _ = @held.remove(id)
       @ready.push_back(id)
+    }
+    :withdrawn => if receipt is :stored {
+      if was_ready { @ready.retain(each => each != id) }
+      _ = @held.remove(id)
+      @withdrawn.push(id)
     }
     :released(_) => {}
   }

@@ -78,11 +78,16 @@ pub fn Change.subject(self) -> Subject {
 pub data Correction { number: CorrectionNumber, end: CorrectionNumber, change: Change }
   where number <= end
 
-pub type Message = fragment(Fragment) | declaration(Declaration) | correction(Correction)
+pub type Message =
+  | fragment(Fragment)
+  | declaration(Declaration)
+  | correction(Correction)
+  | withdrawal
+
 pub Message is Bytes
 
 // What became of something that a vessel sent. Only `stored` changes a trip's records.
-pub type Receipt = stored | repeated | conflicting
+pub type Receipt = stored | repeated | conflicting | withdrawn
 
 // The kilograms of one species.
 pub spec fn weight_of(catches: [Catch], species: Species) -> Int {

@@ -21,6 +21,7 @@ pub table receipt(outcome: Receipt) -> Str {
   :stored      => "OK stored\n"
   :repeated    => "OK repeated\n"
   :conflicting => "ERR conflict\n"
+  :withdrawn   => "ERR withdrawn\n"
 }
 
 pub fn statuses(trips: [Status]) -> Text {
@@ -91,6 +92,7 @@ pub fn describe(message: Message) -> Text {
       "fragment {sent.haul} {sent.part}/{sent.part_count}{catch_words(sent.catches)}"
     :declaration(sent) => "declaration {sent.last_haul}{catch_words(sent.landed)}"
     :correction(sent) => "correction {sent.number}/{sent.end} {describe_change(sent.change)}"
+    :withdrawal => "withdrawal"
   }
 }
 
@@ -111,6 +113,7 @@ fn status_line(trip: Status) -> Text {
     :held => "held"
     :ready => "ready"
     :released(validator) => "released {validator}"
+    :withdrawn => "withdrawn"
   }
 
   var line = "{trip.id.vessel} {trip.id.trip} {stage}"

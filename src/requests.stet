@@ -36,6 +36,7 @@ pub fn parse_transmission(line: [u8]) -> Transmission? {
       trip: try Name.of(trip),
       message: :correction(try parse_correction(position, words[3..])),
     }
+    ["WITHDRAW", trip] => Transmission { trip: try Name.of(trip), message: :withdrawal }
     else => none
   }
 }

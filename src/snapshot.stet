@@ -9,9 +9,9 @@ pub Row is Bytes
 
 spec fn Gate.rows(self) -> [Row] { @rows_of(@snapshot_order()) }
 
-// Released trips come first, so that each is alone in the queue when it's released again.
+// Released and withdrawn trips come first, so that each is alone in the queue when it leaves again.
 spec fn Gate.snapshot_order(self) -> [TripId] {
-  @released_ids(@released.size) + @queue() + @held_ids()
+  @released_ids(@released.size) + @withdrawn + @queue() + @held_ids()
 }
 
 // The trips that were released to the first `count` validators.
@@ -25,12 +25,14 @@ spec fn Gate.rows_of(self, ids: [TripId]) -> [Row] {
   ids.flat_map(id => trip_rows(id, @record(id)))
 }
 
-// The conflicts come last, so that each meets whatever it disagreed with.
+// The conflicts follow the records, so that each meets whatever it disagreed with. A withdrawal
+// comes last, since the trip takes nothing after it.
 spec fn trip_rows(id: TripId, record: Trip) -> [Row] {
   opaque
   received_rows(id, stored_messages(record))
     + (if record.released_to is some(validator) { [Row.released(validator)] } else { [] })
     + received_rows(id, record.conflicts)
+    + (if record.is_withdrawn { [Row.received(id, :withdrawal)] } else { [] })
 }
 
 spec fn stored_messages(record: Trip) -> [Message] {
@@ -78,9 +80,11 @@ pub Gate is state_machine.InRows {
       spec done += 1
     }
 
-    spec released = @released_ids(@released.size)
+    @save_trips(@withdrawn, save)
+
+    spec closed = @released_ids(@released.size) + @withdrawn
     for at, id in @ready {
-      invariant written() == @rows_of(released + @queue()[..at])
+      invariant written() == @rows_of(closed + @queue()[..at])
 
       save_trip(id, @trips[id], save)
     }
@@ -88,14 +92,14 @@ pub Gate is state_machine.InRows {
     spec var held: [TripId] = []
     for entry in @held.iter() {
       invariant @held_ids() == held + keys_in(_rest.entries())
-      invariant written() == @rows_of(released + @queue() + held)
+      invariant written() == @rows_of(closed + @queue() + held)
 
       save_trip(entry.key, @trips[entry.key], save)
       spec held = held + [entry.key]
     }
 
     prove held == @held_ids()
-    prove written() == @rows_of(released + @queue() + held)
+    prove written() == @rows_of(closed + @queue() + held)
   }
 
   fn restore(edit self, row: Row) {
@@ -134,6 +138,8 @@ fn save_trip(id: TripId, record: Trip, save: fn(take Row)) {
 
     _ = write(:received(id, message), save)
   }
+
+  if record.is_withdrawn { _ = write(:received(id, :withdrawal), save) }
 }
 
 fn save_haul(id: TripId, begun: Haul, haul: HaulNumber, save: fn(take Row)) {

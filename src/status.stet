@@ -116,7 +116,16 @@ spec fn are_mismatches_of(listed: [Mismatch], record: Trip) -> Bool {
 
 pub spec fn Status.describes(self, record: Trip) -> Bool {
   @stage == record.stage()
-    and are_gaps_of(@gaps, record)
+    and @conflict_count == record.conflicts.size
+    and if record.is_withdrawn { @has_no_details() } else { @has_details_of(record) }
+}
+
+spec fn Status.has_no_details(self) -> Bool {
+  @gaps.size + @surplus.size + @struck.size + @mismatches.size + @correction_count == 0
+}
+
+spec fn Status.has_details_of(self, record: Trip) -> Bool {
+  are_gaps_of(@gaps, record)
     and is_surplus_of(@surplus, record)
     and are_struck_in(@struck, record)
     and (if @gaps.is_empty() {
@@ -125,7 +134,6 @@ pub spec fn Status.describes(self, record: Trip) -> Bool {
       @mismatches.is_empty()
     })
     and @correction_count == record.corrections.arrived().size
-    and @conflict_count == record.conflicts.size
 }
 
 // A report has all of the trip's conflicts. It has the log if, and only if, the trip was released
@@ -272,6 +280,19 @@ fn status_of(id: TripId, record: Trip) -> Status {
   claim (result.stage is :held)
     == (result.gaps.size + result.surplus.size + result.struck.size + result.mismatches.size > 0)
 
+  if record.is_withdrawn {
+    return Status {
+      id,
+      stage: :withdrawn,
+      gaps: [],
+      surplus: [],
+      struck: [],
+      mismatches: [],
+      correction_count: 0,
+      conflict_count: record.conflicts.size,
+    }
+  }
+
   missing = gaps(record)
   proof if record.is_fit_for_release() { fit_trip_has_no_gap(record) }
   prove if record.is_fit_for_release() { missing.is_empty() }
@@ -321,7 +342,7 @@ fn gaps(record: Trip) -> List<Gap> {
       :stored => is_asked_for
         == (fragment.haul <= last_expected(record)
           and record.haul(fragment.haul) is :unheard | :original(_))
-      :conflicting => true
+      :conflicting | :withdrawn => true
     }
   }
 

@@ -8,7 +8,7 @@ import ./standing { Standing, caught_in, declared_in, haul_in, highest_in, lande
 
 const max_conflicts_kept = 100
 
-pub type Stage = held | ready | released(validator: Name)
+pub type Stage = held | ready | released(validator: Name) | withdrawn
 
 // What a validator gets to check. It shares the trip's hauls and corrections, since there may be no
 // memory for a copy of them.
@@ -38,17 +38,18 @@ pub type Trip {
   // The different messages that disagreed with an earlier one. They count toward nothing.
   pub readonly conflicts: Frozen<List<Message>> = Frozen.of([]),
   pub readonly released_to: Name? = none,
+  pub readonly is_withdrawn: Bool = false,
 }
   claim @hauls.size <= records.max_hauls
   claim @hauls.is_empty() or @has_begun(@hauls.size)
   claim every species: Species {
     balance_of(@balances, species) == @caught(species) - @landed(species)
   }
-  claim if @released_to is not none { @is_fit_for_release() }
-  // Each conflict is kept once, and would still be one if it came again.
+  claim if @released_to is not none { @is_fit_for_release() and not @is_withdrawn }
+  // Each conflict is kept once, and is still at odds with the trip.
   claim @conflicts.size <= max_conflicts_kept
   claim every index, message in @conflicts {
-    @receipt_for(message) is :conflicting and not @conflicts[..index].has(message)
+    @is_at_odds_with(message) and not @conflicts[..index].has(message)
   }
 
 spec fn balance_of(balances: Map<Species, Int>, species: Species) -> Int {
@@ -131,6 +132,7 @@ pub spec fn Trip.holds(self, message: Message) -> Bool {
     :fragment(fragment) => @hauls.get(fragment.haul - 1) is some(begun) and begun.holds(fragment)
     :declaration(declared) => @declaration == declared
     :correction(correction) => @corrections.holds(correction)
+    :withdrawal => @is_withdrawn
   }
 }
 
@@ -140,13 +142,20 @@ pub spec fn Trip.contradicts(self, message: Message) -> Bool {
       @hauls.get(fragment.haul - 1) is some(begun) and begun.contradicts(fragment)
     :declaration(declared) => @declaration is some(first_copy) and first_copy != declared
     :correction(correction) => @corrections.contradicts(correction)
+    :withdrawal => false
   }
 }
 
-// A message is stored unless it's a repeat, disagrees with the records or comes after the release.
+// The message is no repeat, and disagrees with the records or comes after the release.
+pub spec fn Trip.is_at_odds_with(self, message: Message) -> Bool {
+  not @holds(message) and (@contradicts(message) or @released_to is not none)
+}
+
+// A message is stored unless it comes after a withdrawal, is a repeat or is at odds with the trip.
 pub spec fn Trip.receipt_for(self, message: Message) -> Receipt {
+  if @is_withdrawn and message is not :withdrawal { return :withdrawn }
   if @holds(message) { return :repeated }
-  if @contradicts(message) or @released_to is not none { :conflicting } else { :stored }
+  if @is_at_odds_with(message) { :conflicting } else { :stored }
 }
 
 // The trip is the earlier one, with the message added to its records or to its conflicts, as the
@@ -167,7 +176,10 @@ pub spec fn Trip.has_received(self, earlier: Trip, message: Message) -> Bool {
 }
 
 pub spec fn Trip.has_same_records(self, other: Trip) -> Bool {
-  @hauls == other.hauls and @declaration == other.declaration and @corrections == other.corrections
+  @hauls == other.hauls
+    and @declaration == other.declaration
+    and @corrections == other.corrections
+    and @is_withdrawn == other.is_withdrawn
 }
 
 // The balances are left out, since they follow from the rest.
@@ -180,8 +192,8 @@ pub spec fn Trip.is_release_of(self, earlier: Trip, validator: Name) -> Bool {
   @released_to == validator and @has_same_records(earlier) and @conflicts == earlier.conflicts
 }
 
-// What can never be undone: a haul that's complete, a declaration, a correction, a conflict and a
-// release.
+// What can never be undone: a haul that's complete, a declaration, a correction, a conflict, a
+// release and a withdrawal.
 pub spec fn Trip.follows(self, earlier: Trip) -> Bool {
   @hauls.size >= earlier.hauls.size
     and every index, each in earlier.hauls {
@@ -194,7 +206,10 @@ pub spec fn Trip.follows(self, earlier: Trip) -> Bool {
     and earlier.conflicts.is_prefix_of(@conflicts)
     and (earlier.released_to is none
       or (@released_to == earlier.released_to and @has_same_records(earlier)))
+    and (not earlier.is_withdrawn or @is_same_as(earlier))
 }
+
+pub spec fn Trip.is_pending(self) -> Bool { @released_to is none and not @is_withdrawn }
 
 pub fn Trip.new() -> Trip {
   claim every message: Message { result.receipt_for(message) is :stored }
@@ -204,7 +219,8 @@ pub fn Trip.new() -> Trip {
 }
 
 pub fn Trip.stage(self) -> Stage {
-  claim (result is :ready) == (@released_to is none and @is_fit_for_release())
+  claim (result is :ready) == (@is_pending() and @is_fit_for_release())
+  claim (result is :withdrawn) == @is_withdrawn
   claim if result is :released(validator) {
     @released_to == validator
   } else {
@@ -212,6 +228,7 @@ pub fn Trip.stage(self) -> Stage {
   }
 
   if @released_to is some(validator) { return :released(validator) }
+  if @is_withdrawn { return :withdrawn }
   if @is_complete() { :ready } else { :held }
 }
 
@@ -264,12 +281,17 @@ pub fn Trip.receive(edit self, message: Message) -> Receipt {
   claim @has_received(old self, message) and @follows(old self)
 
   // A message that disagrees with the records is never taken for a repeat.
-  claim if (old self).contradicts(message) { result is :conflicting }
+  claim if (old self).contradicts(message) { result is :conflicting | :withdrawn }
+
+  if @is_withdrawn {
+    return if message is :withdrawal { :repeated } else { :withdrawn }
+  }
 
   receipt = match message {
     :fragment(fragment) => @receive_fragment(fragment)
     :declaration(declared) => @receive_declaration(declared)
     :correction(correction) => @receive_correction(correction)
+    :withdrawal => @receive_withdrawal()
   }
 
   if receipt is :conflicting and @conflicts.size < max_conflicts_kept {
@@ -333,6 +355,14 @@ fn Trip.receive_correction(edit self, correction: Correction) -> Receipt {
   :stored
 }
 
+// A release is final, since its validator may already have acted on it.
+fn Trip.receive_withdrawal(edit self) -> Receipt {
+  if @released_to is not none { return :conflicting }
+
+  @is_withdrawn = true
+  :stored
+}
+
 type Sign = Int where it == 1 or it == -1
 
 fn tally(edit balances: Map<Species, Int>, catches: [Catch], sign: Sign) {
@@ -360,7 +390,7 @@ fn retally(edit balances: Map<Species, Int>, replaced: [Catch], catches: [Catch]
 // ## Releasing
 
 pub fn Trip.release(edit self, validator: Name) {
-  proved require @released_to is none and @is_fit_for_release()
+  proved require @is_pending() and @is_fit_for_release()
   claim @follows(old self) and @is_release_of(old self, validator)
 
   @released_to = validator
