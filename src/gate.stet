@@ -122,10 +122,9 @@ pub fn Gate.receive(edit self, id: TripId, message: Message) -> Receipt {
   claim result == (old self).record(id).receipt_for(message)
   claim @has_received(old self, id, message)
 
-  // Whatever had arrived is kept, and a message that disagrees with it is a conflict, unless
-  // the trip is withdrawn.
+  // Whatever had arrived is kept, and a message that disagrees with it is reported.
   claim if (old @trips).get(id) is some(earlier) {
-    (result is :conflicting | :withdrawn or not earlier.contradicts(message))
+    (result is :conflicting | :withdrawn(true) or not earlier.contradicts(message))
       and every other: Message {
         if earlier.holds(other) { @trips[id].holds(other) }
       }

@@ -87,7 +87,11 @@ pub type Message =
 pub Message is Bytes
 
 // What became of something that a vessel sent. Only `stored` changes a trip's records.
-pub type Receipt = stored | repeated | conflicting | withdrawn
+pub type Receipt =
+  | stored
+  | repeated
+  | conflicting
+  | withdrawn(disagrees: Bool)  // It came after a withdrawal, and may disagree with the records.
 
 // The kilograms of one species.
 pub spec fn weight_of(catches: [Catch], species: Species) -> Int {

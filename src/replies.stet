@@ -18,10 +18,10 @@ pub fn failure(cause: error.Error) -> Text {
 }
 
 pub table receipt(outcome: Receipt) -> Str {
-  :stored      => "OK stored\n"
-  :repeated    => "OK repeated\n"
-  :conflicting => "ERR conflict\n"
-  :withdrawn   => "ERR withdrawn\n"
+  :stored       => "OK stored\n"
+  :repeated     => "OK repeated\n"
+  :conflicting  => "ERR conflict\n"
+  :withdrawn(_) => "ERR withdrawn\n"
 }
 
 pub fn statuses(trips: [Status]) -> Text {

@@ -342,7 +342,7 @@ fn gaps(record: Trip) -> List<Gap> {
       :stored => is_asked_for
         == (fragment.haul <= last_expected(record)
           and record.haul(fragment.haul) is :unheard | :original(_))
-      :conflicting | :withdrawn => true
+      :conflicting | :withdrawn(_) => true
     }
   }
 

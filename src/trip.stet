@@ -153,7 +153,7 @@ pub spec fn Trip.is_at_odds_with(self, message: Message) -> Bool {
 
 // A message is stored unless it comes after a withdrawal, is a repeat or is at odds with the trip.
 pub spec fn Trip.receipt_for(self, message: Message) -> Receipt {
-  if @is_withdrawn and message is not :withdrawal { return :withdrawn }
+  if @is_withdrawn and message is not :withdrawal { return :withdrawn(@contradicts(message)) }
   if @holds(message) { return :repeated }
   if @is_at_odds_with(message) { :conflicting } else { :stored }
 }
@@ -281,10 +281,10 @@ pub fn Trip.receive(edit self, message: Message) -> Receipt {
   claim @has_received(old self, message) and @follows(old self)
 
   // A message that disagrees with the records is never taken for a repeat.
-  claim if (old self).contradicts(message) { result is :conflicting | :withdrawn }
+  claim if (old self).contradicts(message) { result is :conflicting | :withdrawn(true) }
 
   if @is_withdrawn {
-    return if message is :withdrawal { :repeated } else { :withdrawn }
+    return if message is :withdrawal { :repeated } else { :withdrawn(@disagrees_with(message)) }
   }
 
   receipt = match message {
@@ -299,6 +299,18 @@ pub fn Trip.receive(edit self, message: Message) -> Receipt {
   }
 
   receipt
+}
+
+fn Trip.disagrees_with(self, message: Message) -> Bool {
+  claim result == @contradicts(message)
+
+  match message {
+    :fragment(fragment) =>
+      @hauls.get(fragment.haul - 1) is some(begun) and begun.compare(fragment) is :conflicting
+    :declaration(declared) => @declaration is some(first_copy) and first_copy != declared
+    :correction(correction) => @corrections.compare(correction) is :conflicting
+    :withdrawal => false
+  }
 }
 
 fn Trip.receive_fragment(edit self, fragment: Fragment) -> Receipt {

@@ -50,8 +50,11 @@ fn answer(vessel: Name, line: [u8]) -> Text {
   sent = requests.parse_transmission(line) else return replies.bad_request
   id = TripId { vessel, trip: sent.trip }
   receipt = engine.receive(id, sent.message) else return replies.over_quota
-  if receipt is :conflicting {
+  if receipt is :conflicting | :withdrawn(true) {
     Log.line("conflict in trip {sent.trip} of {vessel}: {replies.describe(sent.message)}")
+  } else if sent.message is :withdrawal {
+    // A repeat is logged too, since the server may have stopped before it logged the first.
+    Log.line("withdrawal of trip {sent.trip} of {vessel}")
   }
 
   replies.receipt(receipt)

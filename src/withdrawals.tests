@@ -1,4 +1,4 @@
-import server/scenarios
+import server/scenarios { checkpoint, close, set_disk_fault, wait, write_bytes }
 import ./scenes {
   receive, release_of, restart_either_way, send, store, store_trip, told_at_sign_in, with_server,
 }
@@ -51,5 +51,60 @@ test "a released trip can't be withdrawn, and its validator sees the attempt" {
       landed COD=5
       conflict withdrawal
       """
+  })
+}
+
+// ## The server's log
+
+// Has aurora send a line, and returns the reply and what the server logs meanwhile.
+fn reply_and_log(line: Str) -> (Text, Text) {
+  since = checkpoint()
+  reply = send("aurora", line)
+  (reply, since.log_lines().join("\n"))
+}
+
+test "a withdrawal is logged each time that it's confirmed, and one that's too late as a conflict" {
+  with_server(() => {
+    expect reply_and_log("WITHDRAW t1") == ("OK stored", "withdrawal of trip t1 of aurora")
+    expect reply_and_log("WITHDRAW t1") == ("OK repeated", "withdrawal of trip t1 of aurora")
+
+    store_trip("t2")
+    expect send("ann", "NEXT") == release_of("t2", "ann")
+    expect reply_and_log("WITHDRAW t2")
+      == ("ERR conflict", "conflict in trip t2 of aurora: withdrawal")
+  })
+}
+
+test "a withdrawal is logged even if its vessel hung up before it was saved" {
+  with_server(() => {
+    since = checkpoint()
+    set_disk_fault(:slow(500ms))
+    expect write_bytes("aurora", "WITHDRAW t1\n", 50ms).bytes() == ""
+    close("aurora")
+    wait(10s)
+    expect since.was_logged("withdrawal of trip t1 of aurora")
+  })
+}
+
+test "a late line is only logged if it disagrees with the withdrawn trip, which doesn't keep it" {
+  with_server(() => {
+    stored = ["FRAGMENT t1 1 1/2", "DECLARE t1 1", "CORRECT t1 1/1 STRIKE 2"]
+    store(stored)
+    store(["WITHDRAW t1"])
+
+    restart_either_way()
+    for line in stored[..] + ["FRAGMENT t1 1 2/2", "CORRECT t1 2/2 STRIKE 3"] {
+      expect reply_and_log(line) == ("ERR withdrawn", "")
+    }
+
+    for (line, logged) in [
+      ("FRAGMENT t1 1 1/2 COD=6", "fragment 1 1/2 COD=6"),
+      ("DECLARE t1 2", "declaration 2"),
+      ("CORRECT t1 1/1 STRIKE 1", "correction 1/1 strike 1"),
+    ] {
+      expect reply_and_log(line) == ("ERR withdrawn", "conflict in trip t1 of aurora: \"{logged}\"")
+    }
+
+    expect send("ann", "SHOW aurora t1") == "OK 1\naurora t1 withdrawn"
   })
 }
