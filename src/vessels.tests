@@ -51,6 +51,7 @@ test "a vessel with a thousand held trips has to finish one before it starts ano
     expect replies.bytes() == expected
     expect send("aurora", "DECLARE extra 1") == "ERR quota"
     expect send("aurora", "CORRECT extra 1/1 STRIKE 1") == "ERR quota"
+    expect send("aurora", "WITHDRAW extra") == "ERR quota"
     store(["CORRECT t0 1/1 STRIKE 2"])
 
     sign_in("borealis")

@@ -1,10 +1,15 @@
-// A vessel corrects six trips, one after another on the same server. These are the owner's cases.
-import server/scenarios
-import ./scenes { restart_either_way, send, sign_in, store, told_at_sign_in, with_server }
+// Vessels correct trips and then withdraw others, all on the same server. These are the owner's
+// cases.
+import server/scenarios { write_bytes_until }
+import ./scenes {
+  reconnect, restart_either_way, send, sign_in, store, told_at_sign_in, with_server,
+}
 
 with scenarios
 
 fn expect_only_held(line: Str) { expect send("ann", "HELD") == "OK 1\n{line}" }
+
+// ## Corrections
 
 fn declaration_is_1_kg_out() {
   store(["FRAGMENT t1 1 1/1 COD=120", "FRAGMENT t1 2 1/1 COD=80", "DECLARE t1 2 COD=201"])
@@ -111,14 +116,113 @@ fn the_queue_and_a_restart() {
     """
 }
 
+fn correct_six_trips() {
+  sign_in("bo")
+  declaration_is_1_kg_out()
+  after_the_release()
+  everything_out_of_order()
+  haul_2_was_typed_as_20()
+  the_wrong_haul_is_struck()
+  the_queue_and_a_restart()
+}
+
 test "a vessel hears what's wrong, and puts it right where the validator can see" {
+  with_server(correct_six_trips)
+}
+
+// ## Withdrawals
+
+const t80_withdrawn = "OK 1\naurora t80 withdrawn"
+const t11_withdrawn = "OK 2\naurora t11 withdrawn conflicts 1\nconflict fragment 1 1/1 COD=6"
+
+fn a_mistyped_name() {
+  store(["FRAGMENT t80 2 1/1 COD=5"])
+  expect_only_held("aurora t80 held missing 1 declaration")
+  store(["WITHDRAW t80"])
+  expect send("aurora", "WITHDRAW t80") == "OK repeated"
+  expect send("ann", "HELD") == "OK 0"
+  expect told_at_sign_in() == ""
+  expect send("ann", "SHOW aurora t80") == t80_withdrawn
+}
+
+fn late_lines() {
+  for line in [
+    "FRAGMENT t80 2 1/1 COD=5",
+    "FRAGMENT t80 2 1/1 COD=6",
+    "FRAGMENT t80 1 1/1",
+    "DECLARE t80 2 COD=5",
+    "CORRECT t80 1/1 STRIKE 2",
+  ] {
+    expect send("aurora", line) == "ERR withdrawn"
+  }
+
+  expect send("ann", "SHOW aurora t80") == t80_withdrawn
+  for request in ["HELD", "NEXT"] { expect send("ann", request) == "OK 0" }
+}
+
+fn the_queue() {
+  for trip in ["t8", "t9", "t10"] { store(["FRAGMENT {trip} 1 1/1", "DECLARE {trip} 1"]) }
+  store(["WITHDRAW t9"])
+  for trip in ["t8", "t10"] {
+    expect send("bo", "NEXT") == "OK 3\naurora {trip} released bo\nhaul 1\nlanded"
+  }
+
+  expect send("bo", "NEXT") == "OK 0"
+}
+
+fn a_trip_with_mistakes() {
+  store(["FRAGMENT t11 1 1/1 COD=5", "CORRECT t11 1/1 DECLARATION 1 COD=7"])
+  expect send("aurora", "FRAGMENT t11 1 1/1 COD=6") == "ERR conflict"
+  expect told_at_sign_in() == "CHECK t11 mismatch COD=5/7"
+  store(["WITHDRAW t11"])
+  expect told_at_sign_in() == ""
+  expect send("bo", "SHOW aurora t11") == t11_withdrawn
+}
+
+fn the_withdrawal_comes_first_and_a_restart() {
+  sign_in("borealis")
+  expect send("borealis", "FRAGMENT t12 1 1/1 HAD=3") == "OK stored"
+  store(["WITHDRAW t12"])
+
+  restart_either_way()
+  for name in ["borealis", "bo"] { reconnect(name) }
+  expect send("aurora", "FRAGMENT t12 1 1/1 HAD=3") == "ERR withdrawn"
+  expect send("aurora", "WITHDRAW t12") == "OK repeated"
+  expect send("bo", "SHOW aurora t11") == t11_withdrawn
+  expect send("borealis", "DECLARE t12 1 HAD=3") == "OK stored"
+  expect send("ann", "NEXT") == "OK 3\nborealis t12 released ann\nhaul 1 HAD=3\nlanded HAD=3"
+}
+
+fn the_quota() {
+  lines = List.filled_by(1000, i => "DECLARE q{i + 1} 1\n").join("")
+  expected = "OK stored\n".repeat(1000)
+  replies = write_bytes_until("borealis", lines, 60s, sofar => sofar.bytes().size >= expected.size)
+  expect replies.bytes() == expected
+  expect send("borealis", "DECLARE q1001 1") == "ERR quota"
+  for line in ["WITHDRAW q1", "DECLARE q1001 1"] { expect send("borealis", line) == "OK stored" }
+  expect send("borealis", "DECLARE q1002 1") == "ERR quota"
+  expect send("borealis", "DECLARE q1 1") == "ERR withdrawn"
+}
+
+fn bad_lines() {
+  for line in ["WITHDRAW", "WITHDRAW t13 1", "WITHDRAW t/13"] {
+    expect send("aurora", line) == "ERR bad"
+  }
+
+  expect send("ann", "WITHDRAW t13") == "ERR bad"
+  expect send("ann", "SHOW aurora t13") == "ERR unknown"
+}
+
+test "a vessel is rid of the trips that it withdraws, and no other trip is affected" {
   with_server(() => {
-    sign_in("bo")
-    declaration_is_1_kg_out()
-    after_the_release()
-    everything_out_of_order()
-    haul_2_was_typed_as_20()
-    the_wrong_haul_is_struck()
-    the_queue_and_a_restart()
+    correct_six_trips()
+    reconnect("bo")
+    a_mistyped_name()
+    late_lines()
+    the_queue()
+    a_trip_with_mistakes()
+    the_withdrawal_comes_first_and_a_restart()
+    the_quota()
+    bad_lines()
   })
 }
