@@ -13,7 +13,7 @@ data Piece { haul: Int, part: Int, count: Int, cod: Int, haddock: Int }
 // A correction gives a piece that's whole. A strike only uses its piece's haul.
 data Fix { number: Int, end: Int, piece: Piece, is_strike: Bool = false }
 
-type Line = piece(Piece) | fix(Fix)
+type Line = piece(Piece) | fix(Fix) | withdrawal
 
 type ModelTrip {
   vessel: Text,
@@ -22,6 +22,7 @@ type ModelTrip {
   fixes: List<Fix> = [],
   conflicts: List<Line> = [],
   owner: Text? = none,
+  is_withdrawn: Bool = false,
 }
 
 fn ModelTrip.fix_of(self, haul: Int) -> Fix? {
@@ -54,6 +55,7 @@ fn ModelTrip.is_ready(self) -> Bool {
 
   caught = @corrected_pieces().filter(piece => piece.haul > 0)
   @owner is none
+    and not @is_withdrawn
     and @missing_fixes().is_empty()
     and caught.all(piece => piece.haul <= declared.count)
     and caught.sum(piece => piece.cod) == declared.cod
@@ -61,6 +63,8 @@ fn ModelTrip.is_ready(self) -> Bool {
 }
 
 fn ModelTrip.receive(edit self, line: Line) -> Text {
+  if @is_withdrawn and line is not :withdrawal { return "ERR withdrawn" }
+
   (is_repeat, disagrees) = match line {
     :piece(piece) => (
       @pieces.has(piece),
@@ -69,6 +73,7 @@ fn ModelTrip.receive(edit self, line: Line) -> Text {
       }),
     )
     :fix(fix) => (@fixes.has(fix), @fixes.any(other => other.number == fix.number))
+    :withdrawal => (@is_withdrawn, false)
   }
 
   if is_repeat { return "OK repeated" }
@@ -80,14 +85,17 @@ fn ModelTrip.receive(edit self, line: Line) -> Text {
   match line {
     :piece(piece) => @pieces.push(piece)
     :fix(fix) => @fixes.push(fix)
+    :withdrawal => @is_withdrawn = true
   }
 
   "OK stored"
 }
 
-fn ModelTrip.has_begun(self) -> Bool { @pieces.size + @fixes.size > 0 }
+fn ModelTrip.has_begun(self) -> Bool { @pieces.size + @fixes.size > 0 or @is_withdrawn }
 
-fn ModelTrip.is_held(self) -> Bool { @has_begun() and @owner is none and not @is_ready() }
+fn ModelTrip.is_held(self) -> Bool {
+  @has_begun() and @owner is none and not @is_withdrawn and not @is_ready()
+}
 
 fn ModelTrip.last_haul(self) -> Int {
   @parts_of(0).first()?.count else (@corrected_pieces().map(piece => piece.haul).max() else 0)
@@ -117,6 +125,7 @@ fn Line.request(self, trip: Str) -> Text {
       (kind, details) = fix.change()
       "CORRECT {trip} {fix.number}/{fix.end} {kind.upper_ascii()} {details}"
     }
+    :withdrawal => "WITHDRAW {trip}"
   }
 }
 
@@ -127,6 +136,7 @@ fn Line.as_logged(self) -> Text {
       (kind, details) = fix.change()
       "correction {fix.number}/{fix.end} {kind} {details}"
     }
+    :withdrawal => "withdrawal"
   }
 }
 
@@ -186,14 +196,16 @@ fn ModelTrip.reminders(self) -> Text {
 }
 
 fn ModelTrip.status(self) -> Text {
+  conflicts = if @conflicts.is_empty() { "" } else { " conflicts {@conflicts.size}" }
+  if @is_withdrawn { return "{@vessel} {@name} withdrawn{conflicts}" }
+
   var text = "{@vessel} {@name} "
   text.add(
     if @owner is some(desk) { "released {desk}" } else if @is_ready() { "ready" } else { "held" }
   )
   text.add(labeled(" missing", @gaps()) + @mistakes())
   if not @fixes.is_empty() { text.add(" corrections {@fixes.size}") }
-  if not @conflicts.is_empty() { text.add(" conflicts {@conflicts.size}") }
-  text
+  text + conflicts
 }
 
 fn ModelTrip.report(self, reader: Str) -> Text {
@@ -287,6 +299,7 @@ type Action =
   | true_trip(Slot, lost: Small?)
   | odd_line(Slot, OddLine)
   | mend(Slot, lost: Small?, seed: u32)
+  | withdraw(Slot)
   | next(Desk)
   | restart(is_clean: Bool)
 
@@ -364,6 +377,7 @@ fn Model.act(edit self, action: Action) {
         @check_held(none)
       }
     }
+    :withdraw(slot) => @check_line(Int(slot), :withdrawal)
     :next(desk) => @check_next(desk.name)
     :restart(is_clean) => {
       if is_clean { send_sigterm() } else { power_loss() }
@@ -415,6 +429,24 @@ test "lines that don't conflict give the same trip in any order, with any repeat
       expect send("ann", "NEXT") == trip.report("ann")
     }
 
+    expect send("ann", "SHOW aurora t1") == trip.report("ann")
+  })
+}
+
+test "wherever a withdrawal falls among a trip's lines, none after it counts and nobody gets it" (
+  odd: OddLines,
+  seed: u32,
+) {
+  var lines = odd.map(each => each.line()) + true_pieces.map(piece => Line.piece(piece))
+  lines.append(mending_lines() + [Line.withdrawal])
+  var trip = ModelTrip { vessel: "aurora", name: "t1" }, rng = random.new(seed)
+  rng.shuffle(edit lines)
+  with_server(() => {
+    for line in lines {
+      expect send("aurora", line.request("t1")) == trip.receive(line)
+    }
+
+    for request in ["NEXT", "HELD", "MINE"] { expect send("ann", request) == "OK 0" }
     expect send("ann", "SHOW aurora t1") == trip.report("ann")
   })
 }
