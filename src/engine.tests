@@ -1,9 +1,11 @@
 // What the server has confirmed has to outlast any failure.
+import tasks
 import server/scenarios {
   kill, power_loss, send_sigterm, set_disk_fault, start, write_bytes, write_file,
 }
 import ./scenes {
-  reconnect, release_of, send, sign_in, store, store_trip, told_at_sign_in, with_server,
+  reconnect, release_of, restart_either_way, send, sign_in, store, store_trip, told_at_sign_in,
+  with_server,
 }
 
 with scenarios
@@ -11,7 +13,7 @@ with scenarios
 // Leaves trips at every stage, and with every kind of record and conflict.
 fn fill_gate() {
   sign_in("bo")
-  for trip in ["r3", "r2", "r1", "q2", "q1", "surplus"] { store_trip(trip) }
+  for trip in ["r3", "r2", "r1", "q2", "dropped", "q1", "surplus"] { store_trip(trip) }
   for name in ["bo", "ann", "bo"] { _ = send(name, "NEXT") }
   store(["FRAGMENT surplus 3 1/2", "FRAGMENT gaps 2 2/3 HAD=4"])
   store_trip("fixed")
@@ -21,6 +23,9 @@ fn fill_gate() {
   for line in ["FRAGMENT r1 2 1/1", "DECLARE r1 1 COD=6", "FRAGMENT gaps 2 1/2"] {
     expect send("aurora", line) == "ERR conflict"
   }
+
+  expect send("aurora", "DECLARE dropped 2") == "ERR conflict"
+  store(["WITHDRAW dropped", "WITHDRAW unheard"])
 }
 
 fn expect_filled_gate() {
@@ -41,6 +46,9 @@ fn expect_filled_gate() {
     conflict fragment 2 1/1
     conflict declaration 1 COD=6
     """
+  expect send("bo", "SHOW aurora dropped")
+    == "OK 2\naurora dropped withdrawn conflicts 1\nconflict declaration 2"
+  expect send("bo", "SHOW aurora unheard") == "OK 1\naurora unheard withdrawn"
   for trip in ["q2", "q1"] { expect send("ann", "NEXT") == release_of(trip, "ann") }
   expect send("ann", "NEXT") == "OK 0"
 }
@@ -75,6 +83,33 @@ test "a line that's confirmed is kept, and one that's refused for now isn't, wha
     }
 
     expect send("ann", "NEXT") == "OK 3\naurora t1 released ann\nhaul 1 COD=2 COD=3\nlanded COD=5"
+  })
+}
+
+test "a withdrawal that any reply has confirmed lasts, whatever fails" {
+  with_server(() => {
+    expect send("second link", "VESSEL aurora-0123456789abcdef") == "OK aurora"
+    store_trip("t1")
+    (receipt, late_receipt) = simulate(() => {
+      tasks.all(
+        () => send("aurora", "WITHDRAW t1"),
+        () => send("second link", "DECLARE t1 1 COD=5"),
+      )
+    })
+
+    power_loss()
+    start([])
+    reconnect("ann")
+    outcome = (send("ann", "SHOW aurora t1"), send("ann", "NEXT"))
+    withdrawn = ("OK 1\naurora t1 withdrawn", "OK 0")
+    untouched = ("OK 1\naurora t1 ready", release_of("t1", "ann"))
+    if receipt == "OK stored" or late_receipt == "ERR withdrawn" {
+      expect outcome == withdrawn
+    } else if receipt == "ERR later" {
+      expect outcome == untouched
+    } else {
+      expect outcome == withdrawn or outcome == untouched
+    }
   })
 }
 
@@ -134,6 +169,27 @@ test "data from before there were corrections still opens, and its held trip can
       correction 2/2 declaration 1 COD=5
       conflict declaration 1 COD=5
       """
+  })
+}
+
+// The same, from the last build that had no withdrawals.
+const data_before_withdrawals = embed "golden/before_withdrawals/"
+
+test "data from before there were withdrawals still opens, and its trips can be withdrawn" {
+  with_server(() => {
+    send_sigterm()
+    for (name, contents) in data_before_withdrawals { write_file("data/{name}", contents) }
+    start([])
+    reconnect("ann")
+    expect told_at_sign_in() == "CHECK wrong mismatch COD=5/7"
+    store(["WITHDRAW wrong", "WITHDRAW spare"])
+
+    restart_either_way()
+    expect send("ann", "SHOW aurora gone") == release_of("gone", "ann")
+    expect send("ann", "SHOW aurora wrong")
+      == "OK 2\naurora wrong withdrawn conflicts 1\nconflict correction 1/1 strike 1"
+    expect send("ann", "NEXT") == release_of("queued", "ann")
+    for request in ["NEXT", "HELD"] { expect send("ann", request) == "OK 0" }
   })
 }
 

@@ -1,0 +1,51 @@
+
+
+
+
+
+
+
+
+
+
+
+
+
+
+
+
+
+
+
+
+
+
+
+
+
+
+
+
+
+
+
+
+
+
+
+
+
+
+
+
+
+
+
+
+
+
+3366044253 #2 504
+
+2066031906 0 RÂ6‚~C	åDgoneFauroraÁ\y„ÿ	lJÓOoZ¡Ñ6NsCCODÂ6‚~C	åDgoneFauroraÁpM‚y¬x¡Ñ6NsCCODÁú²CannÂ6‚~C	åEspareFauroraÁ\y„ÿ	lJÓOoZ¡Ñ6NsCCODÂ6‚~C	åEspareFauroraÁpM‚y¬x¡Ñ6NsCCODÂ6‚~C	åFqueuedFauroraÁ\y„ÿ	lJÓOoZ¡Ñ6NsCCODÂ6‚~C	åFqueuedFauroraÁpM‚y¬x¡Ñ6NsCCODÂ6‚~C	åEwrongFauroraÁ\y„ÿ	lJÓOoZ¡Ñ6NsCCODÂ6‚~C	åEwrongFauroraÁU>ƒ$vk sÁpM‚y¬x¡Ñ6NsCCODÂ6‚~C	åEwrongFauroraÁU>ƒ$vk sÁû»Š
+
+2184213496 1 
