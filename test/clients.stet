@@ -72,12 +72,12 @@ pub fn catches(first_species: Int, count: Size, kilograms: Int) -> Text {
 fn catches_of_part(part: Int) -> Text { catches(part % 10 * 20, 20, 49_999) }
 fn landing() -> Text { catches(0, 200, 2000 * 49_999) }
 
-pub fn send_largest_trip(edit vessel: listener.Connection) {
-  store(edit vessel, ["DECLARE large 1000{landing()}"])
+pub fn send_largest_trip(edit vessel: listener.Connection, trip: Str = "large") {
+  store(edit vessel, ["DECLARE {trip} 1000{landing()}"])
   for haul in [1000] + List.filled_by(999, i => i + 1) {
     store(
       edit vessel,
-      List.filled_by(20, i => "FRAGMENT large {haul} {20 - i}/20{catches_of_part(20 - i)}"),
+      List.filled_by(20, i => "FRAGMENT {trip} {haul} {20 - i}/20{catches_of_part(20 - i)}"),
     )
   }
 }

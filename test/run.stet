@@ -34,13 +34,27 @@ fn check_many_desks(port: net.Port) {
   if Set.of(statuses).size != desk_count { panic("a trip was released twice") }
 }
 
+fn expect_withdrawn_trip(port: net.Port) {
+  with_client(port, "VESSEL", "aurora", vessel => {
+    vessel.send("FRAGMENT mistyped 1000 20/20\nWITHDRAW mistyped\n")
+    for line in ["ERR withdrawn", "OK repeated"] { expect_line(edit vessel, line) }
+  })
+
+  with_client(port, "VALIDATOR", "ann", desk => {
+    desk.send("SHOW aurora mistyped\nNEXT\n")
+    for line in ["OK 1", "aurora mistyped withdrawn", "OK 0"] { expect_line(edit desk, line) }
+  })
+}
+
 fn main() {
   port = settings.port("PORT") else panic("PORT isn't set")
 
   first = start_server(port)
   with_client(port, "VESSEL", "aurora", vessel => {
     send_largest_trip(edit vessel)
+    send_largest_trip(edit vessel, "mistyped")
     send_corrected_trip(edit vessel, 1000)
+    store(edit vessel, ["WITHDRAW mistyped"])
   })
 
   _ = exec.stop(first, :kill, 10s)
@@ -51,6 +65,7 @@ fn main() {
     expect_corrected_trip(edit desk, "NEXT", 1000)
   })
 
+  expect_withdrawn_trip(port)
   check_many_desks(port)
   stop_server(second)
 
@@ -60,5 +75,6 @@ fn main() {
     expect_corrected_trip(edit desk, "SHOW aurora mended", 1000)
   })
 
+  expect_withdrawn_trip(port)
   stop_server(third)
 }
