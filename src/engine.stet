@@ -59,6 +59,22 @@ fn execute(edit state: Gate, command: Command) -> Answer {
       and given.log is not none
   }
 
+  // A withdrawal is only confirmed once it's made. From then on the trip never changes, and it's
+  // never released.
+  claim if succeeds
+      and command is :receive(id, :withdrawal)
+      and result is :received(:stored | :repeated, _) {
+    state.record(id).is_withdrawn
+  }
+
+  claim every id: TripId {
+    if (old state).record(id).is_withdrawn { state.record(id).is_same_as((old state).record(id)) }
+  }
+
+  claim if succeeds and result is :released(given) {
+    not (old state).record(given.status.id).is_withdrawn
+  }
+
   match command {
     :receive(id, message) => {
       receipt = state.receive(id, message)

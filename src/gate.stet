@@ -1,5 +1,5 @@
 // All the trips. Nothing here waits or uses a port, so the engine can run it again after a crash.
-part snapshot, proofs/corrections, proofs/reload, proofs/trip_reload
+part snapshot, proofs/corrections, proofs/reload, proofs/trip_reload, proofs/withdrawals
 
 import bytes { Bytes }
 import sorted { SortedMap }
@@ -128,6 +128,13 @@ pub fn Gate.receive(edit self, id: TripId, message: Message) -> Receipt {
       and every other: Message {
         if earlier.holds(other) { @trips[id].holds(other) }
       }
+  }
+
+  // A withdrawal is of just the trip that's named, and only a withdrawal is taken for one.
+  claim every other: TripId {
+    @record(other).is_withdrawn
+      == ((old self).record(other).is_withdrawn
+        or (other == id and message is :withdrawal and result is :stored))
   }
 
   edit record = @trips.get_or_insert(id, Trip.new())

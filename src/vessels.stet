@@ -11,7 +11,7 @@ const never_woken = tasks.Notify.new()
 // Reminds the vessel at once, and then at intervals. It doesn't ask as soon as a gap opens, since a
 // fragment that's only late would then cross the link twice.
 pub fn serve(edit connection: listener.Connection, vessel: Name, resend_every: Duration) {
-  // A vessel only adds to its own trips, and only asks the engine about those.
+  // A vessel only adds to or withdraws its own trips, and only asks the engine about those.
   claim before engine.receive(id, _) { id.vessel == vessel }
   claim before engine.vessel_page(owner, _) { owner == vessel }
   claim never uses engine.Engine except [engine.receive, engine.vessel_page]
@@ -47,6 +47,13 @@ fn remind_of_held_trips(edit connection: listener.Connection, vessel: Name) {
 }
 
 fn answer(vessel: Name, line: [u8]) -> Text {
+  // The message goes to the trip that the line names.
+  claim before engine.receive(id, message) {
+    any requests.parse_transmission(_) returned some(parsed) {
+      id.trip == parsed.trip and message == parsed.message
+    }
+  }
+
   sent = requests.parse_transmission(line) else return replies.bad_request
   id = TripId { vessel, trip: sent.trip }
   receipt = engine.receive(id, sent.message) else return replies.over_quota

@@ -27,8 +27,8 @@ pub proof fn late_copy_undoes_no_correction(
   if after.corrections.latest(subject) is some(found) { prove after.holds(:correction(found)) }
 }
 
-// If two messages in a row aren't conflicts, they give the same trip the other way round. Any order
-// can be reached by such swaps.
+// If two messages in a row aren't conflicts or withdrawals, they give the same trip the other way
+// round. Any order can be reached by such swaps.
 pub proof fn order_changes_nothing(
   start: Trip,
   first: Message,
@@ -38,13 +38,22 @@ pub proof fn order_changes_nothing(
 ) {
   require in_order.0.has_received(start, first), in_order.1.has_received(in_order.0, second)
   require swapped.0.has_received(start, second), swapped.1.has_received(swapped.0, first)
+  require first is not :withdrawal, second is not :withdrawal
   require start.receipt_for(first) is not :conflicting
   require in_order.0.receipt_for(second) is not :conflicting
   claim start.receipt_for(second) is not :conflicting
   claim swapped.0.receipt_for(first) is not :conflicting
   claim swapped.1.is_same_as(in_order.1)
 
-  part_agrees(start, in_order.1, second)
-  part_agrees(swapped.0, in_order.1, first)
-  same_messages_same_records(swapped.1, in_order.1)
+  prove in_order.0.holds(:withdrawal) == start.is_withdrawn
+  prove in_order.1.holds(:withdrawal) == start.is_withdrawn
+  prove swapped.0.holds(:withdrawal) == start.is_withdrawn
+  prove swapped.1.holds(:withdrawal) == start.is_withdrawn
+
+  if not start.is_withdrawn {
+    part_agrees(start, in_order.1, second)
+    part_agrees(swapped.0, in_order.1, first)
+  }
+
+  same_messages_same_contents(swapped.1, in_order.1)
 }

@@ -54,3 +54,12 @@ pub fn hidden_log_changes_no_report(a: Gate, b: Gate, id: TripId, reader: Name) 
 
   look_up(a, :report(id, reader)) == look_up(b, :report(id, reader))
 }
+
+// All that anyone is shown of a withdrawn trip is its conflicts.
+pub fn withdrawn_records_change_no_report(a: Gate, b: Gate, id: TripId, reader: Name) -> Bool {
+  proved require a.record(id).is_withdrawn and b.record(id).is_withdrawn
+  proved require b.record(id).conflicts == a.record(id).conflicts
+  claim result
+
+  look_up(a, :report(id, reader)) == look_up(b, :report(id, reader))
+}

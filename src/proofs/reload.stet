@@ -5,7 +5,8 @@ part of gate
 pub fn load(rows: [Row], saved: ProofOnly<Gate>) -> Gate {
   proved require rows == saved.rows()
 
-  // It has the same trips, with the same records, conflicts and validators, and the same lists.
+  // It has the same trips, with the same records, conflicts, validators and withdrawals, and the
+  // same lists.
   claim every id: TripId {
     result.has_same_trip(saved, id) and result.is_held(id) == saved.is_held(id)
   }
@@ -210,13 +211,16 @@ proof fn order_keeps_lists(saved: Gate) {
   held_trips_are_listed(saved)
   prove every id in saved.queue() { saved.is_ready(id) }
   prove every id in saved.held_ids() { saved.is_held(id) }
+  prove every id in saved.withdrawn { saved.record(id).is_withdrawn }
   prove saved.ready_among(released) == []
+  prove saved.ready_among(saved.withdrawn) == []
   prove saved.ready_among(saved.queue()) == saved.queue()
   prove saved.ready_among(saved.held_ids()) == []
   prove every validator: Name {
     saved.given_among(released, validator) == saved.given_to(validator)
   }
 
+  prove every validator: Name { saved.given_among(saved.withdrawn, validator) == [] }
   prove every validator: Name { saved.given_among(saved.queue(), validator) == [] }
   prove every validator: Name { saved.given_among(saved.held_ids(), validator) == [] }
 }

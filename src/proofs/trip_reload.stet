@@ -5,12 +5,15 @@ part of gate
 spec fn is_part_way(loaded: Trip, saved: Trip, count: Int) -> Bool {
   stored = stored_messages(saved)
   conflicts_from = stored.size + if saved.released_to is none { 0 } else { 1 }
-  0 <= count <= conflicts_from + saved.conflicts.size
+  conflicts_end = conflicts_from + saved.conflicts.size
+  0 <= count <= conflicts_end + (if saved.is_withdrawn { 1 } else { 0 })
     and every message: Message {
-      loaded.holds(message) == stored[..min(count, stored.size)].has(message)
+      message is :withdrawal
+        or loaded.holds(message) == stored[..min(count, stored.size)].has(message)
     }
+    and loaded.is_withdrawn == (count > conflicts_end)
     and loaded.released_to == (if count > stored.size { saved.released_to } else { none })
-    and loaded.conflicts == saved.conflicts[..max(count - conflicts_from, 0)]
+    and loaded.conflicts == saved.conflicts[..max(min(count, conflicts_end) - conflicts_from, 0)]
 }
 
 proof fn next_row_applies(before: Trip, saved: Trip, id: TripId, count: Int) {
@@ -20,7 +23,7 @@ proof fn next_row_applies(before: Trip, saved: Trip, id: TripId, count: Int) {
       if after.has_received(before, message) { is_part_way(after, saved, count + 1) }
     }
     :released(validator) => saved.released_to == validator
-      and before.released_to is none
+      and before.is_pending()
       and before.is_fit_for_release()
       and every after: Trip {
         if after.is_release_of(before, validator) { is_part_way(after, saved, count + 1) }
@@ -33,9 +36,11 @@ proof fn next_row_applies(before: Trip, saved: Trip, id: TripId, count: Int) {
   if count < stored.size {
     part_agrees(before, saved, stored[count])
   } else {
-    same_messages_same_records(before, saved)
-    if count > stored.size or saved.released_to is none {
-      index = count - stored.size - if saved.released_to is none { 0 } else { 1 }
+    same_messages_same_contents(before, saved)
+    index = count - stored.size - if saved.released_to is none { 0 } else { 1 }
+    if index == saved.conflicts.size {
+      prove trip_rows(id, saved)[count] == Row.received(id, :withdrawal)
+    } else if index >= 0 {
       prove trip_rows(id, saved)[count] == Row.received(id, saved.conflicts[index])
       prove before.receipt_for(saved.conflicts[index]) is :conflicting
       prove saved.conflicts[..index + 1] == saved.conflicts[..index] + [saved.conflicts[index]]
@@ -48,12 +53,12 @@ proof fn all_rows_give_same_trip(loaded: Trip, saved: Trip, id: TripId) {
   claim loaded.is_same_as(saved)
 
   stored_messages_are_held(saved)
-  same_messages_same_records(loaded, saved)
+  same_messages_same_contents(loaded, saved)
 }
 
 proof fn stored_messages_are_held(record: Trip) {
   claim every message: Message {
-    stored_messages(record).has(message) == record.holds(message)
+    stored_messages(record).has(message) == (record.holds(message) and message is not :withdrawal)
   }
 
   fragments_are_held(record.hauls)
@@ -104,9 +109,12 @@ proof fn part_agrees(part: Trip, whole: Trip, message: Message) {
   }
 }
 
-proof fn same_messages_same_records(a: Trip, b: Trip) {
-  require every message: Message { a.holds(message) == b.holds(message) }
-  claim a.has_same_records(b)
+proof fn same_messages_same_contents(a: Trip, b: Trip) {
+  require every message: Message {
+    message is :withdrawal or a.holds(message) == b.holds(message)
+  }
+
+  claim a.hauls == b.hauls and a.declaration == b.declaration and a.corrections == b.corrections
 
   corrections_are_within(a, b)
   corrections_are_within(b, a)
@@ -122,7 +130,7 @@ proof fn same_messages_same_records(a: Trip, b: Trip) {
 
 proof fn corrections_are_within(part: Trip, whole: Trip) {
   require every message: Message {
-    if part.holds(message) { whole.holds(message) }
+    if part.holds(message) and message is not :withdrawal { whole.holds(message) }
   }
 
   claim part.corrections.slots.size <= whole.corrections.slots.size
@@ -140,7 +148,7 @@ proof fn corrections_are_within(part: Trip, whole: Trip) {
 
 proof fn haul_is_within(part: Trip, whole: Trip, haul: HaulNumber) {
   require every message: Message {
-    if part.holds(message) { whole.holds(message) }
+    if part.holds(message) and message is not :withdrawal { whole.holds(message) }
   }
 
   claim if part.has_begun(haul) {
