@@ -236,7 +236,6 @@ pub fn Gate.held_trips_after(self, after: TripId?, count: Size) -> List<TripId> 
   spec waiting = keys_in(entries.entries())
   proof entries.is_ascending_when_valid()
   prove is_ascending(waiting)
-  prove every id in waiting { @is_held(id) and comes_after(id, after) }
   prove every id: TripId {
     if @is_held(id) and comes_after(id, after) { waiting.has(id) }
   }

@@ -426,6 +426,7 @@ fn mismatches(record: Trip) -> List<Mismatch> {
   landing = record.standing_declaration() else return []
   var found = List<Mismatch>()
   for species, balance in record.balances {
+    // Those found so far have their true totals.
     invariant every each in found {
       each.caught == record.caught(each.species) and each.declared == record.landed(each.species)
     }

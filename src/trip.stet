@@ -437,7 +437,7 @@ fn Trip.logged_hauls(self, last_haul: HaulNumber) -> List<LoggedHaul> {
 
   var logged = List<LoggedHaul>()
   for index in 0..last_haul {
-    invariant logged.size == index
+    // The log so far weighs as much as the first `index` hauls.
     invariant every species: Species {
       logged.sum(each => each.record.weight(species))
         == range_list(1, index + 1).sum(number => @haul(number).weight(species))

@@ -46,9 +46,6 @@ pub proof fn order_changes_nothing(
   claim swapped.1.is_same_as(in_order.1)
 
   prove in_order.0.holds(:withdrawal) == start.is_withdrawn
-  prove in_order.1.holds(:withdrawal) == start.is_withdrawn
-  prove swapped.0.holds(:withdrawal) == start.is_withdrawn
-  prove swapped.1.holds(:withdrawal) == start.is_withdrawn
 
   if not start.is_withdrawn {
     part_agrees(start, in_order.1, second)

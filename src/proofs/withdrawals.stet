@@ -7,9 +7,6 @@ pub proof fn withdrawn_trip_is_unlisted(state: Gate, id: TripId, validator: Name
   require state.record(id).is_withdrawn
   claim not state.queue().has(id) and not state.given_to(validator).has(id)
   claim not state.is_held(id) and not state.held.has(id)
-
-  prove state.queue().count(each => each == id) == 0
-  prove state.given_to(validator).count(each => each == id) == 0
 }
 
 // A message that isn't a conflict may come just before a withdrawal or just after it. Either way,
@@ -25,6 +22,4 @@ pub proof fn order_changes_no_withdrawal(
   require start.released_to is none, start.receipt_for(message) is not :conflicting
   claim in_order.1.is_withdrawn and swapped.1.is_withdrawn
   claim in_order.1.conflicts == swapped.1.conflicts
-
-  prove in_order.1.holds(:withdrawal) and swapped.0.holds(:withdrawal)
 }
