@@ -8,7 +8,7 @@ Give each vessel and each validator a name and a random token of at least 16 byt
     export VESSELS=aurora:aurora-0123456789abcdef VALIDATORS=ann:ann-0123456789abcdef
     tmp/main --listen 127.0.0.1:7000 --data data --resend-every 5m
 
-The last two options are shown with their defaults. Tokens and records aren't encrypted, so use a private network or a tunnel. Every trip stays in memory, where one of 30 hauls takes about 12 KB. At 70% of the memory limit, which is the machine's memory unless you set one as in `STET_MEMORY=2G`, new records are refused. Ready trips are still released, and their logs can still be read. Stop the server with SIGTERM before you upgrade it, since a new build won't start on the log that a crash left. A build from before there were corrections can't read data that has one.
+The last two options are shown with their defaults. Tokens and records aren't encrypted, so use a private network or a tunnel. Every trip stays in memory, where one of 30 hauls takes about 12 KB. At 70% of the memory limit, which is the machine's memory unless you set one as in `STET_MEMORY=2G`, new records and withdrawals are refused. Ready trips are still released, and their logs can still be read. Stop the server with SIGTERM before you upgrade it, since a new build won't start on the log that a crash left. A build from before there were corrections, or withdrawals, can't read data that has one.
 
 A vessel sends a trip, out of order (`>` is sent, and `<` is received):
 
@@ -56,14 +56,22 @@ A request is one line of words, and replies come in the order of the requests. T
 | `CORRECT trip n/end HAUL haul catch…` | A whole haul, in place of the original |
 | `CORRECT trip n/end DECLARATION last-haul catch…` | A whole declaration, in place of the original |
 | `CORRECT trip n/end STRIKE haul` | Notice that a haul is struck out |
+| `WITHDRAW trip` | Notice that the whole trip is to be set aside, for good |
 
-The reply is `OK stored`, `OK repeated` or `ERR conflict`, and comes once that's on disk. It's always safe to send a line again, and a vessel should until it gets one of those. When it signs in, and then at each interval, it's sent `RESEND trip gap…` for each trip that has gaps. A gap is a haul (`2`), a run of hauls (`4-6`), some parts of a haul (`3:1,2`), `declaration` or, last, some corrections (`correction:1,3`). It's also sent `CHECK trip …` for each trip that shows `surplus`, `struck` or `mismatch`, with those sections as in `HELD`. The trips are in name order, each with its `RESEND` first.
+The reply is `OK stored`, `OK repeated`, `ERR conflict` or `ERR withdrawn`, and comes once that's on disk. It's always safe to send a line again, and a vessel should until it gets one of those. When it signs in, and then at each interval, it's sent `RESEND trip gap…` for each trip that has gaps. A gap is a haul (`2`), a run of hauls (`4-6`), some parts of a haul (`3:1,2`), `declaration` or, last, some corrections (`correction:1,3`). It's also sent `CHECK trip …` for each trip that shows `surplus`, `struck` or `mismatch`, with those sections as in `HELD`. The trips are in name order, each with its `RESEND` first.
 
 A trip's corrections are numbered from 1, and `end` is the last number of the set that's being sent. The trip is held back until it has every correction up to the highest `end`. Anything different under a number that's taken is a conflict, and after the release so is any line that isn't a repeat. For each haul, and for the declaration, the highest-numbered correction stands. The original is no longer asked for, but it's still stored if it comes, and is never compared with a correction. A struck haul counts as never heard of, but is no gap. It holds the trip back if it isn't above the last haul, which until the declaration is the highest one that's been heard of.
 
     < CHECK t2 mismatch COD=200/201
     > CORRECT t2 1/1 DECLARATION 2 COD=200
     < OK stored
+
+A trip can be withdrawn at any time before its release, even by its first line. It's then on no list and in no queue, gets no `RESEND` or `CHECK`, and doesn't count toward the quota. Any fragment, declaration or correction for it, even a repeat, gets `ERR withdrawn` and changes nothing. The name stays taken, so the vessel sends the records again under another. Each withdrawal is written to the server's log. One that comes after the release is a conflict, and the trip stays with its validator.
+
+    > WITHDRAW t80
+    < OK stored
+    > FRAGMENT t80 2 1/1 COD=5
+    < ERR withdrawn
 
 | A validator sends | To get |
 |-|-|
@@ -72,13 +80,13 @@ A trip's corrections are numbered from 1, and `end` is the last number of the se
 | `MINE [count]` | A page of the trips that were released to this validator, oldest first, after that many |
 | `SHOW vessel trip` | One trip and its conflicts, with its haul log if it was released to this validator |
 
-The reply is `OK n` and then n lines. Ask for pages until one is empty. A trip's line has its vessel, its name, and `held`, `ready` or `released validator`. Then come any of `missing gap…`, `surplus haul…`, `struck haul…`, `mismatch COD=caught/declared…`, `corrections count` and `conflicts count`.
+The reply is `OK n` and then n lines. Ask for pages until one is empty. A trip's line has its vessel, its name, and `held`, `ready`, `released validator` or `withdrawn`. Then come any of `missing gap…`, `surplus haul…`, `struck haul…`, `mismatch COD=caught/declared…`, `corrections count` and `conflicts count`. A withdrawn trip only shows its conflicts and their count.
 
 A log gives the hauls and the landing as corrected. After `landed` come these lines, in this order:
 1. `replaced fragment haul part/parts catch…` for each stored fragment of a corrected or struck haul, by haul and then part.
 2. `replaced declaration last-haul catch…`, if a stored original was corrected.
 3. Every correction, by number, as in `correction 1/3 haul 2 COD=40`, `correction 2/3 strike 9` and `correction 3/3 declaration 2 COD=90`.
-4. Each conflict, as a fragment, a declaration or a correction after the word `conflict`.
+4. Each conflict, as a fragment, a declaration, a correction or `withdrawal` after the word `conflict`.
 
 A release is never made again, even if its reply is lost. So after a lost connection or `ERR unconfirmed`, a validator should check `MINE`. A connection that was lost during a wait may keep its place in line for a few minutes, and be given a trip. So check again once that wait would have ended.
 
@@ -87,6 +95,7 @@ A release is never made again, even if its reply is lost. So after a lost connec
 | `ERR bad` | The line is garbled, is over a limit, or isn't for this role |
 | `ERR denied` | The token is wrong |
 | `ERR unknown` | Nothing of that trip has arrived |
+| `ERR withdrawn` | The trip is withdrawn, so the line needn't be sent again |
 | `ERR quota` | The vessel has 1,000 trips held back, so it can't start another |
 | `ERR later` | Nothing was done, as when the disk or memory is full |
 | `ERR unconfirmed` | The request may or may not have been carried out |
@@ -100,39 +109,46 @@ These hold for any messages in any order. They're about the commands and queries
 - A released trip, as corrected, has every haul from one to its declared last, each whole, and no other. For every species, they add up to the declared landing. It lacks none of a set of corrections.
 - Its validator's log has each haul's own catches under that haul's number, as corrected. It also has every correction, and exactly the stored originals that they replaced.
 - A trip is released at most once. After that its hauls, its declaration, its corrections and its validator never change.
-- Every complete trip that hasn't been released is in the queue, once, and trips leave it in the order they became ready. One that stays ready keeps its place, and one that's held back again loses it. The rules only refuse a release if none is ready.
+- Every complete trip that hasn't been released or withdrawn is in the queue, once, and trips leave it in the order they became ready. One that stays ready keeps its place, and one that's held back again loses it. The rules only refuse a release if none is ready.
 
 **Messages**
 - No message overwrites a fragment, a declaration or a correction that's stored, and a trip has nothing that wasn't sent for it.
-- A message is a repeat if the trip already has it. Otherwise it's a conflict if it disagrees with the trip's records or comes after the release, and else it's stored. The rules only refuse one that would start a trip for a vessel that's at its quota.
+- Until a trip is withdrawn, a message is a repeat if the trip already has it. Otherwise it's a conflict if it disagrees with the trip's records or comes after the release, and else it's stored. The rules only refuse one that would start a trip for a vessel that's at its quota.
 - A conflict is kept with the trip for good, unless that already has 100. `NEXT` and `SHOW` give all that are kept.
 
 **Corrections** (src/proofs/corrections.stet)
 - For each haul, and for the declaration, the highest-numbered stored correction stands. Nothing undoes it but a higher-numbered one for the same haul, or for the declaration.
-- Two messages in a row that aren't conflicts give the same trip the other way round, and so such messages do in any order. That leaves out its place in the queue.
+- Two messages in a row that aren't conflicts or withdrawals give the same trip the other way round, and so such messages do in any order. That leaves out its place in the queue.
+
+**Withdrawals** (src/engine.stet and src/proofs/withdrawals.stet)
+- A withdrawal is only confirmed once the trip is withdrawn. From then on the trip never changes and is never released. Another withdrawal is a repeat, and any other message is refused as withdrawn.
+- Nothing withdraws a trip but a withdrawal that names it, from its own vessel. A released trip is never withdrawn.
+- A withdrawn trip isn't in the queue, on a validator's list or on the held list, which is what the quota counts and a vessel is reminded of. Other trips keep their places.
+- What `SHOW` tells of it depends on nothing but its name and its conflicts. Those are the same whether a message that isn't a conflict came just before the withdrawal or just after.
 
 **Lists and gaps**
-- A trip's gaps are exactly what hasn't arrived, up to its declared last haul, or until then the highest one that's been heard of. That leaves out the originals of what's corrected or struck, and takes in the corrections up to the highest stored `end`. So no gap names a part that has arrived.
+- Unless it's withdrawn, a trip's gaps are exactly what hasn't arrived, up to its declared last haul, or until then the highest one that's been heard of. That leaves out the originals of what's corrected or struck, and takes in the corrections up to the highest stored `end`. So no gap names a part that has arrived.
 - Its surplus hauls are listed exactly, as are the struck ones that aren't above its last, and its mismatches once it has no gaps. A held trip always shows one of those four reasons, and no other trip does.
 - The pages of `HELD` have exactly the held trips, in order, and those behind `RESEND` have exactly that vessel's. The pages of `MINE` have exactly that validator's releases, in the order they were made. A page is only empty if there are no more.
 
 **Snapshots** (src/snapshot.stet and src/proofs/reload.stet)
-- Loading a snapshot's rows in order gives the same trips, corrections, conflicts, queue, held list and owners, and each validator's list in the same order. The proof stops at the rows: it counts those that are passed to `write`, and takes it that the same ones come back from the disk.
+- Loading a snapshot's rows in order gives the same trips, corrections, conflicts, withdrawals, queue, held list and owners, and each validator's list in the same order. The proof stops at the rows: it counts those that are passed to `write`, and takes it that the same ones come back from the disk.
 
 **Privacy** (src/proofs/privacy.stet)
-- A connection only adds to trips, takes one or reads a log in the role and the name that signing in gave it. A vessel's message changes no other vessel's trips.
+- A connection only adds to or withdraws trips, takes one or reads a log in the role and the name that signing in gave it. A vessel's message changes no other vessel's trips.
 - Given a vessel's own trips as they stand, its receipts, its quota, its gaps and its mistakes don't depend on anyone else's. That leaves out timing, a full disk or memory, and when its trips are released, which depends on the queue that all vessels share.
 - Only the validator who got a trip is given its log. What `SHOW` tells any other doesn't depend on the released trip's hauls or landing, or on what its corrections say, though it does have their count and the conflicts.
 
 ## What's only tested
 - Parsing requests, writing replies, and checking tokens. That takes in turning a log into its `replaced` and `correction` lines.
 - That a `RESEND` is sent for each trip that has gaps, and a `CHECK` for each that has mistakes, at sign-in and at each interval. Also that gaps, surplus hauls and struck ones are in order, with runs of missing hauls joined.
+- That withdrawals are written to the server's log, and so are conflicts, even with a withdrawn trip.
 - That validators are served in the order they asked, are woken when a trip is ready, and aren't told `OK 0` while one is.
 - That what's confirmed is on disk, that nothing is shown before it is, and that the disk gives back the same rows and commands. The rules only hold across a restart if it does. The tests simulate crashes, power failures and a failing disk, during a snapshot too.
-- That a snapshot from before there were corrections still opens.
+- That snapshots from before there were corrections, and before there were withdrawals, still open.
 - The numbers in the limits, and which commands count as needing memory. Also that the longest log, corrections, conflicts, gaps and `CHECK` can be read once memory is full.
 
-The tests also compare every reply with a plain model of two vessels and two validators, script vessels on a lossy link, and run the largest trip through the built program, both plain and with the most corrections.
+The tests also compare every reply with a plain model of two vessels and two validators, script vessels on a lossy link, and run the largest trip through the built program, plain, withdrawn and with the most corrections.
 
 ## What's checked as it runs
 A name, a species, a weight or a number that's out of range is refused when its line is parsed. Indexes and sums that aren't proved safe are checked too. If such a check failed inside a command, the server would stop, and wouldn't give a wrong answer.
