@@ -103,50 +103,54 @@ A release is never made again, even if its reply is lost. So after a lost connec
 A trip can have 1,000 hauls of 20 parts, and 100 corrections. A fragment can list 20 species, and a declaration or a correction 200, each once and with up to 99,999,999 kg. A name has up to 64 letters, digits, dots, dashes and underscores, and a request has up to 4,096 bytes.
 
 ## What's proved
-These hold for any messages in any order. They're about the commands and queries that the server runs (src/engine.stet), so they start after a line is parsed, and stop before its reply is written. They cover the calls that return, and don't rule out a panic.
+These hold for any messages in any order, within three limits:
+- They're about how the server decides each request (src/engine.stet). Reading the request and writing the reply are only tested.
+- They don't promise that a reply comes. A panic or a lack of memory can cut a request off, and a full disk or memory can refuse one.
+- They only hold across a restart if the disk gives back what was saved, which is only tested.
 
 **Releases**
 - A released trip, as corrected, has every haul from one to its declared last, each whole, and no other. For every species, they add up to the declared landing. It lacks none of a set of corrections.
 - Its validator's log has each haul's own catches under that haul's number, as corrected. It also has every correction, and exactly the stored originals that they replaced.
 - A trip is released at most once. After that its hauls, its declaration, its corrections and its validator never change.
-- Every complete trip that hasn't been released or withdrawn is in the queue, once, and trips leave it in the order they became ready. One that stays ready keeps its place, and one that's held back again loses it. The rules only refuse a release if none is ready.
+- Every complete trip that hasn't been released or withdrawn is in the queue, once, and trips leave it in the order they became ready. One that stays ready keeps its place, and one that's held back again loses it. A release is only refused if no trip is ready.
 
 **Messages**
 - No message overwrites a fragment, a declaration or a correction that's stored, and a trip has nothing that wasn't sent for it.
-- Until a trip is withdrawn, a message is a repeat if the trip already has it. Otherwise it's a conflict if it disagrees with the trip's records or comes after the release, and else it's stored. The rules only refuse one that would start a trip for a vessel that's at its quota.
-- A conflict is kept with the trip for good, unless that already has 100. `NEXT` and `SHOW` give all that are kept.
+- Until a trip is withdrawn, a message is a repeat if the trip already has it. Otherwise it's a conflict if it disagrees with the trip's records or comes after the release, and else it's stored. The one exception is a message that would start a trip for a vessel at its quota, which is refused.
+- A trip keeps its first 100 different conflicts for good, and `NEXT` and `SHOW` give them all. Once it's withdrawn, it keeps no new ones.
 
 **Corrections** (src/proofs/corrections.stet)
 - For each haul, and for the declaration, the highest-numbered stored correction stands. Nothing undoes it but a higher-numbered one for the same haul, or for the declaration.
-- Two messages in a row that aren't conflicts or withdrawals give the same trip the other way round, and so such messages do in any order. That leaves out its place in the queue.
+- Messages that don't conflict give the same trip in any order, as long as it isn't released or withdrawn between them. Its place in the queue may differ.
 
 **Withdrawals** (src/engine.stet and src/proofs/withdrawals.stet)
 - A withdrawal is only confirmed once the trip is withdrawn. From then on the trip never changes and is never released. Another withdrawal is a repeat, and any other message is refused as withdrawn.
 - Nothing withdraws a trip but a withdrawal that names it, from its own vessel. A released trip is never withdrawn.
-- A withdrawn trip isn't in the queue, on a validator's list or on the held list, which is what the quota counts and a vessel is reminded of. Other trips keep their places.
-- What `SHOW` tells of it depends on nothing but its name and its conflicts. Those are the same whether a message that isn't a conflict came just before the withdrawal or just after.
+- A withdrawn trip is on no list and in no queue. It doesn't count toward the quota, and its vessel isn't reminded of it. Other trips keep their places.
+- `SHOW` gives only its name, that it's withdrawn, and its conflicts. That's the same whether a message that doesn't conflict came just before the withdrawal or just after.
 
 **Lists and gaps**
-- Unless it's withdrawn, a trip's gaps are exactly what hasn't arrived, up to its declared last haul, or until then the highest one that's been heard of. That leaves out the originals of what's corrected or struck, and takes in the corrections up to the highest stored `end`. So no gap names a part that has arrived.
-- Its surplus hauls are listed exactly, as are the struck ones that aren't above its last, and its mismatches once it has no gaps. A held trip always shows one of those four reasons, and no other trip does.
-- The pages of `HELD` have exactly the held trips, in order, and those behind `RESEND` have exactly that vessel's. The pages of `MINE` have exactly that validator's releases, in the order they were made. A page is only empty if there are no more.
+- A held trip's gaps are exactly what hasn't arrived of its hauls, its declaration and its corrections. Hauls count up to the declared last one, or until then the highest that's been heard of. Corrections count up to the highest stored `end`. An original that's corrected or struck is no gap.
+- Its surplus hauls are listed exactly, as are the struck ones that aren't above its last, and its mismatches once it has no gaps.
+- A held trip always has a gap, a surplus haul, a struck haul or a mismatch to show, and no other trip does.
+- The pages of `HELD` have exactly the held trips, in order, and a vessel's reminders are made from exactly its own. The pages of `MINE` have exactly that validator's releases, in the order they were made. A page is only empty if there are no more.
 
 **Snapshots** (src/snapshot.stet and src/proofs/reload.stet)
-- Loading a snapshot's rows in order gives the same trips, corrections, conflicts, withdrawals, queue, held list and owners, and each validator's list in the same order. The proof stops at the rows: it counts those that are passed to `write`, and takes it that the same ones come back from the disk.
+- A snapshot loads back as the same trips, with the same corrections, conflicts, withdrawals and validators. The queue and each validator's list keep their order.
 
 **Privacy** (src/proofs/privacy.stet)
-- A connection only adds to or withdraws trips, takes one or reads a log in the role and the name that signing in gave it. A vessel's message changes no other vessel's trips.
-- Given a vessel's own trips as they stand, its receipts, its quota, its gaps and its mistakes don't depend on anyone else's. That leaves out timing, a full disk or memory, and when its trips are released, which depends on the queue that all vessels share.
-- Only the validator who got a trip is given its log. What `SHOW` tells any other doesn't depend on the released trip's hauls or landing, or on what its corrections say, though it does have their count and the conflicts.
+- A connection only acts in the role and the name that it signed in with. A vessel's message changes no other vessel's trips.
+- What a vessel is told depends only on its own trips. Other vessels can still slow its replies, fill the disk or memory, or be ahead of it in the queue.
+- Only the validator who got a trip is given its log. Of a released trip, `SHOW` tells any other only who got it, how many corrections it has, and its conflicts. But a conflict is shown whole, so it can give away a haul or the landing. And while a trip is held, every validator sees its mismatched totals.
 
 ## What's only tested
-- Parsing requests, writing replies, and checking tokens. That takes in turning a log into its `replaced` and `correction` lines.
+- Parsing requests, writing replies, and checking tokens. That takes in passing on which trip or page a validator asked for, and turning a log into its `replaced` and `correction` lines.
 - That a `RESEND` is sent for each trip that has gaps, and a `CHECK` for each that has mistakes, at sign-in and at each interval. Also that gaps, surplus hauls and struck ones are in order, with runs of missing hauls joined.
 - That withdrawals are written to the server's log, and so are conflicts, even with a withdrawn trip.
 - That validators are served in the order they asked, are woken when a trip is ready, and aren't told `OK 0` while one is.
-- That what's confirmed is on disk, that nothing is shown before it is, and that the disk gives back the same rows and commands. The rules only hold across a restart if it does. The tests simulate crashes, power failures and a failing disk, during a snapshot too.
+- That what's confirmed is on disk, that nothing is shown before it is, and that the disk gives back what was saved. The tests simulate crashes, power failures and a failing disk, during a snapshot too.
 - That snapshots from before there were corrections, and before there were withdrawals, still open.
-- The numbers in the limits, and which commands count as needing memory. Also that the longest log, corrections, conflicts, gaps and `CHECK` can be read once memory is full.
+- The numbers in the limits, and which commands count as needing memory. Also that the longest log, corrections, conflicts, gaps and `CHECK` can be read once a memory limit of 64 MB is full. That leaves out `HELD` and `SHOW` of a trip with thousands of mismatches, which can fail then (see REVIEWS.md).
 
 The tests also compare every reply with a plain model of two vessels and two validators, script vessels on a lossy link, and run the largest trip through the built program, plain, withdrawn and with the most corrections.
 
