@@ -1,13 +1,12 @@
 # Notes
 
 ## Open questions
-- **What if a vessel withdraws a trip that's already released?** The ticket doesn't say, and hiding the trip would break rules 1, 9 and 11. So the release stands. Like any other new line, the withdrawal gets `ERR conflict`, and validators see it as `conflict withdrawal`. Nothing stops the vessel from sending the same records under another name, so that they're released twice.
-- **Should a line that disagrees with a withdrawn trip still be reported?** The ticket says that it gets `ERR withdrawn` and changes nothing, but rule 3 says that it's reported. To keep both, it's written to the server's log as a conflict, and isn't kept with the trip.
+None.
 
 ## Rules that must always hold
 1. A released trip, as corrected, has every haul from one to its last, each whole and each once. It lacks none of a set of corrections, and never changes.
 2. For every species, a released trip's hauls add up to its declared landing, to the kilogram, with both as corrected.
-3. A repeated fragment never changes a haul, and a conflicting one is reported.
+3. A repeated fragment never changes a haul, and a conflicting one is reported. If its trip is withdrawn, it's only written to the server's log.
 4. A trip is released at most once, to one validator.
 5. A complete trip isn't kept waiting, unless it's withdrawn: trips go out in the order they became ready, to validators in the order they asked. Nobody is told that there's none while one is ready.
 6. Nothing that the server has confirmed is lost in a crash or a power failure.
@@ -31,6 +30,7 @@
 - An `end` that's typed too high uses numbers up, since the vessel has to send a correction under each of them. A trip that's still wrong after correction 100 has to be withdrawn, and sent again under another name.
 - A conflict holds nothing back. Any validator may see it, though a conflicting copy or correction can give away a haul of someone else's trip.
 - A trip keeps and counts its first 100 conflicts. All are written to the server's log, which cuts each at 1,000 bytes.
+- A withdrawal after the release is a conflict, and the release stands. The same records under another name are another trip, so they can be released too.
 - A withdrawal is written to the server's log each time that it's confirmed, so a repeat makes up for a line that a crash lost.
 - A withdrawn trip's records stay in memory and on disk, though only its conflicts are shown. So a withdrawal frees no memory.
 - The server can't tell a lost declaration from a trip that's still at sea, so it asks for it in both cases.

@@ -213,6 +213,22 @@ fn bad_lines() {
   expect send("ann", "SHOW aurora t13") == "ERR unknown"
 }
 
+fn what_is_settled() {
+  expect send("aurora", "WITHDRAW t8") == "ERR conflict"
+  expect send("aurora", "FRAGMENT t11 1 1/1 COD=9") == "ERR withdrawn"
+
+  restart_either_way()
+  reconnect("bo")
+  expect send("bo", "SHOW aurora t8") == """
+    OK 4
+    aurora t8 released bo conflicts 1
+    haul 1
+    landed
+    conflict withdrawal
+    """
+  expect send("bo", "SHOW aurora t11") == t11_withdrawn
+}
+
 test "a vessel is rid of the trips that it withdraws, and no other trip is affected" {
   with_server(() => {
     correct_six_trips()
@@ -224,5 +240,6 @@ test "a vessel is rid of the trips that it withdraws, and no other trip is affec
     the_withdrawal_comes_first_and_a_restart()
     the_quota()
     bad_lines()
+    what_is_settled()
   })
 }
