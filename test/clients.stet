@@ -1,16 +1,25 @@
 // What the scripts share: starting the built server, talking to it, and the largest trip.
 import exec
 import net
+import tasks
 import server/listener
 
 const max_reply_line_size = 1 << 20
+const link_count = 16
 
-pub fn start_server(port: net.Port, memory_limit: Setting? = none) -> exec.Child {
+const vessels: Setting = "aurora:aurora-0123456789abcdef,borealis:borealis-0123456789abcdef"
+const validators: Setting = "ann:ann-0123456789abcdef,bo:bo-0123456789abcdef"
+
+pub fn start_server(
+  port: net.Port,
+  memory_limit: Setting? = none,
+  folder: Str = "data",
+) -> exec.Child {
   program = Env.get("PROGRAM") else panic("PROGRAM isn't set")
-  command = exec.any_program(program, ["--listen", "127.0.0.1:{port}"])
+  command = exec.any_program(program, ["--listen", "127.0.0.1:{port}", "--data", folder])
   var variables: List<exec.EnvVar> = [
-    exec.EnvVar { name: "VESSELS", value: "aurora:aurora-0123456789abcdef" },
-    exec.EnvVar { name: "VALIDATORS", value: "ann:ann-0123456789abcdef" },
+    exec.EnvVar { name: "VESSELS", value: vessels },
+    exec.EnvVar { name: "VALIDATORS", value: validators },
   ]
   if memory_limit is some(value) { variables.push(exec.EnvVar { name: "STET_MEMORY", value }) }
 
@@ -55,6 +64,42 @@ pub fn expect_line(edit client: listener.Connection, wanted: Str) {
 pub fn store(edit vessel: listener.Connection, lines: [Text]) {
   for line in lines { vessel.send("{line}\n") }
   for _ in lines { expect_line(edit vessel, "OK stored") }
+}
+
+// Has aurora send the trips t1 to t`count`. The first two go first, and the rest share several
+// connections, so that they can share the disk's syncs.
+pub fn store_trips(port: net.Port, count: Int, lines_of: concurrent fn(Str) -> List<Text>) {
+  with_client(port, "VESSEL", "aurora", vessel => {
+    store(edit vessel, lines_of("t1") + lines_of("t2"))
+  })
+
+  tasks.each_index(link_count, link => with_client(port, "VESSEL", "aurora", vessel => {
+    for number in 3 + link..=count by link_count {
+      for reply in replies_to(edit vessel, lines_of("t{number}")) {
+        if reply != "OK stored" { panic("a line of t{number} got {reply}") }
+      }
+    }
+  }))
+}
+
+// Sends the lines, and returns their replies without any reminders that came first.
+pub fn replies_to(edit vessel: listener.Connection, lines: [Text]) -> List<Text> {
+  vessel.send(lines.map(line => "{line}\n").join(""))
+  var replies = List<Text>()
+  while replies.size < lines.size {
+    line = read_line(edit vessel)
+    if not line.starts_with("RESEND ") and not line.starts_with("CHECK ") { replies.push(line) }
+  }
+
+  replies
+}
+
+pub fn expect_reply(port: net.Port, validator: Str, request: Str, lines: [Text]) {
+  with_client(port, "VALIDATOR", validator, desk => {
+    desk.send("{request}\n")
+    expect_line(edit desk, "OK {lines.size}")
+    for line in lines { expect_line(edit desk, line) }
+  })
 }
 
 // ## The largest trip
