@@ -82,8 +82,26 @@ pub fn store_trips(port: net.Port, count: Int, lines_of: concurrent fn(Str) -> L
   }))
 }
 
+// Has borealis send trips until its lines are refused.
+pub fn fill_memory(port: net.Port, lines_of: concurrent fn(Str) -> List<Text>) {
+  tasks.each_index(link_count, link => with_client(port, "VESSEL", "borealis", vessel => {
+    for number in link..1_000_000 by link_count {
+      replies = replies_to(edit vessel, lines_of("t{number}"))
+      for reply in replies {
+        if reply is not "OK stored" | "OK repeated" | "ERR conflict" | "ERR later" {
+          panic("a line got {reply}")
+        }
+      }
+
+      if replies.has("ERR later") { return }
+    }
+
+    panic("the server never refused a line")
+  }))
+}
+
 // Sends the lines, and returns their replies without any reminders that came first.
-pub fn replies_to(edit vessel: listener.Connection, lines: [Text]) -> List<Text> {
+fn replies_to(edit vessel: listener.Connection, lines: [Text]) -> List<Text> {
   vessel.send(lines.map(line => "{line}\n").join(""))
   var replies = List<Text>()
   while replies.size < lines.size {
@@ -92,6 +110,13 @@ pub fn replies_to(edit vessel: listener.Connection, lines: [Text]) -> List<Text>
   }
 
   replies
+}
+
+pub fn expect_room_for(port: net.Port, trip: Str) {
+  with_client(port, "VESSEL", "borealis", vessel => {
+    replies = replies_to(edit vessel, ["DECLARE {trip} 1"])
+    if replies != ["OK stored"] { panic("a new trip got {replies}") }
+  })
 }
 
 pub fn expect_reply(port: net.Port, validator: Str, request: Str, lines: [Text]) {

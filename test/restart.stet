@@ -3,16 +3,7 @@
 import exec
 import net
 import settings
-import ./clients {
-  catches, expect_reply, replies_to, start_server, stop_server, store_trips, with_client,
-}
-
-fn expect_room_for(port: net.Port, trip: Str) {
-  with_client(port, "VESSEL", "borealis", vessel => {
-    replies = replies_to(edit vessel, ["DECLARE {trip} 1"])
-    if replies != ["OK stored"] { panic("a new trip got {replies}") }
-  })
-}
+import ./clients { catches, expect_reply, expect_room_for, start_server, stop_server, store_trips }
 
 // ## Originals that came late
 
