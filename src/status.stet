@@ -424,24 +424,10 @@ fn mismatches(record: Trip) -> List<Mismatch> {
   claim if record.declared() is not none { are_mismatches_of(result, record) }
 
   landing = record.standing_declaration() else return []
-  var found = List<Mismatch>()
-  for species, balance in record.balances {
-    // Those found so far have their true totals.
-    invariant every each in found {
-      each.caught == record.caught(each.species) and each.declared == record.landed(each.species)
-    }
-
-    invariant every other: Species {
-      found.count(each => each.species == other)
-        == if not _rest.has(other) and record.caught(other) != record.landed(other) { 1 } else { 0 }
-    }
-
-    if balance == 0 { continue }
+  record.balances.entries.map(balance => {
+    species = balance.species
     declared =
       landing.landed.filter(entry => entry.species == species).sum(entry => entry.kilograms)
-    prove declared == record.landed(species)
-    found.push(Mismatch { species, caught: declared + balance, declared })
-  }
-
-  found.sorted_by(each => each.species[..])
+    Mismatch { species, caught: declared + balance.kilograms, declared }
+  })
 }

@@ -1,4 +1,5 @@
 // One fishing trip, as far as its records have arrived.
+import ./balances { Balances }
 import ./corrections { Corrections }
 import ./haul { Haul }
 import ./records {
@@ -32,9 +33,7 @@ pub type Trip {
   pub readonly hauls: List<Frozen<Haul>> = [],
   pub readonly declaration: Declaration? = none,
   pub readonly corrections: Frozen<Corrections> = Frozen.of(Corrections.new()),
-  // For each species, the kilograms in the hauls less the kilograms that were declared, both as
-  // corrected.
-  pub readonly balances: Map<Species, Int> = Map(),
+  pub readonly balances: Balances = Balances.new(),  // as corrected
   // The different messages that disagreed with an earlier one. They count toward nothing.
   pub readonly conflicts: Frozen<List<Message>> = Frozen.of([]),
   pub readonly released_to: Name? = none,
@@ -43,7 +42,7 @@ pub type Trip {
   claim @hauls.size <= records.max_hauls
   claim @hauls.is_empty() or @has_begun(@hauls.size)
   claim every species: Species {
-    balance_of(@balances, species) == @caught(species) - @landed(species)
+    @balances.balance_of(species) == @caught(species) - @landed(species)
   }
   claim if @released_to is not none { @is_fit_for_release() and not @is_withdrawn }
   // Each conflict is kept once, and is still at odds with the trip.
@@ -51,10 +50,6 @@ pub type Trip {
   claim every index, message in @conflicts {
     @is_at_odds_with(message) and not @conflicts[..index].has(message)
   }
-
-spec fn balance_of(balances: Map<Species, Int>, species: Species) -> Int {
-  balances.get(species) else 0
-}
 
 // Whether any part of the haul has arrived.
 pub spec fn Trip.has_begun(self, number: Int) -> Bool {
@@ -241,7 +236,7 @@ fn Trip.is_complete(self) -> Bool {
     if not @standing_haul(number).is_complete() { return false }
   }
 
-  @corrections.is_complete() and @balances.all((_, balance) => balance == 0)
+  @corrections.is_complete() and @balances.are_all_zero()
 }
 
 pub fn Trip.standing_haul(self, number: HaulNumber) -> Standing {
@@ -323,7 +318,7 @@ fn Trip.receive_fragment(edit self, fragment: Fragment) -> Receipt {
   @hauls.grow_to(fragment.haul, Frozen.of(Haul.new()))
   receipt = @hauls[fragment.haul - 1].edit_value(begun => begun.receive(fragment))
   if receipt is :stored and @corrections.standing(:haul(fragment.haul)) is none {
-    tally(edit @balances, fragment.catches, 1)
+    @balances.tally(fragment.catches, 1)
   }
 
   proof standing.one_haul_changes(old @hauls, @corrections, @hauls, @corrections, fragment.haul)
@@ -338,7 +333,7 @@ fn Trip.receive_declaration(edit self, declared: Declaration) -> Receipt {
   if @released_to is not none { return :conflicting }
 
   @declaration = declared
-  if @corrections.standing(:declaration) is none { tally(edit @balances, declared.landed, -1) }
+  if @corrections.standing(:declaration) is none { @balances.tally(declared.landed, -1) }
   :stored
 }
 
@@ -349,12 +344,11 @@ fn Trip.receive_correction(edit self, correction: Correction) -> Receipt {
 
   if not @corrections.supersedes(correction) {
     match correction.change {
-      :haul(number, catches) =>
-        retally(edit @balances, @standing_haul(number).catches(), catches, 1)
-      :strike(number) => retally(edit @balances, @standing_haul(number).catches(), [], 1)
+      :haul(number, catches) => @balances.retally(@standing_haul(number).catches(), catches, 1)
+      :strike(number) => @balances.retally(@standing_haul(number).catches(), [], 1)
       :declaration(declared) => {
         replaced: List<Catch> = @standing_declaration()?.landed else []
-        retally(edit @balances, replaced, declared.landed, -1)
+        @balances.retally(replaced, declared.landed, -1)
       }
     }
   }
@@ -373,30 +367,6 @@ fn Trip.receive_withdrawal(edit self) -> Receipt {
 
   @is_withdrawn = true
   :stored
-}
-
-type Sign = Int where it == 1 or it == -1
-
-fn tally(edit balances: Map<Species, Int>, catches: [Catch], sign: Sign) {
-  claim every species: Species {
-    balance_of(balances, species)
-      == balance_of(old balances, species) + sign * weight_of(catches, species)
-  }
-
-  for entry in catches {
-    balances.get_or_insert(entry.species, 0) += sign * entry.kilograms
-  }
-}
-
-fn retally(edit balances: Map<Species, Int>, replaced: [Catch], catches: [Catch], sign: Sign) {
-  claim every species: Species {
-    balance_of(balances, species)
-      == balance_of(old balances, species)
-        + sign * (weight_of(catches, species) - weight_of(replaced, species))
-  }
-
-  tally(edit balances, replaced, -sign)
-  tally(edit balances, catches, sign)
 }
 
 // ## Releasing
