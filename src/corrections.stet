@@ -131,6 +131,7 @@ pub fn Corrections.store(edit self, correction: Correction) {
       }
   }
 
+  @slots.reserve_exact(max(correction.end - @slots.size, 0))
   @slots.grow_to(correction.end, none)
   @slots[correction.number - 1] = correction
 }

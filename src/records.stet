@@ -78,6 +78,15 @@ pub fn Change.subject(self) -> Subject {
 pub data Correction { number: CorrectionNumber, end: CorrectionNumber, change: Change }
   where number <= end
 
+// Returns a copy to keep. Catches that were read from the disk have spare room, which a plain copy
+// would keep too, since it would share them.
+pub fn Correction.trimmed(self) -> Correction {
+  claim result == self
+
+  :haul(number, catches) = @change else return self
+  Correction { ..self, change: :haul(number, Frozen.of(copy catches.value)) }
+}
+
 pub type Message =
   | fragment(Fragment)
   | declaration(Declaration)
@@ -85,6 +94,12 @@ pub type Message =
   | withdrawal
 
 pub Message is Bytes
+
+pub fn Message.trimmed(self) -> Message {
+  claim result == self
+
+  if self is :correction(correction) { :correction(correction.trimmed()) } else { self }
+}
 
 // What became of something that a vessel sent. Only `stored` changes a trip's records.
 pub type Receipt =

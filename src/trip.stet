@@ -28,6 +28,9 @@ pub data ReplacedHaul { number: HaulNumber, original: Frozen<Haul> }
 
 // The hauls and the declaration are the originals, which a correction never overwrites. To read the
 // trip as corrected, use the methods whose names begin with `standing`.
+//
+// A snapshot gives a trip its messages in another order than they came in, and has to fit in the
+// memory that the server was running in. So the room that a trip takes mustn't depend on the order.
 pub type Trip {
   // Haul n is at index n - 1, and the list reaches the highest haul that has a fragment.
   pub readonly hauls: List<Frozen<Haul>> = [],
@@ -290,7 +293,7 @@ pub fn Trip.receive(edit self, message: Message) -> Receipt {
   }
 
   if receipt is :conflicting and @conflicts.size < max_conflicts_kept {
-    @conflicts.edit_value(kept => kept.push_unique(message))
+    @conflicts.edit_value(kept => kept.push_unique(message.trimmed()))
   }
 
   receipt
@@ -315,7 +318,7 @@ fn Trip.receive_fragment(edit self, fragment: Fragment) -> Receipt {
     return if begun.compare(fragment) is :repeated { :repeated } else { :conflicting }
   }
 
-  @hauls.grow_to(fragment.haul, Frozen.of(Haul.new()))
+  grow_hauls(edit @hauls, fragment.haul)
   receipt = @hauls[fragment.haul - 1].edit_value(begun => begun.receive(fragment))
   if receipt is :stored and @corrections.standing(:haul(fragment.haul)) is none {
     @balances.tally(fragment.catches, 1)
@@ -323,6 +326,15 @@ fn Trip.receive_fragment(edit self, fragment: Fragment) -> Receipt {
 
   proof standing.one_haul_changes(old @hauls, @corrections, @hauls, @corrections, fragment.haul)
   receipt
+}
+
+// The list gets no spare room, and all the hauls that haven't begun share one value.
+fn grow_hauls(edit hauls: List<Frozen<Haul>>, highest: HaulNumber) {
+  if highest <= hauls.size { return }
+
+  unbegun = hauls.first_where(each => each.parts.is_empty()) else Frozen.of(Haul.new())
+  hauls.reserve_exact(highest - hauls.size)
+  hauls.grow_to(highest, unbegun)
 }
 
 fn Trip.receive_declaration(edit self, declared: Declaration) -> Receipt {
@@ -353,7 +365,7 @@ fn Trip.receive_correction(edit self, correction: Correction) -> Receipt {
     }
   }
 
-  @corrections.edit_value(arrived => arrived.store(correction))
+  @corrections.edit_value(arrived => arrived.store(correction.trimmed()))
 
   // A declaration changes no haul, so any number will do for it.
   spec changed: HaulNumber = if correction.change.subject() is :haul(number) { number } else { 1 }
