@@ -5,15 +5,16 @@ import bytes { Bytes }
 import error
 import server/state_machine
 import ./gate { Gate }
+import ./memory
 import ./records { Message, Name, Receipt, TripId }
 import ./status { Report, Status }
 
 const ready_key = "ready"
 
-type Command = receive(TripId, Message) | release_next(validator: Name)
+type Command = receive(TripId, Message) | release_next(validator: Name) | trim(free_bytes: Size)
 Command is Bytes
 
-type Answer = received(Receipt, has_ready_trip: Bool) | released(Report)
+type Answer = received(Receipt, has_ready_trip: Bool) | released(Report) | trimmed
 type Refusal = too_many_trips | none_ready
 
 type Query =
@@ -32,17 +33,19 @@ fn precheck(state: Gate, command: Command) {
     :receive(id, _) =>
       state.trip(id) is none and state.held_trips_of(id.vessel).size >= gate.max_held_per_vessel
     :release_next(_) => not state.has_any_ready()
+    :trim(_) => false
   }
 
   match command {
     :receive(id, _) => if not state.has_room_for(id) { fail Refusal.too_many_trips }
     :release_next(_) => if not state.has_ready_trip() { fail Refusal.none_ready }
+    :trim(_) => {}
   }
 }
 
 fn execute(edit state: Gate, command: Command) -> Answer {
   claim fails == (command is :release_next(_) and not (old state).has_any_ready())
-  claim if fails { identical(state, old state) }
+  claim if fails or command is :trim(_) { identical(state, old state) }
 
   claim if succeeds and command is :receive(id, message) {
     state.has_received(old state, id, message)
@@ -83,6 +86,10 @@ fn execute(edit state: Gate, command: Command) -> Answer {
     :release_next(validator) => {
       id = state.release_next(validator) else fail Refusal.none_ready
       :released(status.report(state, id, validator) else panic("a released trip exists"))
+    }
+    :trim(free_bytes) => {
+      state.trim(free_bytes)
+      :trimmed
     }
   }
 }
@@ -128,10 +135,22 @@ pub fn run(folder: Path, serve: concurrent fn() fails error.Error) {
     state_machine.Config<Command> { may_grow: may_grow },
     execute: execute,
     look_up: look_up,
-    serve: serve,
+    serve: () => {
+      trim_after_loading()
+      serve()
+    },
     precheck: precheck,
     keys: state_machine.Keys<Query, Answer> { changed_by: changed_keys, read_by: key_read_by },
   )
+}
+
+// A table doubles its room while memory is plentiful, and later only adds an eighth. A snapshot has
+// the trips in another order than they came in, so loading it can leave more room unused.
+fn trim_after_loading() {
+  if not memory.is_short() { return }
+
+  free_bytes = Size.of(memory.room_under(100)) else return
+  _ = submit(:trim(free_bytes)) catch e { Log.line("the tables' unused memory wasn't freed: {e}") }
 }
 
 // ## What connections call

@@ -11,6 +11,7 @@ import ./records {
 import ./trip { Trip }
 
 pub const max_held_per_vessel = 1000
+const table_bytes_per_trip = 200  // about what an entry of `trips` takes, without its records
 
 pub type Gate {
   trips: Map<TripId, Trip> = Map(),
@@ -177,6 +178,17 @@ pub fn Gate.release_next(edit self, validator: Name) -> TripId? {
   @trips[id].release(validator)
   @released.get_or_insert(validator, []).push(id)
   id
+}
+
+// Gives back the room that the tables have set aside for more trips. That copies each, so the
+// largest is left alone unless its copy fits in the memory that's free.
+pub fn Gate.trim(edit self, free_bytes: Size) {
+  claim identical(self, old self)
+
+  if @trips.size <= free_bytes / table_bytes_per_trip { @trips.shrink_to_fit() }
+  @ready.shrink_to_fit()
+  @withdrawn.shrink_to_fit()
+  for _, edit ids in @released { ids.shrink_to_fit() }
 }
 
 pub fn Gate.trips_released_to(self, validator: Name) -> [TripId] {
