@@ -1,11 +1,13 @@
 // What the scripts share: starting the built server, talking to it, and the largest trip.
 import exec
+import io
 import net
 import tasks
 import server/listener
 
 const max_reply_line_size = 1 << 20
 const link_count = 16
+const start_log: Path = "start.log"
 
 const vessels: Setting = "aurora:aurora-0123456789abcdef,borealis:borealis-0123456789abcdef"
 const validators: Setting = "ann:ann-0123456789abcdef,bo:bo-0123456789abcdef"
@@ -15,6 +17,24 @@ pub fn start_server(
   memory_limit: Setting? = none,
   folder: Str = "data",
 ) -> exec.Child {
+  server = launch(port, memory_limit, folder, :inherit)
+  if not says_listening(server) { panic("the server didn't start") }
+  server
+}
+
+// Returns none if the server doesn't listen. It then has to say why, and exit with a failure.
+pub fn start_if_it_fits(port: net.Port, memory_limit: Setting, folder: Str) -> exec.Child? {
+  server = launch(port, memory_limit, folder, :file(start_log, :truncate))
+  if says_listening(server) { return server }
+
+  if exec.wait_for_end(server) is not :exited(1) { panic("the server didn't exit with 1") }
+  if not io.read(start_log).contains("too little memory") { panic("the server didn't say why") }
+  none
+}
+
+fn says_listening(server: exec.Child) -> Bool { Exec.stream(server, :output)?.next() is not none }
+
+fn launch(port: net.Port, memory_limit: Setting?, folder: Str, take log: exec.Stdio) -> exec.Child {
   program = Env.get("PROGRAM") else panic("PROGRAM isn't set")
   command = exec.any_program(program, ["--listen", "127.0.0.1:{port}", "--data", folder])
   var variables: List<exec.EnvVar> = [
@@ -25,11 +45,10 @@ pub fn start_server(
 
   :started(server) = exec.start(command, exec.Start {
     output: :pipe,
-    error: :inherit,
+    error: log,
     settings: variables,
   }) else panic("the server didn't start")
 
-  if Exec.stream(server, :output)?.next() is none { panic("the server didn't start") }
   server
 }
 

@@ -3,7 +3,9 @@
 import exec
 import net
 import settings
-import ./clients { catches, expect_reply, expect_room_for, start_server, stop_server, store_trips }
+import ./clients {
+  catches, expect_reply, expect_room_for, start_if_it_fits, start_server, stop_server, store_trips,
+}
 
 // ## Originals that came late
 
@@ -42,6 +44,16 @@ fn check_late_originals(port: net.Port, memory_limit: Setting, count: Int) {
   stop_server(third)
 }
 
+// ## A limit that's too low
+
+fn check_lowered_limit(port: net.Port) {
+  if start_if_it_fits(port, "32M", "late10000") is not none { panic("it listened at 32 MB") }
+
+  server = start_server(port, "256M", "late10000")
+  expect_reply(port, "ann", "SHOW aurora t10000", ["aurora t10000 ready corrections 1"])
+  stop_server(server)
+}
+
 // ## Withdrawn trips
 
 fn check_withdrawn_trips(port: net.Port) {
@@ -63,5 +75,6 @@ fn main() {
   port = settings.port("PORT") else panic("PORT isn't set")
   check_late_originals(port, "64M", 2000)
   check_late_originals(port, "256M", 10_000)
+  check_lowered_limit(port)
   check_withdrawn_trips(port)
 }
