@@ -3,9 +3,13 @@
 import exec
 import net
 import settings
+import system
+import tasks
 import ./clients {
   catches, expect_reply, expect_room_for, start_if_it_fits, start_server, stop_server, store_trips,
 }
+
+const desk_count = 10
 
 // ## Originals that came late
 
@@ -47,11 +51,36 @@ fn check_late_originals(port: net.Port, memory_limit: Setting, count: Int) {
 // ## A limit that's too low
 
 fn check_lowered_limit(port: net.Port) {
-  if start_if_it_fits(port, "32M", "late10000") is not none { panic("it listened at 32 MB") }
+  if start_if_it_fits(port, "32M", "late10000") is some(listening) {
+    stop_server(listening)
+    panic("it listened at 32 MB")
+  }
 
   server = start_server(port, "256M", "late10000")
   expect_reply(port, "ann", "SHOW aurora t10000", ["aurora t10000 ready corrections 1"])
   stop_server(server)
+}
+
+// Raises the limit in small steps until the server listens. It then has to answer.
+fn check_lowest_limit(port: net.Port, count: Int) {
+  folder = "limits{count}"
+  first = start_server(port, none, folder)
+  store_trips(port, count, late_original)
+  stop_server(first)
+
+  for kilobytes in 16 << 10..=48 << 10 by 256 {
+    limit = system.any_setting("{kilobytes}K")
+    server = start_if_it_fits(port, limit, folder) else continue
+    Log.line("{count} trips are loaded at {kilobytes} KB")
+    tasks.each_index(desk_count, _ => {
+      expect_reply(port, "ann", "SHOW aurora t{count}", ["aurora t{count} ready corrections 1"])
+    })
+
+    stop_server(server)
+    return
+  }
+
+  panic("no limit was enough")
 }
 
 // ## Withdrawn trips
@@ -73,6 +102,7 @@ fn check_withdrawn_trips(port: net.Port) {
 
 fn main() {
   port = settings.port("PORT") else panic("PORT isn't set")
+  for count in [1000, 1100, 1200, 1600, 2200, 3000] { check_lowest_limit(port, count) }
   check_late_originals(port, "64M", 2000)
   check_late_originals(port, "256M", 10_000)
   check_lowered_limit(port)
