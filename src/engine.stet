@@ -136,8 +136,12 @@ pub fn run(folder: Path, serve: concurrent fn() fails error.Error) {
     execute: execute,
     look_up: look_up,
     serve: () => {
-      trim_after_loading()
-      serve()
+      was_trimmed = trim_after_loading()
+      serve() catch e {
+        // No other build would open a log that was left with a command in it.
+        if was_trimmed { _ = state_machine.snapshot_now(Engine) }
+        fail e
+      }
     },
     precheck: precheck,
     keys: state_machine.Keys<Query, Answer> { changed_by: changed_keys, read_by: key_read_by },
@@ -146,11 +150,12 @@ pub fn run(folder: Path, serve: concurrent fn() fails error.Error) {
 
 // A table doubles its room while memory is plentiful, and later only adds an eighth. A snapshot has
 // the trips in another order than they came in, so loading it can leave more room unused.
-fn trim_after_loading() {
-  if not memory.is_short() { return }
+fn trim_after_loading() -> Bool {
+  if not memory.is_short() { return false }
 
-  free_bytes = Size.of(memory.room_under(100)) else return
+  free_bytes = Size.of(memory.room_under(100)) else return false
   _ = submit(:trim(free_bytes)) catch e { Log.line("the tables' unused memory wasn't freed: {e}") }
+  true
 }
 
 // ## What connections call

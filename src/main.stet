@@ -5,11 +5,12 @@
 import cli
 import net
 import system
-import tasks
+import server/config
 import server/listener
 import server/state_machine
 import ./accounts { Accounts }
 import ./engine { Engine }
+import ./memory
 import ./talk
 import ./waiting { WaitingLine }
 
@@ -22,6 +23,10 @@ data Options is cli.Cli {
 }
 
 fn run_listener(address: net.Address, known: Accounts, resend_every: Interval) {
+  if not memory.has_room_to_serve() {
+    fail config.exit_error(1, "there's too little memory for the saved trips, so raise STET_MEMORY")
+  }
+
   has_listened = listener.serve(
     address.host,
     address.port,
@@ -31,7 +36,7 @@ fn run_listener(address: net.Address, known: Accounts, resend_every: Interval) {
     talk.send_goodbye,
     background: waiting.watch_for_ready_trips,
   )
-  if not has_listened { tasks.quit(1) }
+  if not has_listened { fail config.exit_error(1, "the server couldn't listen") }
 }
 
 // The exit code is 2 for a bad setting, 3 if the data is in use, 4 if it's damaged, and 1 for any
