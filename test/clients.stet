@@ -69,6 +69,32 @@ pub fn with_client<E>(
   talk(edit client)
 }
 
+// Signs in and sends the request. Returns the lines after `OK n`, or none if either got
+// `ERR later`.
+pub fn try_request(port: net.Port, validator: Str, request: Str) -> List<Text>? {
+  socket = net.connect("127.0.0.1", port)
+  var desk = listener.wrap_outgoing(socket.id(), 120s)
+  if not try_sign_in(edit desk, "VALIDATOR", validator) { return none }
+
+  desk.send("{request}\n")
+  read_reply(edit desk)
+}
+
+pub fn try_sign_in(edit client: listener.Connection, role: Str, name: Str) -> Bool {
+  client.send("{role} {name}-0123456789abcdef\n")
+  reply = read_line(edit client)
+  if reply != "OK {name}" and reply != "ERR later" { panic("a sign-in got {reply}") }
+  reply != "ERR later"
+}
+
+pub fn read_reply(edit desk: listener.Connection) -> List<Text>? {
+  reply = read_line(edit desk)
+  if reply == "ERR later" { return none }
+
+  count = reply.strip_prefix("OK ")?.to_int() else panic("a request got {reply}")
+  List.filled_by(count, _ => read_line(edit desk))
+}
+
 pub fn read_line(edit client: listener.Connection) -> Text {
   client.read_line(max_reply_line_size).utf8_lossy()
 }
@@ -218,4 +244,36 @@ pub fn expect_corrected_trip(edit desk: listener.Connection, request: Str, haul_
   for haul in 1..=100 {
     expect_line(edit desk, "correction {haul}/100 haul {haul}{corrected}")
   }
+}
+
+// ## The longest lines of held trips
+
+const mismatched_haul_count = 878
+
+// It has 1,000 hauls that lack all but one of their parts.
+pub fn send_gappy_trip(edit vessel: listener.Connection, trip: Str) {
+  store(edit vessel, List.filled_by(1000, i => "FRAGMENT {trip} {i + 1} 1/20"))
+}
+
+// It has caught 17,560 species, which is nearly every code there is, and has landed none.
+pub fn send_mismatched_trip(edit vessel: listener.Connection, trip: Str) {
+  lines = List.filled_by(mismatched_haul_count, index => {
+    caught = List.filled_by(20, i => " {species(index * 20 + i)}=99999999").join("")
+    "FRAGMENT {trip} {index + 1} 1/1{caught}"
+  })
+
+  store(edit vessel, lines + ["DECLARE {trip} {mismatched_haul_count}"])
+}
+
+fn species(number: Int) -> Text {
+  [number / 676, number / 26 % 26, number % 26].map(letter => "{Char(u8('A' + letter))}").join("")
+}
+
+pub fn gaps() -> Text {
+  parts = List.filled_by(19, i => "{i + 2}").join(",")
+  List.filled_by(1000, i => "{i + 1}:{parts} ").join("") + "declaration"
+}
+
+pub fn mismatches() -> Text {
+  List.filled_by(mismatched_haul_count * 20, i => " {species(i)}=99999999/0").join("")
 }

@@ -4,13 +4,13 @@ import settings
 import tasks
 import server/listener
 import ./clients {
-  catches, expect_corrected_trip, expect_largest_trip, expect_line, read_line, send_corrected_trip,
-  send_largest_trip, start_server, stop_server, store, with_client,
+  catches, expect_corrected_trip, expect_largest_trip, expect_line, fill_memory, gaps, mismatches,
+  read_line, send_corrected_trip, send_gappy_trip, send_largest_trip, send_mismatched_trip,
+  start_server, stop_server, store, with_client,
 }
 
 const desk_count = 20
 const gappy_trip_count = 10
-const mismatched_haul_count = 878
 
 // ## The trips that make the longest replies
 
@@ -21,41 +21,6 @@ fn send_disputed_trip(edit vessel: listener.Connection) {
     vessel.send("DECLARE disputed {last_haul}{catches(0, 200, 99_999_999)}\n")
     expect_line(edit vessel, "ERR conflict")
   }
-}
-
-// Each has 1,000 hauls that lack all but one of their parts.
-fn send_gappy_trips(edit vessel: listener.Connection) {
-  for trip in 0..gappy_trip_count {
-    store(edit vessel, List.filled_by(1000, i => "FRAGMENT gappy{trip} {i + 1} 1/20"))
-  }
-}
-
-// It has caught 17,560 species, which is nearly every code there is, and has landed none.
-fn send_mismatched_trip(edit vessel: listener.Connection) {
-  lines = List.filled_by(mismatched_haul_count, index => {
-    caught = List.filled_by(20, i => " {species(index * 20 + i)}=99999999").join("")
-    "FRAGMENT mismatched {index + 1} 1/1{caught}"
-  })
-
-  store(edit vessel, lines + ["DECLARE mismatched {mismatched_haul_count}"])
-}
-
-fn species(number: Int) -> Text {
-  [number / 676, number / 26 % 26, number % 26].map(letter => "{Char(u8('A' + letter))}").join("")
-}
-
-// Sends trips that are ready, since those have no quota, until a line is refused.
-fn fill_memory(edit vessel: listener.Connection) {
-  for trip in 0..100_000 {
-    for line in ["FRAGMENT spare{trip} 1 1/1", "DECLARE spare{trip} 1{catches(0, 200, 0)}"] {
-      vessel.send("{line}\n")
-      reply = read_line(edit vessel)
-      if reply == "ERR later" { return }
-      if reply != "OK stored" { panic("a line got {reply}") }
-    }
-  }
-
-  panic("the server never refused a line")
 }
 
 // ## Reading them
@@ -69,15 +34,6 @@ fn expect_disputed_trip(edit desk: listener.Connection, request: Str) {
   for last_haul in 1..=100 {
     expect_line(edit desk, "conflict declaration {last_haul}{catches(0, 200, 99_999_999)}")
   }
-}
-
-fn gaps() -> Text {
-  parts = List.filled_by(19, i => "{i + 2}").join(",")
-  List.filled_by(1000, i => "{i + 1}:{parts} ").join("") + "declaration"
-}
-
-fn mismatches() -> Text {
-  List.filled_by(mismatched_haul_count * 20, i => " {species(i)}=99999999/0").join("")
 }
 
 fn expect_held_trips(edit desk: listener.Connection) {
@@ -101,10 +57,12 @@ fn main() {
     send_largest_trip(edit vessel)
     send_disputed_trip(edit vessel)
     send_corrected_trip(edit vessel, 100)
-    send_gappy_trips(edit vessel)
-    send_mismatched_trip(edit vessel)
-    fill_memory(edit vessel)
+    for trip in 0..gappy_trip_count { send_gappy_trip(edit vessel, "gappy{trip}") }
+    send_mismatched_trip(edit vessel, "mismatched")
   })
+
+  // These are ready, since those have no quota.
+  fill_memory(port, trip => ["FRAGMENT {trip} 1 1/1", "DECLARE {trip} 1{catches(0, 200, 0)}"])
 
   with_client(port, "VESSEL", "aurora", vessel => {
     for trip in 0..gappy_trip_count { expect_line(edit vessel, "RESEND gappy{trip} {gaps()}") }
