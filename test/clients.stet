@@ -146,7 +146,7 @@ pub fn fill_memory(port: net.Port, lines_of: concurrent fn(Str) -> List<Text>) {
 }
 
 // Sends the lines, and returns their replies without any reminders that came first.
-fn replies_to(edit vessel: listener.Connection, lines: [Text]) -> List<Text> {
+pub fn replies_to(edit vessel: listener.Connection, lines: [Text]) -> List<Text> {
   vessel.send(lines.map(line => "{line}\n").join(""))
   var replies = List<Text>()
   while replies.size < lines.size {

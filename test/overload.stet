@@ -1,0 +1,166 @@
+// Sets crowds of clients on the built server while its memory is full. Whatever they ask for, and
+// however they read, each gets its whole reply or `ERR later`, and the server is as it was
+// afterward.
+import net
+import random
+import settings
+import tasks
+import server/listener
+import ./clients {
+  catches, expect_line, expect_reply, fill_memory, gaps, mismatches, read_line, read_reply,
+  replies_to, send_gappy_trip, send_mismatched_trip, start_server, stop_server, store, try_request,
+  try_sign_in, with_client,
+}
+
+const crowd_size = 300
+
+// ## The longest reply of each kind
+
+const requests: List<Text> = [
+  "HELD",                    // the most trips, with the longest names
+  "HELD aurora f",           // the most gaps
+  "SHOW aurora mismatched",  // the most mismatches
+  "SHOW aurora long",        // the most hauls, and the longest declarations
+]
+
+fn send_trips(edit vessel: listener.Connection) {
+  store(edit vessel, List.filled_by(1000, i => "FRAGMENT long {i + 1} 1/1"))
+  store(edit vessel, ["DECLARE long 1{catches(0, 200, 1)}"])
+  store(edit vessel, ["CORRECT long 1/1 DECLARATION 1000{catches(0, 200, 0)}"])
+  for number in 0..100 {
+    name = number.zero_pad(64)
+    store(edit vessel, ["FRAGMENT {name} 1 1/1", "DECLARE {name} 1{catches(0, 10, 5)}"])
+  }
+
+  store(edit vessel, List.filled_by(998, i => "FRAGMENT gappy {i + 1} 1/20"))
+  send_gappy_trip(edit vessel, "gappy2")
+  send_mismatched_trip(edit vessel, "mismatched")
+}
+
+data Exchange { request: Text, reply: List<Text> }
+
+// ## What a client may do
+
+type Manner = prompt | slow | hangs_up | behind_a_wait | reminded | sending
+
+fn expect_replies(edit desk: listener.Connection, exchange: Exchange, count: Int) {
+  for _ in 0..count {
+    if read_reply(edit desk) is some(reply) and reply != exchange.reply {
+      panic("a reply is wrong")
+    }
+  }
+}
+
+fn act(port: net.Port, manner: Manner, exchange: Exchange) {
+  socket = net.connect("127.0.0.1", port)
+  var client = listener.wrap_outgoing(socket.id(), 120s)
+  (role, name) = match manner {
+    :reminded => ("VESSEL", "aurora")
+    :sending => ("VESSEL", "borealis")
+    :prompt | :slow | :hangs_up | :behind_a_wait => ("VALIDATOR", "ann")
+  }
+
+  if not try_sign_in(edit client, role, name) { return }
+
+  _ = tasks.sleep(50ms)  // so that the whole crowd is there at once
+  match manner {
+    :prompt => {
+      client.send("{exchange.request}\n")
+      expect_replies(edit client, exchange, 1)
+    }
+    :slow => {
+      client.send("{exchange.request}\n".repeat(4))
+      client.flush()
+      _ = tasks.sleep(300ms)
+      expect_replies(edit client, exchange, 4)
+    }
+    :hangs_up => {
+      client.send("{exchange.request}\n".repeat(4))
+      client.flush()
+    }
+    :behind_a_wait => {
+      client.send("NEXT 1\n" + "{"MINE 1".pad_end(4000)}\n".repeat(25))
+      expect_replies(edit client, Exchange { request: "", reply: [] }, 26)
+    }
+    :reminded => {
+      for _ in 0..101 { _ = read_line(edit client) }
+      expect_line(edit client, "RESEND gappy2 {gaps()}")
+      expect_line(edit client, "CHECK mismatched mismatch{mismatches()}")
+    }
+    :sending => {
+      lines = List.filled(10, "DECLARE more 1{catches(0, 200, 99_999_999)}")
+      for reply in replies_to(edit client, lines) {
+        if reply is not "OK stored" | "OK repeated" | "ERR later" { panic("a line got {reply}") }
+      }
+    }
+  }
+}
+
+fn check_crowd(port: net.Port, exchanges: [Exchange], crowd: [(Manner, Int)]) {
+  _ = tasks.map(crowd, ((manner, index)) => act(port, manner, exchanges[index]))
+
+  // Those who hung up may keep their places until the server has tried to answer them.
+  for _ in 0..100 {
+    if try_request(port, "bo", "MINE") is not none { break }
+    _ = tasks.sleep(100ms)
+  }
+
+  for each in exchanges { expect_reply(port, "ann", each.request, each.reply) }
+}
+
+fn check_crowds(port: net.Port) {
+  server = start_server(port, "32M", "crowds")
+  with_client(port, "VESSEL", "aurora", send_trips)
+  _ = try_request(port, "ann", "NEXT")
+  exchanges = requests.map(request => Exchange {
+    request,
+    reply: try_request(port, "ann", request) else panic("memory isn't full yet"),
+  })
+
+  fill_memory(port, trip => ["DECLARE {trip} 1{catches(0, 50, 5)}", "WITHDRAW {trip}"])
+  for manner in Manner.all {
+    for index in 0..if manner is :prompt | :slow | :hangs_up { exchanges.size } else { 1 } {
+      Log.line("a crowd that's {manner.name}, with request {index}")
+      check_crowd(port, exchanges, List.filled(crowd_size, (manner, index)))
+    }
+  }
+
+  for seed in 0..3 {
+    Log.line("a mixed crowd, with seed {seed}")
+    var rng = random.new(seed)
+    crowd = List.filled_by(
+      crowd_size,
+      _ => (Manner.all[rng.below(Manner.all.size)], rng.below(exchanges.size)),
+    )
+    check_crowd(port, exchanges, crowd)
+  }
+
+  stop_server(server)
+}
+
+// ## Releases, which aren't refused for memory
+
+// The smallest trips make the longest queue, and the lowest limit leaves the least room.
+fn check_releases(port: net.Port) {
+  server = start_server(port, "16M", "releases")
+  fill_memory(port, trip => ["FRAGMENT {trip} 1 1/1", "DECLARE {trip} 1"])
+  with_client(
+    port,
+    "VALIDATOR",
+    "ann",
+    desk => loop {
+      desk.send("NEXT\n")
+      log = read_reply(edit desk) else panic("a release was refused")
+      if log.is_empty() { break }
+    },
+  )
+
+  expect_reply(port, "bo", "MINE", [])
+  stop_server(server)
+}
+
+fn main() {
+  port = settings.port("PORT") else panic("PORT isn't set")
+  check_crowds(port)
+  check_releases(port)
+}
