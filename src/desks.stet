@@ -36,13 +36,13 @@ fn answer(edit connection: listener.Connection, validator: Name, line: [u8]) {
     :next(timeout) => {
       released = waiting.next_trip(edit connection, validator, timeout)
       trip = released else return connection.send(replies.none_ready)
-      replies.write_report(trip, text => connection.send(text))
+      replies.send_report(edit connection, trip)
     }
-    :held(after) => connection.send(replies.statuses(engine.held_page(after)))
-    :mine(skipped) => connection.send(replies.statuses(engine.released_page(validator, skipped)))
+    :held(after) => replies.send_page(edit connection, engine.held_page(after))
+    :mine(skipped) => replies.send_page(edit connection, engine.released_page(validator, skipped))
     :show(id) => {
       trip = engine.report(id, validator) else return connection.send(replies.unknown_trip)
-      replies.write_report(trip, text => connection.send(text))
+      replies.send_report(edit connection, trip)
     }
   }
 }

@@ -1,6 +1,7 @@
 // Writes the lines that the server sends. README.md describes them.
 import error
-import ./records { Catch, Change, Fragment, Message, Receipt }
+import server/listener { EndReason }
+import ./records { Catch, Change, Fragment, HaulNumber, Message, Receipt }
 import ./status { Gap, Report, Status }
 import ./trip { HaulLog }
 
@@ -11,7 +12,7 @@ pub const over_quota = "ERR quota\n"
 pub const unknown_trip = "ERR unknown\n"
 pub const try_later = "ERR later\n"
 
-const check_piece_size = 4096  // A longer CHECK is sent in pieces, to save memory.
+const piece_size = 4096
 
 pub fn failure(cause: error.Error) -> Text {
   if cause.had_no_effect() { try_later } else { "ERR unconfirmed\n" }
@@ -24,18 +25,45 @@ pub table receipt(outcome: Receipt) -> Str {
   :withdrawn(_) => "ERR withdrawn\n"
 }
 
-pub fn statuses(trips: [Status]) -> Text {
-  var reply = "OK {trips.size}\n"
-  for trip in trips { reply.add("{status_line(trip)}\n") }
-  reply
+// Sends what `compose` writes, a piece at a time. One line can have hundreds of kilobytes, and
+// there may be no memory for its text.
+fn send_in_pieces(
+  edit connection: listener.Connection,
+  compose: fn(fn(Str) fails EndReason) fails EndReason,
+) {
+  var unsent = ""
+  compose(text => {
+    unsent.add(text)
+    if unsent.size >= piece_size {
+      connection.send(replace(edit unsent, ""))
+      connection.flush()  // or the pieces would pile up while more requests are waiting
+    }
+  })
+
+  connection.send(unsent)
 }
 
-// Goes a line at a time, since there may be no memory for the text of a whole log.
-pub fn write_report<E>(trip: Report, write: fn(Str) fails E) {
+pub fn send_page(edit connection: listener.Connection, trips: [Status]) {
+  send_in_pieces(edit connection, write => {
+    write("OK {trips.size}\n")
+    for trip in trips { write_status(trip, write) }
+  })
+}
+
+pub fn send_report(edit connection: listener.Connection, trip: Report) {
   log_size = if trip.log is some(log) { line_count(log) } else { 0 }
-  write("OK {1 + log_size + trip.conflicts.size}\n{status_line(trip.status)}\n")
-  if trip.log is some(log) { write_log(log, write) }
-  for message in trip.conflicts { write("conflict {describe(message)}\n") }
+  send_in_pieces(edit connection, write => {
+    write("OK {1 + log_size + trip.conflicts.size}\n")
+    write_status(trip.status, write)
+    if trip.log is some(log) { write_log(log, write) }
+    for message in trip.conflicts { write("conflict {describe(message)}\n") }
+  })
+}
+
+pub fn send_reminders(edit connection: listener.Connection, trips: [Status]) {
+  send_in_pieces(edit connection, write => {
+    for trip in trips { write_reminders(trip, write) }
+  })
 }
 
 fn line_count(log: HaulLog) -> Int {
@@ -70,20 +98,18 @@ fn write_log<E>(log: HaulLog, write: fn(Str) fails E) {
 }
 
 // What a vessel is told about a held trip: the gaps to resend, and then what it has to correct.
-pub fn write_reminders<E>(trip: Status, write: fn(Str) fails E) {
+fn write_reminders<E>(trip: Status, write: fn(Str) fails E) {
   if not trip.gaps.is_empty() {
-    write("RESEND {trip.id.trip} {trip.gaps.map(gap => gap_word(gap)).join(" ")}\n")
+    write("RESEND {trip.id.trip}")
+    write_gaps(trip.gaps, write)
+    write("\n")
   }
 
-  if trip.surplus.size + trip.struck.size + trip.mismatches.size == 0 { return }
-
-  var unsent = "CHECK {trip.id.trip}"
-  write_mistakes(trip, text => {
-    unsent.add(text)
-    if unsent.size >= check_piece_size { write(replace(edit unsent, "")) }
-  })
-
-  write("{unsent}\n")
+  if trip.surplus.size + trip.struck.size + trip.mismatches.size > 0 {
+    write("CHECK {trip.id.trip}")
+    write_mistakes(trip, write)
+    write("\n")
+  }
 }
 
 pub fn describe(message: Message) -> Text {
@@ -105,10 +131,12 @@ fn describe_change(change: Change) -> Text {
 }
 
 fn catch_words(catches: [Catch]) -> Text {
-  catches.map(entry => " {entry.species}={entry.kilograms}").join("")
+  var words = ""
+  for entry in catches { words.add(" {entry.species}={entry.kilograms}") }
+  words
 }
 
-fn status_line(trip: Status) -> Text {
+fn write_status<E>(trip: Status, write: fn(Str) fails E) {
   stage = match trip.stage {
     :held => "held"
     :ready => "ready"
@@ -116,19 +144,23 @@ fn status_line(trip: Status) -> Text {
     :withdrawn => "withdrawn"
   }
 
-  var line = "{trip.id.vessel} {trip.id.trip} {stage}"
-  line.add(section("missing", trip.gaps.map(gap => gap_word(gap))))
-  write_mistakes(trip, text => line.add(text))
-  line.add(counted("corrections", trip.correction_count))
-  line.add(counted("conflicts", trip.conflict_count))
-  line
+  write("{trip.id.vessel} {trip.id.trip} {stage}")
+  if not trip.gaps.is_empty() { write(" missing") }
+  write_gaps(trip.gaps, write)
+  write_mistakes(trip, write)
+  write(counted("corrections", trip.correction_count))
+  write(counted("conflicts", trip.conflict_count))
+  write("\n")
 }
 
-// The sections of a trip's line that point to a mistake, and not to a lost line. The mismatches go
-// one at a time, since a trip can have thousands and there may be no memory for their text.
+fn write_gaps<E>(gaps: [Gap], write: fn(Str) fails E) {
+  for gap in gaps { write(" {gap_word(gap)}") }
+}
+
+// The sections of a trip's line that point to a mistake, and not to a lost line.
 fn write_mistakes<E>(trip: Status, write: fn(Str) fails E) {
-  write(section("surplus", trip.surplus.map(number => "{number}")))
-  write(section("struck", trip.struck.map(number => "{number}")))
+  write_hauls("surplus", trip.surplus, write)
+  write_hauls("struck", trip.struck, write)
   if not trip.mismatches.is_empty() { write(" mismatch") }
   for each in trip.mismatches { write(" {each.species}={each.caught}/{each.declared}") }
 }
@@ -137,8 +169,9 @@ fn counted(label: Str, count: Size) -> Text {
   if count > 0 { " {label} {count}" } else { "" }
 }
 
-fn section(label: Str, words: [Text]) -> Text {
-  if words.is_empty() { "" } else { " {label} {words.join(" ")}" }
+fn write_hauls<E>(label: Str, numbers: [HaulNumber], write: fn(Str) fails E) {
+  if not numbers.is_empty() { write(" {label}") }
+  for number in numbers { write(" {number}") }
 }
 
 fn gap_word(gap: Gap) -> Text {

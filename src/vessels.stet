@@ -41,7 +41,7 @@ fn remind_of_held_trips(edit connection: listener.Connection, vessel: Name) {
     }
 
     after = (page.last() else return).id.trip
-    for trip in page { replies.write_reminders(trip, text => connection.send(text)) }
+    replies.send_reminders(edit connection, page)
     connection.flush()
   }
 }
