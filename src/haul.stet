@@ -1,5 +1,5 @@
 // Puts one haul's record back together from its fragments.
-import ./records { Catch, Fragment, Receipt, Species, weight_of }
+import ./records { Catch, Fragment, PartNumber, Receipt, Species, weight_of }
 
 // There's a slot for each part, which is none until that part arrives. There are no slots until
 // the first fragment says how many are needed.
@@ -10,6 +10,9 @@ pub type Haul { pub readonly parts: List<List<Catch>?> = [] }
 pub spec fn Haul.is_whole(self) -> Bool {
   @parts.size > 0 and every part in @parts { part is not none }
 }
+
+// The haul has this part, which hasn't arrived.
+pub spec fn Haul.lacks(self, part: Int) -> Bool { @parts.get(part - 1) is some(none) }
 
 pub spec fn Haul.weight(self, species: Species) -> Int {
   @parts.sum(part => if part is some(catches) { weight_of(catches, species) } else { 0 })
@@ -38,6 +41,17 @@ pub fn Haul.is_complete(self) -> Bool {
   claim result == @is_whole()
 
   not @parts.is_empty() and @parts.all(part => part is not none)
+}
+
+pub fn Haul.missing_parts(self) -> List<PartNumber> {
+  claim every part: PartNumber { result.has(part) == @lacks(part) }
+
+  var missing = List<PartNumber>()
+  for index, part in @parts {
+    if part is none { missing.push(index + 1) }
+  }
+
+  missing
 }
 
 pub fn Haul.catches(self) -> List<Catch> {

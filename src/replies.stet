@@ -177,8 +177,8 @@ fn write_hauls<E>(label: Str, numbers: [HaulNumber], write: fn(Str) fails E) {
 fn gap_word(gap: Gap) -> Text {
   match gap {
     :hauls(first, last) => if first == last { "{first}" } else { "{first}-{last}" }
-    :parts(haul, parts) => "{haul}:{parts.map(part => "{part}").join(",")}"
+    :parts(haul, begun) => "{haul}:{begun.missing_parts().map(part => "{part}").join(",")}"
     :declaration => "declaration"
-    :corrections(numbers) => "correction:{numbers.map(number => "{number}").join(",")}"
+    :corrections(arrived) => "correction:{arrived.missing().map(number => "{number}").join(",")}"
   }
 }

@@ -1,22 +1,21 @@
 // What validators are told about a trip, such as what's holding it back.
 part proofs/pages
 
+import ./corrections { Corrections }
 import ./gate { Gate }
 import ./haul { Haul }
-import ./records {
-  CorrectionNumber, Fragment, HaulNumber, Message, Name, PartNumber, Species, TripId, comes_after,
-  is_ascending,
-}
+import ./records { Fragment, HaulNumber, Message, Name, Species, TripId, comes_after, is_ascending }
 import ./trip { HaulLog, Stage, Trip }
 
 const max_trips_per_page = 100
 const max_details_per_page = 1000  // so that a page can still be sent when memory is full
 
+// A status shares what it can with its trip, since there may be no memory for a copy.
 pub type Gap =
-  | hauls(first: HaulNumber, last: HaulNumber)  // Nothing of these has arrived.
-  | parts(haul: HaulNumber, missing: List<PartNumber>)
+  | hauls(first: HaulNumber, last: HaulNumber)    // Nothing of these has arrived.
+  | parts(haul: HaulNumber, begun: Frozen<Haul>)  // The parts that it lacks are missing.
   | declaration
-  | corrections(missing: List<CorrectionNumber>)
+  | corrections(arrived: Frozen<Corrections>)  // So are the numbers that these lack.
 
 pub data Mismatch { species: Species, caught: Int, declared: Int }
 
@@ -43,7 +42,7 @@ spec fn last_expected(record: Trip) -> Int {
 
 // The haul has begun, isn't corrected or struck, and has this part, which hasn't arrived.
 spec fn lacks_part(record: Trip, number: Int, part: Int) -> Bool {
-  record.haul(number) is :original(begun) and begun.parts.get(part - 1) is some(none)
+  record.haul(number) is :original(begun) and begun.lacks(part)
 }
 
 // The gap names something, and all that it names is expected and hasn't arrived.
@@ -51,19 +50,18 @@ spec fn Gap.is_open_in(self, record: Trip) -> Bool {
   match self {
     :hauls(first, last) => first <= last <= last_expected(record)
       and every number in first..=last { record.haul(number) is :unheard }
-    :parts(number, missing) => number <= last_expected(record)
-      and missing.size > 0
-      and every part in missing { lacks_part(record, number, part) }
+    :parts(number, begun) => number <= last_expected(record)
+      and record.haul(number) == :original(begun)
+      and not begun.is_whole()
     :declaration => record.declared() is none
-    :corrections(missing) => missing.size > 0
-      and every number: CorrectionNumber { missing.has(number) == record.corrections.lacks(number) }
+    :corrections(arrived) => arrived == record.corrections and not arrived.lacks_none()
   }
 }
 
 spec fn Gap.asks_for(self, number: Int, part: Int) -> Bool {
   match self {
     :hauls(first, last) => first <= number <= last
-    :parts(begun, missing) => begun == number and any each in missing { each == part }
+    :parts(haul, begun) => haul == number and begun.lacks(part)
     :declaration | :corrections(_) => false
   }
 }
@@ -348,7 +346,7 @@ fn gaps(record: Trip) -> List<Gap> {
 
   var found = haul_gaps(record)
   if record.standing_declaration() is none { found.push(:declaration) }
-  if not record.corrections.is_complete() { found.push(:corrections(record.corrections.missing())) }
+  if not record.corrections.is_complete() { found.push(:corrections(record.corrections)) }
   found
 }
 
@@ -370,9 +368,7 @@ fn haul_gaps(record: Trip) -> List<Gap> {
 
     number = index + 1
     match record.standing_haul(number) {
-      :original(begun) => if not begun.is_complete() {
-        found.push(:parts(number, missing_parts(begun)))
-      }
+      :original(begun) => if not begun.is_complete() { found.push(:parts(number, begun)) }
       :unheard => if found.last() is some(:hauls(first, last)) and last == number - 1 {
         found[found.size - 1] = :hauls(first, number)
       } else {
@@ -383,19 +379,6 @@ fn haul_gaps(record: Trip) -> List<Gap> {
   }
 
   found
-}
-
-fn missing_parts(begun: Haul) -> List<PartNumber> {
-  claim every part: PartNumber {
-    result.has(part) == (begun.parts.get(part - 1) is some(none))
-  }
-
-  var missing = List<PartNumber>()
-  for index, part in begun.parts {
-    if part is none { missing.push(index + 1) }
-  }
-
-  missing
 }
 
 fn surplus(record: Trip) -> List<HaulNumber> {
