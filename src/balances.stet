@@ -34,6 +34,17 @@ pub fn Balances.are_all_zero(self) -> Bool {
   @entries.is_empty()
 }
 
+pub fn Balances.is_zero(self, species: Species) -> Bool {
+  claim result == (@balance_of(species) == 0)
+
+  @entries.get(@place_of(species))?.species != species
+}
+
+// Returns where the species is listed, or would be.
+fn Balances.place_of(self, species: Species) -> Size {
+  @entries.partition_point(entry => entry.species < species)
+}
+
 pub fn Balances.tally(edit self, catches: [Catch], sign: Sign) {
   claim every species: Species {
     @balance_of(species) == (old self).balance_of(species) + sign * weight_of(catches, species)
@@ -41,17 +52,6 @@ pub fn Balances.tally(edit self, catches: [Catch], sign: Sign) {
 
   for entry in catches { @add(entry.species, sign * entry.kilograms) }
   @entries.shrink_to_fit()
-}
-
-pub fn Balances.retally(edit self, replaced: [Catch], catches: [Catch], sign: Sign) {
-  claim every species: Species {
-    @balance_of(species)
-      == (old self).balance_of(species)
-        + sign * (weight_of(catches, species) - weight_of(replaced, species))
-  }
-
-  @tally(replaced, -sign)
-  @tally(catches, sign)
 }
 
 fn Balances.add(edit self, species: Species, kilograms: Int) {
@@ -62,7 +62,7 @@ fn Balances.add(edit self, species: Species, kilograms: Int) {
 
   if kilograms == 0 { return }
 
-  at = @entries.partition_point(entry => entry.species < species)
+  at = @place_of(species)
   if at == @entries.size or @entries[at].species != species {
     @entries.reserve_exact(1)
     @entries.insert(at, Balance { species, kilograms })

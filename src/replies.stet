@@ -105,7 +105,7 @@ fn write_reminders<E>(trip: Status, write: fn(Str) fails E) {
     write("\n")
   }
 
-  if trip.surplus.size + trip.struck.size + trip.mismatches.size > 0 {
+  if trip.surplus.size + trip.struck.size + trip.mismatches.size() > 0 {
     write("CHECK {trip.id.trip}")
     write_mistakes(trip, write)
     write("\n")
@@ -161,8 +161,11 @@ fn write_gaps<E>(gaps: [Gap], write: fn(Str) fails E) {
 fn write_mistakes<E>(trip: Status, write: fn(Str) fails E) {
   write_hauls("surplus", trip.surplus, write)
   write_hauls("struck", trip.struck, write)
-  if not trip.mismatches.is_empty() { write(" mismatch") }
-  for each in trip.mismatches { write(" {each.species}={each.caught}/{each.declared}") }
+  if trip.mismatches.size() > 0 { write(" mismatch") }
+  for index in 0..trip.mismatches.size() {
+    each = trip.mismatches.at(index)
+    write(" {each.species}={each.caught}/{each.declared}")
+  }
 }
 
 fn counted(label: Str, count: Size) -> Text {

@@ -4,6 +4,7 @@ part proofs/pages
 import ./corrections { Corrections }
 import ./gate { Gate }
 import ./haul { Haul }
+import ./mismatches { Mismatches }
 import ./records { Fragment, HaulNumber, Message, Name, Species, TripId, comes_after, is_ascending }
 import ./trip { HaulLog, Stage, Trip }
 
@@ -17,15 +18,13 @@ pub type Gap =
   | declaration
   | corrections(arrived: Frozen<Corrections>)  // So are the numbers that these lack.
 
-pub data Mismatch { species: Species, caught: Int, declared: Int }
-
 pub data Status {
   id: TripId,
   stage: Stage,
   gaps: List<Gap>,
-  surplus: List<HaulNumber>,   // hauls that are numbered above the declared last one
-  struck: List<HaulNumber>,    // hauls that are struck out, and aren't above the last one
-  mismatches: List<Mismatch>,  // empty while there are gaps, since the totals aren't known yet
+  surplus: List<HaulNumber>,  // hauls that are numbered above the declared last one
+  struck: List<HaulNumber>,   // hauls that are struck out, and aren't above the last one
+  mismatches: Mismatches,     // empty while there are gaps, since the totals aren't known yet
   correction_count: Size,
   conflict_count: Size,
 }
@@ -102,12 +101,13 @@ spec fn are_struck_in(listed: [HaulNumber], record: Trip) -> Bool {
 }
 
 // Each species that doesn't add up is listed once with its true totals, and no other is.
-spec fn are_mismatches_of(listed: [Mismatch], record: Trip) -> Bool {
-  every each in listed {
-    each.caught == record.caught(each.species) and each.declared == record.landed(each.species)
+spec fn are_mismatches_of(listed: Mismatches, record: Trip) -> Bool {
+  every species in listed.species() {
+    listed.caught(species) == record.caught(species)
+      and listed.declared(species) == record.landed(species)
   }
     and every species: Species {
-      listed.count(each => each.species == species)
+      listed.species().count(each => each == species)
         == if record.caught(species) != record.landed(species) { 1 } else { 0 }
     }
 }
@@ -119,7 +119,7 @@ pub spec fn Status.describes(self, record: Trip) -> Bool {
 }
 
 spec fn Status.has_no_details(self) -> Bool {
-  @gaps.size + @surplus.size + @struck.size + @mismatches.size + @correction_count == 0
+  @gaps.size + @surplus.size + @struck.size + @mismatches.size() + @correction_count == 0
 }
 
 spec fn Status.has_details_of(self, record: Trip) -> Bool {
@@ -129,7 +129,7 @@ spec fn Status.has_details_of(self, record: Trip) -> Bool {
     and (if @gaps.is_empty() {
       are_mismatches_of(@mismatches, record)
     } else {
-      @mismatches.is_empty()
+      @mismatches.size() == 0
     })
     and @correction_count == record.corrections.arrived().size
 }
@@ -194,7 +194,7 @@ pub spec fn is_released_page(page: [Status], state: Gate, validator: Name, skipp
 
 spec fn details_in(page: [Status]) -> Int {
   page.sum(
-    entry => entry.gaps.size + entry.surplus.size + entry.struck.size + entry.mismatches.size
+    entry => entry.gaps.size + entry.surplus.size + entry.struck.size + entry.mismatches.size()
   )
 }
 
@@ -252,7 +252,7 @@ fn first_page(state: Gate, ids: [TripId]) -> List<Status> {
   var page = List<Status>(), details = 0
   for id in ids.first_items(max_trips_per_page) {
     entry = status_of(id, state.trip(id) else panic("a listed trip exists"))
-    details += entry.gaps.size + entry.surplus.size + entry.struck.size + entry.mismatches.size
+    details += entry.gaps.size + entry.surplus.size + entry.struck.size + entry.mismatches.size()
     page.push(entry)
     if details >= max_details_per_page { break }
   }
@@ -276,7 +276,7 @@ fn status_of(id: TripId, record: Trip) -> Status {
 
   // A trip is never held back without a reason being shown, and no other trip shows one.
   claim (result.stage is :held)
-    == (result.gaps.size + result.surplus.size + result.struck.size + result.mismatches.size > 0)
+    == (result.gaps.size + result.surplus.size + result.struck.size + result.mismatches.size() > 0)
 
   if record.is_withdrawn {
     return Status {
@@ -285,7 +285,7 @@ fn status_of(id: TripId, record: Trip) -> Status {
       gaps: [],
       surplus: [],
       struck: [],
-      mismatches: [],
+      mismatches: Mismatches.empty(),
       correction_count: 0,
       conflict_count: record.conflicts.size,
     }
@@ -303,7 +303,7 @@ fn status_of(id: TripId, record: Trip) -> Status {
     stage: record.stage(),
     surplus: above,
     struck: struck_out,
-    mismatches: if missing.is_empty() { mismatches(record) } else { [] },
+    mismatches: if missing.is_empty() { mismatches_of(record) } else { Mismatches.empty() },
     gaps: missing,
     correction_count: record.corrections.count(),
     conflict_count: record.conflicts.size,
@@ -403,14 +403,9 @@ fn struck(record: Trip) -> List<HaulNumber> {
   numbers
 }
 
-fn mismatches(record: Trip) -> List<Mismatch> {
+fn mismatches_of(record: Trip) -> Mismatches {
   claim if record.declared() is not none { are_mismatches_of(result, record) }
 
-  landing = record.standing_declaration() else return []
-  record.balances.entries.map(balance => {
-    species = balance.species
-    declared =
-      landing.landed.filter(entry => entry.species == species).sum(entry => entry.kilograms)
-    Mismatch { species, caught: declared + balance.kilograms, declared }
-  })
+  landing = record.standing_declaration() else return Mismatches.empty()
+  Mismatches(record.balances, landing.landed)
 }

@@ -1,5 +1,5 @@
 // One fishing trip, as far as its records have arrived.
-import ./balances { Balances }
+import ./balances { Balances, Sign }
 import ./corrections { Corrections }
 import ./haul { Haul }
 import ./records {
@@ -36,7 +36,7 @@ pub type Trip {
   pub readonly hauls: List<Frozen<Haul>> = [],
   pub readonly declaration: Declaration? = none,
   pub readonly corrections: Frozen<Corrections> = Frozen.of(Corrections.new()),
-  pub readonly balances: Balances = Balances.new(),  // as corrected
+  pub readonly balances: Frozen<Balances> = Frozen.of(Balances.new()),  // as corrected
   // The different messages that disagreed with an earlier one. They count toward nothing.
   pub readonly conflicts: Frozen<List<Message>> = Frozen.of([]),
   pub readonly released_to: Name? = none,
@@ -321,7 +321,7 @@ fn Trip.receive_fragment(edit self, fragment: Fragment) -> Receipt {
   grow_hauls(edit @hauls, fragment.haul)
   receipt = @hauls[fragment.haul - 1].edit_value(begun => begun.receive(fragment))
   if receipt is :stored and @corrections.standing(:haul(fragment.haul)) is none {
-    @balances.tally(fragment.catches, 1)
+    tally(edit @balances, fragment.catches, 1)
   }
 
   proof standing.one_haul_changes(old @hauls, @corrections, @hauls, @corrections, fragment.haul)
@@ -345,7 +345,7 @@ fn Trip.receive_declaration(edit self, declared: Declaration) -> Receipt {
   if @released_to is not none { return :conflicting }
 
   @declaration = declared
-  if @corrections.standing(:declaration) is none { @balances.tally(declared.landed, -1) }
+  if @corrections.standing(:declaration) is none { tally(edit @balances, declared.landed, -1) }
   :stored
 }
 
@@ -356,11 +356,12 @@ fn Trip.receive_correction(edit self, correction: Correction) -> Receipt {
 
   if not @corrections.supersedes(correction) {
     match correction.change {
-      :haul(number, catches) => @balances.retally(@standing_haul(number).catches(), catches, 1)
-      :strike(number) => @balances.retally(@standing_haul(number).catches(), [], 1)
+      :haul(number, catches) =>
+        retally(edit @balances, @standing_haul(number).catches(), catches, 1)
+      :strike(number) => retally(edit @balances, @standing_haul(number).catches(), [], 1)
       :declaration(declared) => {
         replaced: List<Catch> = @standing_declaration()?.landed else []
-        @balances.retally(replaced, declared.landed, -1)
+        retally(edit @balances, replaced, declared.landed, -1)
       }
     }
   }
@@ -379,6 +380,21 @@ fn Trip.receive_withdrawal(edit self) -> Receipt {
 
   @is_withdrawn = true
   :stored
+}
+
+fn tally(edit balances: Frozen<Balances>, catches: [Catch], sign: Sign) {
+  balances.edit_value(each => each.tally(catches, sign))
+}
+
+fn retally(edit balances: Frozen<Balances>, replaced: [Catch], catches: [Catch], sign: Sign) {
+  claim every species: Species {
+    balances.balance_of(species)
+      == (old balances).balance_of(species)
+        + sign * (weight_of(catches, species) - weight_of(replaced, species))
+  }
+
+  tally(edit balances, replaced, -sign)
+  tally(edit balances, catches, sign)
 }
 
 // ## Releasing
