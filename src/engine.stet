@@ -14,7 +14,7 @@ const ready_key = "ready"
 type Command = receive(TripId, Message) | release_next(validator: Name) | trim(free_bytes: Size)
 Command is Bytes
 
-type Answer = received(Receipt, has_ready_trip: Bool) | released(Report) | trimmed
+type Answer = received(Receipt, has_ready_trip: Bool) | released(Frozen<Report>) | trimmed
 type Refusal = too_many_trips | none_ready
 
 type Query =
@@ -23,7 +23,8 @@ type Query =
   | held_by(vessel: Name, after: Name?)
   | released(validator: Name, skipped: Size)
 
-type Finding = report(Report?) | statuses(List<Status>)
+// What may be large is Frozen, so that it isn't copied on its way to the connection.
+type Finding = report(Frozen<Report?>) | statuses(Frozen<List<Status>>)
 
 pub shared port Engine = state_machine.Machine<Gate, Command, Query, Answer, Refusal, Finding>
 
@@ -85,7 +86,7 @@ fn execute(edit state: Gate, command: Command) -> Answer {
     }
     :release_next(validator) => {
       id = state.release_next(validator) else fail Refusal.none_ready
-      :released(status.report(state, id, validator) else panic("a released trip exists"))
+      :released(Frozen.of(status.report(state, id, validator) else panic("a released trip exists")))
     }
     :trim(free_bytes) => {
       state.trim(free_bytes)
@@ -106,10 +107,11 @@ fn look_up(state: Gate, query: Query) -> Finding {
   }
 
   match query {
-    :report(id, validator) => :report(status.report(state, id, validator))
-    :held(after) => :statuses(status.held_page(state, after))
-    :held_by(vessel, after) => :statuses(status.vessel_page(state, vessel, after))
-    :released(validator, skipped) => :statuses(status.released_page(state, validator, skipped))
+    :report(id, validator) => :report(Frozen.of(status.report(state, id, validator)))
+    :held(after) => :statuses(Frozen.of(status.held_page(state, after)))
+    :held_by(vessel, after) => :statuses(Frozen.of(status.vessel_page(state, vessel, after)))
+    :released(validator, skipped) =>
+      :statuses(Frozen.of(status.released_page(state, validator, skipped)))
   }
 }
 
@@ -173,10 +175,13 @@ pub fn receive(id: TripId, message: Message) -> Receipt? {
 }
 
 // Returns none if no trip is ready.
-pub fn release_next(validator: Name) -> Report? {
+pub fn release_next(validator: Name) -> Frozen<Report>? {
   claim before submit(command) { command == Command.release_next(validator) }
 
-  answer = submit(:release_next(validator)) catch Refusal(_) { return none }
+  answer = memory.with_room_for_reply(() => submit(:release_next(validator))) catch Refusal(_) {
+    return none
+  }
+
   :released(trip) = answer else wrong_answer()
   trip
 }
@@ -184,33 +189,36 @@ pub fn release_next(validator: Name) -> Report? {
 // Waits for a message that leaves a trip ready. Returns false if this task is canceled first.
 pub fn wait_for_ready_trip() -> Bool { state_machine.on_change(ready_key).wait() is :woke }
 
-pub fn report(id: TripId, validator: Name) -> Report? {
+pub fn report(id: TripId, validator: Name) -> Frozen<Report?> {
   claim before ask(query) { query == Query.report(id, validator) }
 
   :report(found) = ask(:report(id, validator)) else wrong_answer()
   found
 }
 
-pub fn held_page(after: TripId?) -> List<Status> { page(:held(after)) }
+pub fn held_page(after: TripId?) -> Frozen<List<Status>> { page(:held(after)) }
 
-pub fn vessel_page(vessel: Name, after: Name?) -> List<Status> {
+pub fn vessel_page(vessel: Name, after: Name?) -> Frozen<List<Status>> {
   claim before ask(query) { query == Query.held_by(vessel, after) }
 
   page(:held_by(vessel, after))
 }
 
-pub fn released_page(validator: Name, skipped: Size) -> List<Status> {
+pub fn released_page(validator: Name, skipped: Size) -> Frozen<List<Status>> {
   claim before ask(query) { query == Query.released(validator, skipped) }
 
   page(:released(validator, skipped))
 }
 
-fn page(query: Query) -> List<Status> {
+fn page(query: Query) -> Frozen<List<Status>> {
   :statuses(found) = ask(query) else wrong_answer()
   found
 }
 
 fn submit(take command: Command) -> Answer { state_machine.execute(Engine, command) }
-fn ask(take query: Query) -> Finding { state_machine.look_up(Engine, query) }
+
+fn ask(take query: Query) -> Finding {
+  memory.with_room_for_reply(() => state_machine.look_up(Engine, query))
+}
 
 fn wrong_answer() -> never { panic("each kind of call has its own kind of answer") }

@@ -2,6 +2,7 @@
 import tasks
 import server/listener
 import ./engine
+import ./memory
 import ./records { Name, TripId }
 import ./replies
 import ./requests { max_line_size }
@@ -28,7 +29,8 @@ pub fn serve(edit connection: listener.Connection, vessel: Name, resend_every: D
     if connection.wait_for_input_or(never_woken, time_left, () => false) is not :input { continue }
 
     line = connection.read_line(max_line_size)
-    connection.send(answer(vessel, line) catch e { replies.failure(e) })
+    reply = memory.with_room_for_reply(() => answer(vessel, line)) catch e { replies.failure(e) }
+    connection.send(reply)
     connection.flush()  // The next request may wait for the disk.
   }
 }

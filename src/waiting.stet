@@ -6,7 +6,9 @@ import error
 import server/listener
 import server/waiters
 import ./engine
+import ./memory
 import ./records { Name }
+import ./requests { max_line_size }
 import ./status { Report }
 
 const queue_name = "trips"
@@ -54,7 +56,7 @@ type Newcomer { must_join: Bool }
 
 fn Newcomer.take_must_join(edit self) -> Bool { replace(edit @must_join, false) }
 
-type Attempt = released(Report) | failed(error.Error)
+type Attempt = released(Frozen<Report>) | failed(error.Error)
 
 // Returns none if the wait ends with no trip ready. It fails if one may be, as when the time is up
 // while those ahead are still being served.
@@ -62,13 +64,13 @@ pub fn next_trip(
   edit connection: listener.Connection,
   validator: Name,
   timeout: Duration,
-) -> Report? {
+) -> Frozen<Report>? {
   attempt = with Arrival = Newcomer { must_join: timeout > 0s } {
     waiters.wait_in_queue(
       edit connection,
       [queue_name],
       timeout,
-      waiters.WaitOptions {},
+      wait_options(),
       query => WaitingLine.answer(query, Arrival.take_must_join()),
       _ => take_turn(validator),
     )
@@ -79,6 +81,15 @@ pub fn next_trip(
     some(:failed(cause)) => fail cause
     none if WaitingLine.may_have_trip() => fail error.new(503, "The wait ended before its turn.")
     none => none
+  }
+}
+
+// A wait reads the requests behind it, so as to notice a hang-up, and that takes memory.
+fn wait_options() -> waiters.WaitOptions {
+  if memory.is_short() {
+    waiters.WaitOptions { read_ahead_bytes: max_line_size }
+  } else {
+    waiters.WaitOptions {}
   }
 }
 
