@@ -155,8 +155,11 @@ fn check_releases(port: net.Port) {
     },
   )
 
-  expect_reply(port, "bo", "MINE", [])
   stop_server(server)
+
+  restarted = start_server(port, "16M", "releases")
+  expect_reply(port, "bo", "MINE", [])
+  stop_server(restarted)
 }
 
 fn main() {

@@ -6,7 +6,8 @@ import settings
 import system
 import tasks
 import ./clients {
-  catches, expect_reply, expect_room_for, start_if_it_fits, start_server, stop_server, store_trips,
+  catches, expect_reply, expect_room_for, fill_memory, start_if_it_fits, start_server, stop_server,
+  store_trips,
 }
 
 const desk_count = 10
@@ -61,6 +62,19 @@ fn check_lowered_limit(port: net.Port) {
   stop_server(server)
 }
 
+// A server that's full under the lowest limit that there is still starts.
+fn check_smallest_server(port: net.Port) {
+  first = start_server(port, "16M", "smallest")
+  fill_memory(port, late_original)
+  _ = exec.stop(first, :kill, 10s)
+
+  for _ in 0..5 {
+    server = start_server(port, "16M", "smallest")
+    expect_reply(port, "ann", "SHOW borealis t1", ["borealis t1 ready corrections 1"])
+    stop_server(server)
+  }
+}
+
 // Raises the limit in small steps until the server listens. It then has to answer.
 fn check_lowest_limit(port: net.Port, count: Int) {
   folder = "limits{count}"
@@ -106,5 +120,6 @@ fn main() {
   check_late_originals(port, "64M", 2000)
   check_late_originals(port, "256M", 10_000)
   check_lowered_limit(port)
+  check_smallest_server(port)
   check_withdrawn_trips(port)
 }
