@@ -114,6 +114,41 @@ fn check_withdrawn_trips(port: net.Port) {
   stop_server(second)
 }
 
+// ## A long queue
+
+fn twice_corrected(trip: Str) -> List<Text> {
+  [
+    "FRAGMENT {trip} 1 1/1 COD=5",
+    "DECLARE {trip} 1 COD=5",
+    "CORRECT {trip} 1/2 HAUL 1 COD=6",
+    "CORRECT {trip} 2/2 DECLARATION 1 COD=6",
+  ]
+}
+
+fn check_long_queue(port: net.Port) {
+  first = start_server(port, none, "queue")
+  store_trips(port, 70_000, twice_corrected)
+  stop_server(first)
+
+  started_at = Clock.monotonic()
+  second = start_server(port, none, "queue")
+  if Clock.monotonic() - started_at > 3s { panic("the start took over 3 s") }
+
+  for trip in ["t1", "t2"] {
+    expect_reply(port, "ann", "NEXT", [
+      "aurora {trip} released ann corrections 2",
+      "haul 1 COD=6",
+      "landed COD=6",
+      "replaced fragment 1 1/1 COD=5",
+      "replaced declaration 1 COD=5",
+      "correction 1/2 haul 1 COD=6",
+      "correction 2/2 declaration 1 COD=6",
+    ])
+  }
+
+  stop_server(second)
+}
+
 fn main() {
   port = settings.port("PORT") else panic("PORT isn't set")
   for count in [1000, 1100, 1200, 1600, 2200, 3000] { check_lowest_limit(port, count) }
@@ -122,4 +157,5 @@ fn main() {
   check_lowered_limit(port)
   check_smallest_server(port)
   check_withdrawn_trips(port)
+  check_long_queue(port)
 }
