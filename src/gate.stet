@@ -145,7 +145,7 @@ pub fn Gate.receive(edit self, id: TripId, message: Message) -> Receipt {
   match record.stage() {
     :held => {
       // A surplus haul or a correction can hold back a trip that was ready.
-      if was_ready { @ready.retain(each => each != id) }
+      if was_ready { leave_queue(edit @ready, id) }
       _ = @held.put(id, ())
     }
     :ready => if not was_ready {
@@ -153,7 +153,7 @@ pub fn Gate.receive(edit self, id: TripId, message: Message) -> Receipt {
       @ready.push_back(id)
     }
     :withdrawn => if receipt is :stored {
-      if was_ready { @ready.retain(each => each != id) }
+      if was_ready { leave_queue(edit @ready, id) }
       _ = @held.remove(id)
       @withdrawn.push(id)
     }
@@ -161,6 +161,19 @@ pub fn Gate.receive(edit self, id: TripId, message: Message) -> Receipt {
   }
 
   receipt
+}
+
+// Looks from both ends, since a trip that's being loaded is at the back, and a vessel is likely to
+// correct either its newest trips or its oldest.
+fn leave_queue(edit queue: Deque<TripId>, id: TripId) {
+  proved require queue.count(each => each == id) == 1
+  claim queue.into_list() == (old queue).into_list().filter(each => each != id)
+
+  for front in 0..queue.size {
+    back = queue.size - 1 - front
+    if queue[back] == id { return queue.remove(back) }
+    if queue[front] == id { return queue.remove(front) }
+  }
 }
 
 pub fn Gate.has_ready_trip(self) -> Bool {
