@@ -1,3 +1,4 @@
+import json
 import server/scenarios { checkpoint, send_sigterm, start, wait }
 import ./scenes { send, with_server }
 
@@ -36,6 +37,52 @@ test "a token may be as long as fits in a request, and no longer" {
       expect send("dee", "{role} {token}") == "OK dee"
     } else {
       expect not starts_with_setting("{role}S", "dee:{token}x", "xxxx")
+    }
+  })
+}
+
+table Piece | text: Text {
+  letter    | "x"
+  space     | " "
+  tab       | "\t"
+  colon     | ":"
+  comma     | ","
+  quote     | "\""
+  brace     | "\{"
+  backslash | "\\"
+  accented  | "é"
+  no_break  | "\u{a0}"
+  long_run  | "y".repeat(4066)
+}
+
+type Pieces = List<Piece> where it.size <= 6
+
+test "a token is either refused at the start or signs in, in both forms of the setting" (
+  pieces: Pieces,
+  is_vessel: Bool,
+  is_json: Bool,
+  is_first: Bool,
+) {
+  role = if is_vessel { "VESSEL" } else { "VALIDATOR" }
+  token = "0123456789{pieces.map(piece => piece.text).join("")}abcdef"
+  var entries: List<(Text, Text)> = [("eve-0123456789abcdef", "eve")]
+  entries.insert(if is_first { 0 } else { 1 }, (token, "dee"))
+
+  // Only JSON can give a token a comma. Otherwise it begins another entry.
+  value = if is_json or token.has(',') {
+    json.encode(Map.of_pairs(entries))
+  } else {
+    entries.map(((secret, name)) => "{name}:{secret}").join(",")
+  }
+
+  with_server(() => {
+    if starts_with_setting("{role}S", value, "0123456789") {
+      expect send("dee", "{role} {token}") == "OK dee"
+    } else {
+      // The settings' own rules refuse a tab, and a quote outside JSON.
+      expect "{role} {token}".size > 4096
+        or pieces.any(piece => piece is :space | :tab)
+        or (pieces.has(:quote) and not value.starts_with("\{"))
     }
   })
 }
