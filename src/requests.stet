@@ -17,6 +17,12 @@ pub fn parse_sign_in(line: [u8]) -> SignIn? {
   }
 }
 
+// Whether a request can carry the token.
+pub fn can_sign_in(role: Role, token: Str) -> Bool {
+  line = "{role.name.upper_ascii()} {token}"
+  line.size <= max_line_size and parse_sign_in(line) == SignIn { role, token }
+}
+
 // ## From vessels
 
 pub data Transmission { trip: Name, message: Message }
