@@ -31,6 +31,7 @@ pub fn Balances.new() -> Balances {
 pub fn Balances.are_all_zero(self) -> Bool {
   claim result == every species: Species { @balance_of(species) == 0 }
 
+  prove if @entries.first() is some(first) { @balance_of(first.species) == first.kilograms }
   @entries.is_empty()
 }
 

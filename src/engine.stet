@@ -46,7 +46,8 @@ fn precheck(state: Gate, command: Command) {
 
 fn execute(edit state: Gate, command: Command) -> Answer {
   claim fails == (command is :release_next(_) and not (old state).has_any_ready())
-  claim if fails or command is :trim(_) { identical(state, old state) }
+  claim if fails { identical(state, old state) }
+  claim if command is :trim(_) { state.is_same_as(old state) }
 
   claim if succeeds and command is :receive(id, message) {
     state.has_received(old state, id, message)

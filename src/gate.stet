@@ -112,6 +112,15 @@ pub spec fn Gate.has_released(self, earlier: Gate, validator: Name) -> Bool {
     }
 }
 
+// They differ at most in the room that they've set aside.
+pub spec fn Gate.is_same_as(self, other: Gate) -> Bool {
+  every id: TripId { identical(@trips.get(id), other.trips.get(id)) }
+    and identical(@held, other.held)
+    and @queue() == other.queue()
+    and @released == other.released
+    and @withdrawn == other.withdrawn
+}
+
 // ## Changes and queries
 
 pub fn Gate.new() -> Gate {
@@ -205,7 +214,7 @@ pub fn Gate.release_next(edit self, validator: Name) -> TripId? {
 // Gives back the room that the tables have set aside for more trips. That copies each, so the
 // largest is left alone unless its copy fits in the memory that's free.
 pub fn Gate.trim(edit self, free_bytes: Size) {
-  claim identical(self, old self)
+  claim @is_same_as(old self)
 
   if @trips.size <= free_bytes / table_bytes_per_trip { @trips.shrink_to_fit() }
   @ready.shrink_to_fit()
