@@ -312,15 +312,7 @@ fn status_of(id: TripId, record: Trip) -> Status {
 
 proof fn fit_trip_has_no_gap(record: Trip) {
   require record.is_fit_for_release()
-  claim every gap: Gap { not gap.is_open_in(record) } by {
-    if gap is :hauls(first, _) {
-      prove first > last_expected(record) or record.haul(first).is_whole()
-    }
-
-    if gap is :parts(number, _) {
-      prove number > last_expected(record) or record.haul(number).is_whole()
-    }
-  }
+  claim every gap: Gap { not gap.is_open_in(record) }
 }
 
 fn last_haul(record: Trip) -> Int {
