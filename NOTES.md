@@ -16,6 +16,9 @@ None.
 10. A late or repeated copy never undoes a correction. Until the release or a withdrawal, lines that don't conflict give the same trip in whatever order they arrive.
 11. A released trip's validator sees every correction, and all that was replaced.
 12. A withdrawal that's been confirmed lasts through late lines and restarts, and the trip is never released. It's on no list and in no queue, and other trips keep their places.
+13. A restart with the same settings brings back every trip, in about the same memory and in time in proportion to what's saved. A server that says it's listening answers.
+14. With memory full, a request gets its whole reply or an error, and no request stops the server from answering others.
+15. Every token that the server accepts at its start can sign in.
 
 ## Other rules
 - A fragment holds whole catches. A haul may have none, and a species that's in several of its parts is added up, but listed once for each part in the log.
@@ -37,9 +40,11 @@ None.
 - The quota doesn't count the trips that are ready, released or withdrawn. A vessel that's at its quota can't withdraw a trip of which nothing has arrived. A surplus haul or a correction can hold a ready trip back even if that takes its vessel over the quota.
 - A vessel has no limit but the quota. So one that has signed in can fill the memory, which stops every vessel's records, corrections and withdrawals, or take every connection.
 - While the disk or memory is full, even a repeat or a line for a withdrawn trip can get `ERR later`.
+- A request waits for up to 5 s for memory to answer it in, and then gets `ERR later`. If a vessel's reminders wait that long, they're left until the next round.
 - A release is final once it's saved, with no confirmation. Nobody else can read or take over a validator's trips.
 - No trip is forgotten, which is also what stops a very late copy from being released again.
 - A validator who closes the sending side of the connection during a wait has left the line, and gets no reply, even if a trip is ready.
+- Once half of the memory is in use, a wait only reads 4 KB of the requests behind it. So a validator who sends much more and hangs up may keep their place in line.
 - A wait that ends in an error, as when the disk is full, loses its place in line.
 - A failed sign-in, or a line that's too long, closes the connection. Any other bad line doesn't.
 - A client may be silent for a minute before it signs in, or in the middle of a line. Otherwise it may be silent for as long as it likes.

@@ -2,13 +2,17 @@
 A TCP server that reassembles the haul records that fishing vessels send in fragments, and asks them to resend the gaps and correct their mistakes. Once a trip has every haul, and they add up to its declared landing, it's released to the validator who has waited longest.
 
 ## Running it
-Give each vessel and each validator a name and a random token of at least 16 bytes.
+Give each vessel and each validator a name and a random token of at least 16 bytes. The server exits with code 2 if a token has a space in it, or is too long for a request: over 4,089 bytes for a vessel, or 4,086 for a validator.
 
     stet build
     export VESSELS=aurora:aurora-0123456789abcdef VALIDATORS=ann:ann-0123456789abcdef
     tmp/main --listen 127.0.0.1:7000 --data data --resend-every 5m
 
-The last two options are shown with their defaults. Tokens and records aren't encrypted, so use a private network or a tunnel. Every trip stays in memory, where one of 30 hauls takes about 12 KB. At 70% of the memory limit, which is the machine's memory unless you set one as in `STET_MEMORY=2G`, new records and withdrawals are refused. Ready trips are still released, and their logs can still be read. Stop the server with SIGTERM before you upgrade it, since a new build won't start on the log that a crash left. A build from before there were corrections, or withdrawals, can't read data that has one.
+The last two options are shown with their defaults. Tokens and records aren't encrypted, so use a private network or a tunnel.
+
+Every trip stays in memory, where one of 30 hauls takes about 12 KB. At 70% of the memory limit, which is the machine's memory unless you set one as in `STET_MEMORY=2G`, new records and withdrawals are refused. Ready trips are still released, and every trip can still be read. The server takes four connections for each MB of the limit, and tells any more `ERR later`. A restart needs about the memory that the server was running in. If the saved trips take over 82% of the limit, or a little less under the lowest limits, the server says so and exits with code 1. The data is unharmed, so raise the limit and start it again.
+
+Stop the server with SIGTERM before you upgrade it, since a new build won't start on the log that a crash left. A build from before there were corrections, or withdrawals, can't read data that has one.
 
 A vessel sends a trip, out of order (`>` is sent, and `<` is received):
 
@@ -97,7 +101,7 @@ A release is never made again, even if its reply is lost. So after a lost connec
 | `ERR unknown` | Nothing of that trip has arrived |
 | `ERR withdrawn` | The trip is withdrawn, so the line needn't be sent again |
 | `ERR quota` | The vessel has 1,000 trips held back, so it can't start another |
-| `ERR later` | Nothing was done, as when the disk or memory is full |
+| `ERR later` | Nothing was done, as when the disk or memory is full, or there are too many connections |
 | `ERR unconfirmed` | The request may or may not have been carried out |
 
 A trip can have 1,000 hauls of 20 parts, and 100 corrections. A fragment can list 20 species, and a declaration or a correction 200, each once and with up to 99,999,999 kg. A name has up to 64 letters, digits, dots, dashes and underscores, and a request has up to 4,096 bytes.
@@ -137,6 +141,7 @@ These hold for any messages in any order, within three limits:
 
 **Snapshots** (src/snapshot.stet and src/proofs/reload.stet)
 - A snapshot loads back as the same trips, with the same corrections, conflicts, withdrawals and validators. The queue and each validator's list keep their order.
+- Freeing unused memory after a start changes no trip, list or place in the queue.
 
 **Privacy** (src/proofs/privacy.stet)
 - A connection only acts in the role and the name that it signed in with. A vessel's message changes no other vessel's trips.
@@ -144,13 +149,17 @@ These hold for any messages in any order, within three limits:
 - Only the validator who got a trip is given its log. Of a released trip, `SHOW` tells any other only who got it, how many corrections it has, and its conflicts. But a conflict is shown whole, so it can give away a haul or the landing. And while a trip is held, every validator sees its mismatched totals.
 
 ## What's only tested
-- Parsing requests, writing replies, and checking tokens. That takes in passing on which trip or page a validator asked for, and turning a log into its `replaced` and `correction` lines.
+- Parsing requests, writing replies, and checking tokens. That takes in passing on which trip or page a validator asked for, turning a log into its `replaced` and `correction` lines, and spelling out each of a trip's gaps and mismatches.
 - That a `RESEND` is sent for each trip that has gaps, and a `CHECK` for each that has mistakes, at sign-in and at each interval. Also that gaps, surplus hauls and struck ones are in order, with runs of missing hauls joined.
 - That withdrawals are written to the server's log, and so are conflicts, even with a withdrawn trip.
 - That validators are served in the order they asked, are woken when a trip is ready, and aren't told `OK 0` while one is.
 - That what's confirmed is on disk, that nothing is shown before it is, and that the disk gives back what was saved. The tests simulate crashes, power failures and a failing disk, during a snapshot too.
 - That snapshots from before there were corrections, and before there were withdrawals, still open.
-- The numbers in the limits, and which commands count as needing memory. Also that the longest log, corrections, conflicts, gaps and `CHECK` can be read once a memory limit of 64 MB is full. That leaves out `HELD` and `SHOW` of a trip with thousands of mismatches, which can fail then (see REVIEWS.md).
+- The numbers in the limits, and which commands count as needing memory. Also that the longest log, corrections, conflicts, gaps and `CHECK` can be read once a memory limit of 64 MB is full.
+- That with 32 MB full, each of 300 clients at once gets its whole reply or `ERR later`, however it reads, and that the server then serves as before.
+- That a restart takes about the same memory, for trips of drawn shapes, and that a server that says it's listening answers.
+- That loading a snapshot takes work in proportion to its trips.
+- That a token is either refused at the start or can sign in.
 
 The tests also compare every reply with a plain model of two vessels and two validators, script vessels on a lossy link, and run the largest trip through the built program, plain, withdrawn and with the most corrections.
 
