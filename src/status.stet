@@ -14,9 +14,9 @@ const max_details_per_page = 1000  // so that a page can still be sent when memo
 // A status shares what it can with its trip, since there may be no memory for a copy.
 pub type Gap =
   | hauls(first: HaulNumber, last: HaulNumber)    // Nothing of these has arrived.
-  | parts(haul: HaulNumber, begun: Frozen<Haul>)  // The parts that it lacks are missing.
+  | parts(haul: HaulNumber, begun: Frozen<Haul>)  // the parts that this lacks
   | declaration
-  | corrections(arrived: Frozen<Corrections>)  // So are the numbers that these lack.
+  | corrections(arrived: Frozen<Corrections>)  // the numbers that these lack
 
 pub data Status {
   id: TripId,
