@@ -1,8 +1,9 @@
-// Vessels correct trips and then withdraw others, all on the same server. These are the owner's
-// cases.
-import server/scenarios { write_bytes_until }
+// Vessels correct trips, withdraw others, and then try the edges of the rules, all on the same
+// server. These are the owner's cases, and each goes on from the one before.
+import server/scenarios { checkpoint, send_sigterm, start, write_bytes, write_bytes_until }
 import ./scenes {
-  reconnect, restart_either_way, send, sign_in, store, told_at_sign_in, with_server,
+  reconnect, restart_either_way, send, sign_in, store, told_at_sign_in, validator_tokens,
+  with_server,
 }
 
 with scenarios
@@ -229,17 +230,123 @@ fn what_is_settled() {
   expect send("bo", "SHOW aurora t11") == t11_withdrawn
 }
 
+fn withdraw_trips() {
+  reconnect("bo")
+  a_mistyped_name()
+  late_lines()
+  the_queue()
+  a_trip_with_mistakes()
+  the_withdrawal_comes_first_and_a_restart()
+  the_quota()
+  bad_lines()
+  what_is_settled()
+}
+
 test "a vessel is rid of the trips that it withdraws, and no other trip is affected" {
   with_server(() => {
     correct_six_trips()
-    reconnect("bo")
-    a_mistyped_name()
-    late_lines()
-    the_queue()
-    a_trip_with_mistakes()
-    the_withdrawal_comes_first_and_a_restart()
-    the_quota()
-    bad_lines()
-    what_is_settled()
+    withdraw_trips()
+  })
+}
+
+// ## The edges of the rules
+// By now borealis has q2 to q1001 held, and no trip is ready.
+
+fn a_page_after_a_trip_that_is_not_held() {
+  lines = List.filled_by(1000, i => "\nborealis q{i + 2} held missing 1").sorted()
+  expect lines[0].contains(" q10 ") and lines[99].contains(" q188 ")
+  expect send("ann", "HELD borealis q1") == "OK 100{lines[..100].join("")}"
+  expect send("ann", "HELD zulu a") == "OK 0"
+  expect send("ann", "HELD borealis q997x")
+    == "OK 2\nborealis q998 held missing 1\nborealis q999 held missing 1"
+}
+
+fn a_catch_of_zero() {
+  store(["FRAGMENT t14 1 1/2 COD=0"])
+  expect send("aurora", "FRAGMENT t14 1 1/2") == "ERR conflict"
+  store(["FRAGMENT t14 1 2/2 HAD=4", "DECLARE t14 1 POK=0 HAD=4"])
+  expect send("ann", "NEXT") == """
+    OK 4
+    aurora t14 released ann conflicts 1
+    haul 1 COD=0 HAD=4
+    landed HAD=4 POK=0
+    conflict fragment 1 1/2
+    """
+}
+
+fn the_form_of_a_line() {
+  store(["FRAGMENT t15 01 01/01 COD=007\r"])
+  expect send("aurora", "FRAGMENT\tt15  1 1/1 COD=7 ") == "OK repeated"
+  expect send("aurora", "declare t15 1 COD=7") == "ERR bad"
+  too_long = write_bytes("aurora", "DECLARE t15 1 COD=7".pad_end(4097) + "\n", 2s)
+  expect too_long.bytes() == "ERR bad\n" and too_long.is_closed()
+  reconnect("aurora")
+  store(["DECLARE t15 1 COD=7".pad_end(4096)])
+  expect send("ann", "NEXT") == "OK 3\naurora t15 released ann\nhaul 1 COD=7\nlanded COD=7"
+}
+
+fn over_the_quota() {
+  reconnect("borealis")
+  for line in ["FRAGMENT q2 1 1/1", "DECLARE q1002 1", "FRAGMENT q2 2 1/1"] {
+    expect send("borealis", line) == "OK stored"
+  }
+
+  expect send("ann", "SHOW borealis q2") == "OK 1\nborealis q2 held surplus 2"
+  expect send("borealis", "WITHDRAW q3") == "OK stored"
+  expect send("borealis", "DECLARE q1003 1") == "ERR quota"
+  for line in ["CORRECT q2 1/1 STRIKE 2", "DECLARE q1003 1"] {
+    expect send("borealis", line) == "OK stored"
+  }
+
+  expect send("bo", "NEXT") == """
+    OK 5
+    borealis q2 released bo corrections 1
+    haul 1
+    landed
+    replaced fragment 2 1/1
+    correction 1/1 strike 2
+    """
+}
+
+fn the_101st_conflict() {
+  for last_haul in 2..=101 {
+    expect send("aurora", "DECLARE t15 {last_haul}") == "ERR conflict"
+  }
+
+  since = checkpoint()
+  expect send("aurora", "WITHDRAW t15") == "ERR conflict"
+  expect since.was_logged("conflict in trip t15 of aurora: withdrawal")
+
+  send_sigterm()
+  start([])
+  reconnect("bo")
+  kept = List.filled_by(100, i => "\nconflict declaration {i + 2}").join("")
+  expect send("bo", "SHOW aurora t15") == "OK 101\naurora t15 released ann conflicts 100{kept}"
+}
+
+fn a_renamed_validator() {
+  send_sigterm()
+  start(["VALIDATORS=anna:ann-0123456789abcdef"])
+  expect send("anna", "VALIDATOR ann-0123456789abcdef") == "OK anna"
+  expect send("anna", "MINE") == "OK 0"
+  expect send("anna", "SHOW aurora t6") == "OK 1\naurora t6 released ann"
+
+  send_sigterm()
+  start(["VALIDATORS={validator_tokens}"])
+  reconnect("ann")
+  expect send("ann", "SHOW aurora t6") == "OK 3\naurora t6 released ann\nhaul 1\nlanded"
+}
+
+test "pages, lines, the quota, conflicts and names keep to their rules at the edges" {
+  with_server(() => {
+    correct_six_trips()
+    withdraw_trips()
+    a_page_after_a_trip_that_is_not_held()
+    a_catch_of_zero()
+    the_form_of_a_line()
+    over_the_quota()
+    the_101st_conflict()
+    a_renamed_validator()
+    expect send("ann", "NEXT") == "OK 0"
   })
 }
