@@ -32,11 +32,25 @@ pub fn start_if_it_fits(port: net.Port, memory_limit: Setting, folder: Str) -> e
   none
 }
 
+// Starts a server that has to exit with that code, and never listen.
+pub fn expect_failed_start(code: Int, port: net.Port, folder: Str, options: [Text] = []) {
+  server = launch(port, none, folder, :inherit, options)
+  if says_listening(server) { panic("the server listened") }
+  if exec.wait_for_end(server) != :exited(code) { panic("the server didn't exit with {code}") }
+}
+
 fn says_listening(server: exec.Child) -> Bool { Exec.stream(server, :output)?.next() is not none }
 
-fn launch(port: net.Port, memory_limit: Setting?, folder: Str, take log: exec.Stdio) -> exec.Child {
+fn launch(
+  port: net.Port,
+  memory_limit: Setting?,
+  folder: Str,
+  take log: exec.Stdio,
+  options: [Text] = [],
+) -> exec.Child {
   program = Env.get("PROGRAM") else panic("PROGRAM isn't set")
-  command = exec.any_program(program, ["--listen", "127.0.0.1:{port}", "--data", folder])
+  words: List<Text> = ["--listen", "127.0.0.1:{port}", "--data", folder]
+  command = exec.any_program(program, words + options)
   var variables: List<exec.EnvVar> = [
     exec.EnvVar { name: "VESSELS", value: vessels },
     exec.EnvVar { name: "VALIDATORS", value: validators },

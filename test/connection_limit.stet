@@ -1,0 +1,33 @@
+// Checks that the built server takes exactly four connections for each MB of its memory limit.
+import net
+import settings
+import tasks
+import server/listener
+import ./clients { expect_line, expect_reply, start_server, stop_server, with_client }
+
+// Keeps that many of aurora's connections open while `meanwhile` runs.
+fn with_connections<E>(port: net.Port, count: Int, meanwhile: fn() fails E) {
+  if count == 0 { return meanwhile() }
+  with_client(port, "VESSEL", "aurora", _ => with_connections(port, count - 1, meanwhile))
+}
+
+fn expect_turned_away(port: net.Port) {
+  socket = net.connect("127.0.0.1", port)
+  var desk = listener.wrap_outgoing(socket.id(), 120s)
+  desk.send("VALIDATOR ann-0123456789abcdef\n")
+  expect_line(edit desk, "ERR later")
+  _ = desk.read_exact(1) catch :closed { return }
+  panic("the connection wasn't closed")
+}
+
+fn main() {
+  port = settings.port("PORT") else panic("PORT isn't set")
+  server = start_server(port, "32M")
+  with_connections(port, 127, () => {
+    with_connections(port, 1, () => expect_turned_away(port))
+    _ = tasks.sleep(1s)
+    expect_reply(port, "ann", "HELD", [])
+  })
+
+  stop_server(server)
+}
