@@ -138,32 +138,29 @@ pub fn run(folder: Path, serve: concurrent fn() fails error.Error) {
     state_machine.Config<Command> { may_grow: may_grow },
     execute: execute,
     look_up: look_up,
-    serve: () => {
-      was_trimmed = trim_after_loading()
-      serve() catch e {
-        // No other build would open a log that was left with a command in it.
-        if was_trimmed { _ = state_machine.snapshot_now(Engine) }
-        fail e
-      }
-    },
+    serve: () => trim_and_serve(serve),
     precheck: precheck,
     keys: state_machine.Keys<Query, Answer> { changed_by: changed_keys, read_by: key_read_by },
   )
 }
 
-// A table doubles its room while memory is plentiful, and later only adds an eighth. A snapshot has
-// the trips in another order than they came in, so loading it can leave more room unused.
-fn trim_after_loading() -> Bool {
-  if not memory.is_short() { return false }
-
-  free_bytes = Size.of(memory.room_under(100)) else return false
+// Frees the room that loading left unused, if memory is short. Only a command can change the state,
+// so that goes in the log like any other.
+fn trim_and_serve(serve: concurrent fn() fails error.Error) {
+  free_bytes = memory.room_to_trim() else return serve()
   _ = submit(:trim(free_bytes)) catch e { Log.line("the tables' unused memory wasn't freed: {e}") }
-  true
+
+  serve() catch e {
+    // No other build would open a log that was left with a command in it.
+    _ = state_machine.snapshot_now(Engine)
+    fail e
+  }
 }
 
 // ## What connections call
 
-// Returns none if the message would start a trip, and its vessel has reached the quota.
+// Returns none if the message would start a trip, and its vessel has reached the quota. Call it
+// inside `memory.with_room`, which the other calls below do for themselves.
 pub fn receive(id: TripId, message: Message) -> Receipt? {
   claim before submit(command) { command == Command.receive(id, message) }
   claim if succeeds and result is some(receipt) {
@@ -179,9 +176,7 @@ pub fn receive(id: TripId, message: Message) -> Receipt? {
 pub fn release_next(validator: Name) -> Frozen<Report>? {
   claim before submit(command) { command == Command.release_next(validator) }
 
-  answer = memory.with_room_for_reply(() => submit(:release_next(validator))) catch Refusal(_) {
-    return none
-  }
+  answer = memory.with_room(() => submit(:release_next(validator))) catch Refusal(_) { return none }
 
   :released(trip) = answer else wrong_answer()
   trip
@@ -219,7 +214,7 @@ fn page(query: Query) -> Frozen<List<Status>> {
 fn submit(take command: Command) -> Answer { state_machine.execute(Engine, command) }
 
 fn ask(take query: Query) -> Finding {
-  memory.with_room_for_reply(() => state_machine.look_up(Engine, query))
+  memory.with_room(() => state_machine.look_up(Engine, query))
 }
 
 fn wrong_answer() -> never { panic("each kind of call has its own kind of answer") }

@@ -5,15 +5,14 @@ import server/listener
 import ./accounts { Accounts }
 import ./desks
 import ./engine
+import ./memory
 import ./replies
 import ./requests { max_line_size }
 import ./vessels
 
-// The listener lets connections have half of the process's memory, but the trips may leave them far
-// less. At this size, as many as it lets in take about a twentieth between their requests.
 pub const options: listener.Options = listener.Options {
   read_timeout: 60s,
-  memory_per_connection: 128 << 10,
+  memory_per_connection: memory.share_per_connection,  // This makes four connections for each MB.
   shutdown_timeout: 4s,
   limits: tasks.Limits { cpu: :per_slice(10s), memory: 128 << 20 },
 }

@@ -29,7 +29,10 @@ pub fn serve(edit connection: listener.Connection, vessel: Name, resend_every: D
     if connection.wait_for_input_or(never_woken, time_left, () => false) is not :input { continue }
 
     line = connection.read_line(max_line_size)
-    reply = memory.with_room_for_reply(() => answer(vessel, line)) catch e { replies.failure(e) }
+
+    // The room is taken here, and not in the engine, so that a line that waits for it isn't parsed
+    // yet. Its catches take several times the memory of its text.
+    reply = memory.with_room(() => answer(vessel, line)) catch e { replies.failure(e) }
     connection.send(reply)
     connection.flush()  // The next request may wait for the disk.
   }

@@ -8,7 +8,6 @@ import server/waiters
 import ./engine
 import ./memory
 import ./records { Name }
-import ./requests { max_line_size }
 import ./status { Report }
 
 const queue_name = "trips"
@@ -70,7 +69,7 @@ pub fn next_trip(
       edit connection,
       [queue_name],
       timeout,
-      wait_options(),
+      memory.wait_options(),
       query => WaitingLine.answer(query, Arrival.take_must_join()),
       _ => take_turn(validator),
     )
@@ -81,15 +80,6 @@ pub fn next_trip(
     some(:failed(cause)) => fail cause
     none if WaitingLine.may_have_trip() => fail error.new(503, "The wait ended before its turn.")
     none => none
-  }
-}
-
-// A wait reads the requests behind it, so as to notice a hang-up, and that takes memory.
-fn wait_options() -> waiters.WaitOptions {
-  if memory.is_short() {
-    waiters.WaitOptions { read_ahead_bytes: max_line_size }
-  } else {
-    waiters.WaitOptions {}
   }
 }
 
