@@ -19,7 +19,7 @@ pub type Gate {
   ready: Deque<TripId> = Deque(),             // in the order that they became ready
   released: Map<Name, List<TripId>> = Map(),  // for each validator, in the order of release
   withdrawn: List<TripId> = [],               // only for a snapshot to find them by
-  releases_since_trim: Int = 0,
+  releases_toward_shrink: Int = 0,            // only for `release_next` to pace itself by
 }
   // Something has arrived of every trip.
   claim every _, record in @trips { not record.has_same_records(Trip.new()) }
@@ -202,10 +202,10 @@ pub fn Gate.release_next(edit self, validator: Name) -> TripId? {
   @released.get_or_insert(validator, []).push(id)
 
   // Releases go on when memory is full, so the queue has to give back what the lists take.
-  @releases_since_trim += 1
-  if @releases_since_trim > @ready.size / 8 {
+  @releases_toward_shrink += 1
+  if @releases_toward_shrink > @ready.size / 8 {
     @ready.shrink_to_fit()
-    @releases_since_trim = 0
+    @releases_toward_shrink = 0
   }
 
   id

@@ -78,9 +78,9 @@ pub fn Change.subject(self) -> Subject {
 pub data Correction { number: CorrectionNumber, end: CorrectionNumber, change: Change }
   where number <= end
 
-// Returns a copy to keep. Catches that were read from the disk have spare room, which a plain copy
-// would keep too, since it would share them.
-pub fn Correction.trimmed(self) -> Correction {
+// Catches that were read from the disk have spare room, which a plain copy would keep too, since it
+// would share them.
+pub fn Correction.copy_to_keep(self) -> Correction {
   claim result == self
 
   :haul(number, catches) = @change else return self
@@ -95,10 +95,10 @@ pub type Message =
 
 pub Message is Bytes
 
-pub fn Message.trimmed(self) -> Message {
+pub fn Message.copy_to_keep(self) -> Message {
   claim result == self
 
-  if self is :correction(correction) { :correction(correction.trimmed()) } else { self }
+  if self is :correction(correction) { :correction(correction.copy_to_keep()) } else { self }
 }
 
 // What became of something that a vessel sent. Only `stored` changes a trip's records.

@@ -293,7 +293,7 @@ pub fn Trip.receive(edit self, message: Message) -> Receipt {
   }
 
   if receipt is :conflicting and @conflicts.size < max_conflicts_kept {
-    @conflicts.edit_value(kept => kept.push_unique(message.trimmed()))
+    @conflicts.edit_value(kept => kept.push_unique(message.copy_to_keep()))
   }
 
   receipt
@@ -366,7 +366,7 @@ fn Trip.receive_correction(edit self, correction: Correction) -> Receipt {
     }
   }
 
-  @corrections.edit_value(arrived => arrived.store(correction.trimmed()))
+  @corrections.edit_value(arrived => arrived.store(correction.copy_to_keep()))
 
   // A declaration changes no haul, so any number will do for it.
   spec changed: HaulNumber = if correction.change.subject() is :haul(number) { number } else { 1 }
