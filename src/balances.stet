@@ -55,6 +55,18 @@ pub fn Balances.tally(edit self, catches: [Catch], sign: Sign) {
   @entries.shrink_to_fit()
 }
 
+// Counts the catches in place of some that were tallied before.
+pub fn Balances.retally(edit self, replaced: [Catch], catches: [Catch], sign: Sign) {
+  claim every species: Species {
+    @balance_of(species)
+      == (old self).balance_of(species)
+        + sign * (weight_of(catches, species) - weight_of(replaced, species))
+  }
+
+  @tally(replaced, -sign)
+  @tally(catches, sign)
+}
+
 fn Balances.add(edit self, species: Species, kilograms: Int) {
   claim every other: Species {
     @balance_of(other)

@@ -1,5 +1,5 @@
 // The corrections that have arrived for one trip.
-import ./records { Correction, CorrectionNumber, HaulNumber, Receipt, Subject }
+import ./records { Comparison, Correction, CorrectionNumber, HaulNumber, Subject }
 
 // Correction n is at index n - 1, and is none until it arrives. The slots reach the highest `end`
 // of those that have.
@@ -107,10 +107,10 @@ pub fn Corrections.supersedes(self, correction: Correction) -> Bool {
   @standing(correction.change.subject()) is some(other) and other.number > correction.number
 }
 
-// Says what receiving the correction would do. The first to take a number always keeps it.
-pub fn Corrections.compare(self, correction: Correction) -> Receipt {
-  some(some(first_copy)) = @slots.get(correction.number - 1) else return :stored
-  if first_copy == correction { :repeated } else { :conflicting }
+// The first to take a number always keeps it.
+pub fn Corrections.compare(self, correction: Correction) -> Comparison {
+  some(some(first_copy)) = @slots.get(correction.number - 1) else return :new
+  if first_copy == correction { :same } else { :different }
 }
 
 pub fn Corrections.store(edit self, correction: Correction) {

@@ -1,5 +1,5 @@
 // Puts one haul's record back together from its fragments.
-import ./records { Catch, Fragment, PartNumber, Receipt, Species, weight_of }
+import ./records { Catch, Comparison, Fragment, PartNumber, Species, weight_of }
 
 // There's a slot for each part, which is none until that part arrives. There are no slots until
 // the first fragment says how many are needed.
@@ -66,38 +66,33 @@ pub fn Haul.catches(self) -> List<Catch> {
   joined
 }
 
-// Says what receiving the fragment would do. The first copy of a part always stands.
-pub fn Haul.compare(self, fragment: Fragment) -> Receipt {
-  if @parts.is_empty() { return :stored }
-  if fragment.part_count != @parts.size { return :conflicting }
-  first_copy = @parts[fragment.part - 1] else return :stored
-  if first_copy == fragment.catches { :repeated } else { :conflicting }
+// The first copy of a part always stands, and so does the first number of parts.
+pub fn Haul.compare(self, fragment: Fragment) -> Comparison {
+  claim (result is :same) == @holds(fragment)
+  claim (result is :different) == @contradicts(fragment)
+
+  // Nothing can be stored in a haul that's complete.
+  claim if @is_whole() { result is not :new }
+
+  if @parts.is_empty() { return :new }
+  if fragment.part_count != @parts.size { return :different }
+  first_copy = @parts[fragment.part - 1] else return :new
+  if first_copy == fragment.catches { :same } else { :different }
 }
 
-pub fn Haul.receive(edit self, fragment: Fragment) -> Receipt {
-  claim (result is :repeated) == (old self).holds(fragment)
-  claim (result is :conflicting) == (old self).contradicts(fragment)
-  claim if result is :stored { @holds(fragment) } else { self == old self }
+pub fn Haul.store(edit self, fragment: Fragment) {
+  proved require not @holds(fragment) and not @contradicts(fragment)
+  claim @holds(fragment)
 
-  // Nothing changes a haul that's complete, or any part that has arrived, and nothing is made up.
-  claim if (old self).is_whole() { self == old self }
+  // Nothing changes a part that has arrived, and nothing is made up.
   claim every other: Fragment {
-    @holds(other)
-      == ((old self).holds(other)
-        or (result is :stored and other == Fragment { ..fragment, haul: other.haul }))
+    @holds(other) == ((old self).holds(other) or other == Fragment { ..fragment, haul: other.haul })
   }
 
   claim every species: Species {
-    @weight(species)
-      == (old self).weight(species)
-        + if result is :stored { weight_of(fragment.catches, species) } else { 0 }
+    @weight(species) == (old self).weight(species) + weight_of(fragment.catches, species)
   }
 
-  receipt = @compare(fragment)
-  if receipt is :stored {
-    @parts.grow_to(fragment.part_count, none)
-    @parts[fragment.part - 1] = fragment.catches
-  }
-
-  receipt
+  @parts.grow_to(fragment.part_count, none)
+  @parts[fragment.part - 1] = fragment.catches
 }

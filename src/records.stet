@@ -101,6 +101,9 @@ pub fn Message.copy_to_keep(self) -> Message {
   if self is :correction(correction) { :correction(correction.copy_to_keep()) } else { self }
 }
 
+// How a message compares with the records that have arrived.
+pub type Comparison = new | same | different
+
 // What became of something that a vessel sent. Only `stored` changes a trip's records.
 pub type Receipt =
   | stored

@@ -1,9 +1,10 @@
 // One fishing trip, as far as its records have arrived.
-import ./balances { Balances, Sign }
+import ./balances { Balances }
 import ./corrections { Corrections }
 import ./haul { Haul }
 import ./records {
-  Catch, Correction, Declaration, Fragment, HaulNumber, Message, Name, Receipt, Species, weight_of,
+  Catch, Comparison, Correction, Declaration, Fragment, HaulNumber, Message, Name, Receipt, Species,
+  Subject, weight_of,
 }
 import ./standing { Standing, caught_in, declared_in, haul_in, highest_in, landed_in }
 
@@ -281,51 +282,71 @@ pub fn Trip.receive(edit self, message: Message) -> Receipt {
   // A message that disagrees with the records is never taken for a repeat.
   claim if (old self).contradicts(message) { result is :conflicting | :withdrawn(true) }
 
-  if @is_withdrawn {
-    return if message is :withdrawal { :repeated } else { :withdrawn(@disagrees_with(message)) }
-  }
-
-  receipt = match message {
-    :fragment(fragment) => @receive_fragment(fragment)
-    :declaration(declared) => @receive_declaration(declared)
-    :correction(correction) => @receive_correction(correction)
-    :withdrawal => @receive_withdrawal()
-  }
-
-  if receipt is :conflicting and @conflicts.size < max_conflicts_kept {
-    @conflicts.edit_value(kept => kept.push_unique(message.copy_to_keep()))
+  receipt = @decide(message)
+  match receipt {
+    :stored => @store(message)
+    :conflicting => if @conflicts.size < max_conflicts_kept {
+      @conflicts.edit_value(kept => kept.push_unique(message.copy_to_keep()))
+    }
+    :repeated | :withdrawn(_) => {}
   }
 
   receipt
 }
 
-fn Trip.disagrees_with(self, message: Message) -> Bool {
-  claim result == @contradicts(message)
+// This is the only place that chooses a receipt. The first line that applies gives it.
+fn Trip.decide(self, message: Message) -> Receipt {
+  claim result == @receipt_for(message)
+
+  comparison = @compare(message)
+  if @is_withdrawn and message is not :withdrawal { return :withdrawn(comparison is :different) }
+  if comparison is :same { return :repeated }
+  if comparison is :different { return :conflicting }
+
+  // A release is final, since its validator may already have acted on it. So the trip takes no
+  // withdrawal, and not even an original that its corrections replaced.
+  if @released_to is not none { return :conflicting }
+  :stored
+}
+
+fn Trip.compare(self, message: Message) -> Comparison {
+  claim (result is :same) == @holds(message)
+  claim (result is :different) == @contradicts(message)
 
   match message {
-    :fragment(fragment) =>
-      @hauls.get(fragment.haul - 1) is some(begun) and begun.compare(fragment) is :conflicting
-    :declaration(declared) => @declaration is some(first_copy) and first_copy != declared
-    :correction(correction) => @corrections.compare(correction) is :conflicting
-    :withdrawal => false
+    :fragment(fragment) => @hauls.get(fragment.haul - 1)?.compare(fragment) else :new
+    :declaration(declared) => {
+      first_copy = @declaration else return :new
+      if first_copy == declared { :same } else { :different }
+    }
+    :correction(correction) => @corrections.compare(correction)
+    :withdrawal => if @is_withdrawn { :same } else { :new }
   }
 }
 
-fn Trip.receive_fragment(edit self, fragment: Fragment) -> Receipt {
-  // A released trip never changes, not even in the originals that its corrections replaced.
-  if @released_to is not none {
-    begun = @hauls.get(fragment.haul - 1) else return :conflicting
-    return if begun.compare(fragment) is :repeated { :repeated } else { :conflicting }
+// ## Storing a message that's new
+
+fn Trip.store(edit self, message: Message) {
+  proved require @receipt_for(message) is :stored
+
+  match message {
+    :fragment(fragment) => @store_fragment(fragment)
+    :declaration(declared) => @store_declaration(declared)
+    :correction(correction) => @store_correction(correction)
+    :withdrawal => @is_withdrawn = true
   }
+}
+
+fn Trip.store_fragment(edit self, fragment: Fragment) {
+  proved require @receipt_for(:fragment(fragment)) is :stored
 
   grow_hauls(edit @hauls, fragment.haul)
-  receipt = @hauls[fragment.haul - 1].edit_value(begun => begun.receive(fragment))
-  if receipt is :stored and @corrections.standing(:haul(fragment.haul)) is none {
-    tally(edit @balances, fragment.catches, 1)
+  @hauls[fragment.haul - 1].edit_value(begun => begun.store(fragment))
+  if @corrections.standing(:haul(fragment.haul)) is none {
+    @balances.edit_value(each => each.tally(fragment.catches, 1))
   }
 
   proof standing.one_haul_changes(old @hauls, @corrections, @hauls, @corrections, fragment.haul)
-  receipt
 }
 
 // The list gets no spare room, and all the hauls that haven't begun share one value.
@@ -337,33 +358,25 @@ fn grow_hauls(edit hauls: List<Frozen<Haul>>, highest: HaulNumber) {
   hauls.grow_to(highest, unbegun)
 }
 
-fn Trip.receive_declaration(edit self, declared: Declaration) -> Receipt {
-  if @declaration is some(first_copy) {
-    return if first_copy == declared { :repeated } else { :conflicting }
-  }
-
-  if @released_to is not none { return :conflicting }
+fn Trip.store_declaration(edit self, declared: Declaration) {
+  proved require @receipt_for(:declaration(declared)) is :stored
 
   @declaration = declared
-  if @corrections.standing(:declaration) is none { tally(edit @balances, declared.landed, -1) }
-  :stored
+  if @corrections.standing(:declaration) is none {
+    @balances.edit_value(each => each.tally(declared.landed, -1))
+  }
 }
 
-fn Trip.receive_correction(edit self, correction: Correction) -> Receipt {
-  receipt = @corrections.compare(correction)
-  if receipt is not :stored { return receipt }
-  if @released_to is not none { return :conflicting }
+fn Trip.store_correction(edit self, correction: Correction) {
+  proved require @receipt_for(:correction(correction)) is :stored
 
   if not @corrections.supersedes(correction) {
-    match correction.change {
-      :haul(number, catches) =>
-        retally(edit @balances, @standing_haul(number).catches(), catches, 1)
-      :strike(number) => retally(edit @balances, @standing_haul(number).catches(), [], 1)
-      :declaration(declared) => {
-        replaced: List<Catch> = @standing_declaration()?.landed else []
-        retally(edit @balances, replaced, declared.landed, -1)
-      }
-    }
+    replaced = @standing_catches(correction.change.subject())
+    @balances.edit_value(each => match correction.change {
+      :haul(_, catches) => each.retally(replaced, catches, 1)
+      :strike(_) => each.retally(replaced, [], 1)
+      :declaration(declared) => each.retally(replaced, declared.landed, -1)
+    })
   }
 
   @corrections.edit_value(arrived => arrived.store(correction.copy_to_keep()))
@@ -371,30 +384,13 @@ fn Trip.receive_correction(edit self, correction: Correction) -> Receipt {
   // A declaration changes no haul, so any number will do for it.
   spec changed: HaulNumber = if correction.change.subject() is :haul(number) { number } else { 1 }
   proof standing.one_haul_changes(@hauls, old @corrections, @hauls, @corrections, changed)
-  :stored
 }
 
-// A release is final, since its validator may already have acted on it.
-fn Trip.receive_withdrawal(edit self) -> Receipt {
-  if @released_to is not none { return :conflicting }
-
-  @is_withdrawn = true
-  :stored
-}
-
-fn tally(edit balances: Frozen<Balances>, catches: [Catch], sign: Sign) {
-  balances.edit_value(each => each.tally(catches, sign))
-}
-
-fn retally(edit balances: Frozen<Balances>, replaced: [Catch], catches: [Catch], sign: Sign) {
-  claim every species: Species {
-    balances.balance_of(species)
-      == (old balances).balance_of(species)
-        + sign * (weight_of(catches, species) - weight_of(replaced, species))
+fn Trip.standing_catches(self, subject: Subject) -> List<Catch> {
+  match subject {
+    :haul(number) => @standing_haul(number).catches()
+    :declaration => @standing_declaration()?.landed else []
   }
-
-  tally(edit balances, replaced, -sign)
-  tally(edit balances, catches, sign)
 }
 
 // ## Releasing
