@@ -1,9 +1,9 @@
 // Writes the lines that the server sends. README.md describes them.
 import error
 import server/listener { EndReason }
+import ./haul_log { HaulLog }
 import ./records { Catch, Change, Fragment, HaulNumber, Message, Receipt }
 import ./status { Gap, Report, Status }
-import ./trip { HaulLog }
 
 pub const bad_request = "ERR bad\n"
 pub const denied = "ERR denied\n"

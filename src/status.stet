@@ -4,9 +4,10 @@ part proofs/pages
 import ./corrections { Corrections }
 import ./gate { Gate }
 import ./haul { Haul }
+import ./haul_log { HaulLog }
 import ./mismatches { Mismatches }
 import ./records { Fragment, HaulNumber, Message, Name, Species, TripId, comes_after, is_ascending }
-import ./trip { HaulLog, Stage, Trip }
+import ./trip { Stage, Trip }
 
 const max_trips_per_page = 100
 const max_details_per_page = 1000  // so that a page can still be sent when memory is full
@@ -206,7 +207,7 @@ pub fn report(state: Gate, id: TripId, validator: Name) -> Report? {
   record = try state.trip(id)
   Report {
     status: status_of(id, record),
-    log: record.log_for(validator),
+    log: haul_log.for_validator(record, validator),
     conflicts: record.conflicts,
   }
 }

@@ -12,21 +12,6 @@ const max_conflicts_kept = 100
 
 pub type Stage = held | ready | released(validator: Name) | withdrawn
 
-// What a validator gets to check. It shares the trip's hauls and corrections, since there may be no
-// memory for a copy of them.
-pub data HaulLog {
-  hauls: List<LoggedHaul>,   // as corrected
-  declaration: Declaration,  // as corrected
-  replaced_hauls: List<ReplacedHaul>,
-  replaced_declaration: Declaration?,
-  corrections: Frozen<Corrections>,
-}
-
-pub data LoggedHaul { number: HaulNumber, record: Standing }
-
-// What arrived of a haul that's corrected or struck.
-pub data ReplacedHaul { number: HaulNumber, original: Frozen<Haul> }
-
 // The hauls and the declaration are the originals, which a correction never overwrites. To read the
 // trip as corrected, use the methods whose names begin with `standing`.
 //
@@ -83,46 +68,6 @@ pub spec fn Trip.is_fit_for_release(self) -> Bool {
     and @corrections.lacks_none()
     and every number in 1..=declared.last_haul { @haul(number).is_whole() }
     and every species: Species { @caught(species) == @landed(species) }
-}
-
-// The same rule, for the log that a validator is handed.
-pub spec fn HaulLog.is_sound(self) -> Bool {
-  @hauls.size == @declaration.last_haul
-    and every index in 0..@hauls.size { @hauls[index].number == index + 1 }
-    and every species: Species {
-      @hauls.sum(each => each.record.weight(species)) == weight_of(@declaration.landed, species)
-    }
-}
-
-// The log has this trip's declaration, and under each number just the catches of that haul, all as
-// corrected. It also has every correction, and just the originals that they replaced.
-pub spec fn HaulLog.is_log_of(self, record: Trip) -> Bool {
-  record.declared() == @declaration
-    and @hauls.size == record.highest_heard()
-    and every index, logged in @hauls {
-      logged.number == index + 1 and logged.record == record.haul(index + 1)
-    }
-    and @corrections == record.corrections
-    and @replaced_declaration
-      == (if record.corrections.latest(:declaration) is none { none } else { record.declaration })
-    and record.has_replaced(@replaced_hauls)
-}
-
-// These are the hauls that have a fragment and are corrected or struck, in order.
-spec fn Trip.has_replaced(self, listed: [ReplacedHaul]) -> Bool {
-  every index in 1..listed.size { listed[index - 1].number < listed[index].number }
-    and every each in listed {
-      @is_replaced(each.number) and each.original == @hauls[each.number - 1]
-    }
-    and every number: HaulNumber {
-      if @is_replaced(number) {
-        any each in listed { each.number == number }
-      }
-    }
-}
-
-spec fn Trip.is_replaced(self, number: Int) -> Bool {
-  @has_begun(number) and @haul(number) is :corrected(_) | :struck
 }
 
 // Whether this very message is among the trip's records.
@@ -400,58 +345,4 @@ pub fn Trip.release(edit self, validator: Name) {
   claim @follows(old self) and @is_release_of(old self, validator)
 
   @released_to = validator
-}
-
-// Only the validator that the trip was released to gets its log.
-pub fn Trip.log_for(self, validator: Name) -> HaulLog? {
-  claim (result is not none) == (@released_to == validator)
-  claim if result is some(log) { log.is_sound() and log.is_log_of(self) }
-
-  if @released_to != validator { return none }
-
-  declaration = @standing_declaration() else panic("a released trip was declared")
-  proof standing.total_ends_at_highest(@hauls, @corrections)
-  is_redeclared = @corrections.standing(:declaration) is not none
-  HaulLog {
-    hauls: @logged_hauls(declaration.last_haul),
-    declaration,
-    replaced_hauls: @replaced_hauls(),
-    replaced_declaration: if is_redeclared { @declaration } else { none },
-    corrections: @corrections,
-  }
-}
-
-fn Trip.logged_hauls(self, last_haul: HaulNumber) -> List<LoggedHaul> {
-  claim result.size == last_haul
-  claim every index, each in result { each.number == index + 1 and each.record == @haul(index + 1) }
-  claim every species: Species {
-    result.sum(each => each.record.weight(species))
-      == range_list(1, last_haul + 1).sum(number => @haul(number).weight(species))
-  }
-
-  var logged = List<LoggedHaul>()
-  for index in 0..last_haul {
-    // The log so far weighs as much as the first `index` hauls.
-    invariant every species: Species {
-      logged.sum(each => each.record.weight(species))
-        == range_list(1, index + 1).sum(number => @haul(number).weight(species))
-    }
-
-    logged.push(LoggedHaul { number: index + 1, record: @standing_haul(index + 1) })
-  }
-
-  logged
-}
-
-fn Trip.replaced_hauls(self) -> List<ReplacedHaul> {
-  claim @has_replaced(result)
-
-  var replaced = List<ReplacedHaul>()
-  for index, original in @hauls {
-    if not original.parts.is_empty() and @corrections.standing(:haul(index + 1)) is not none {
-      replaced.push(ReplacedHaul { number: index + 1, original })
-    }
-  }
-
-  replaced
 }
