@@ -3,10 +3,9 @@
 import net
 import settings
 import tasks
-import ./clients {
-  expect_line, expect_reply, fill_memory, gaps, mismatches, send_gappy_trip, send_mismatched_trip,
-  start_server, stop_server, try_request, with_client,
-}
+import ./helpers/clients { expect_line, expect_reply, fill_memory, try_request, with_client }
+import ./helpers/servers { start_server, stop_server }
+import ./helpers/trips { gaps, mismatches, send_gappy_trip, send_mismatched_trip }
 
 fn ordinary_trip(trip: Str) -> List<Text> {
   List.filled_by(30, i => "FRAGMENT {trip} {i + 1} 1/1 AAA=10 AAB=10 AAC=10")

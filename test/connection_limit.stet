@@ -3,7 +3,8 @@ import net
 import settings
 import tasks
 import server/listener
-import ./clients { expect_line, expect_reply, start_server, stop_server, with_client }
+import ./helpers/clients { expect_line, expect_reply, with_client }
+import ./helpers/servers { start_server, stop_server }
 
 // Keeps that many of aurora's connections open while `meanwhile` runs.
 fn with_connections<E>(port: net.Port, count: Int, meanwhile: fn() fails E) {

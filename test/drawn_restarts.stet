@@ -4,9 +4,9 @@ import exec
 import net
 import random { Rng }
 import settings
-import ./clients {
-  catches, expect_reply, expect_room_for, fill_memory, start_server, stop_server, store_trips,
-}
+import ./helpers/clients { expect_reply, expect_room_for, fill_memory, store_trips }
+import ./helpers/servers { start_server, stop_server }
+import ./helpers/trips { catches }
 
 const server_count = 20
 

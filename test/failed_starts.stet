@@ -1,7 +1,8 @@
 // Checks the exit codes of a second server that can't start, and that the first is unharmed.
 import net
 import settings
-import ./clients { expect_failed_start, expect_reply, start_server, stop_server }
+import ./helpers/clients { expect_reply }
+import ./helpers/servers { expect_failed_start, start_server, stop_server }
 
 fn main() {
   port = settings.port("PORT") else panic("PORT isn't set")

@@ -3,10 +3,11 @@
 import settings
 import tasks
 import server/listener
-import ./clients {
-  catches, expect_corrected_trip, expect_largest_trip, expect_line, fill_memory, gaps, mismatches,
-  read_line, send_corrected_trip, send_gappy_trip, send_largest_trip, send_mismatched_trip,
-  start_server, stop_server, store, with_client,
+import ./helpers/clients { expect_line, fill_memory, read_line, store, with_client }
+import ./helpers/servers { start_server, stop_server }
+import ./helpers/trips {
+  catches, expect_corrected_trip, expect_largest_trip, gaps, mismatches, send_corrected_trip,
+  send_gappy_trip, send_largest_trip, send_mismatched_trip,
 }
 
 const desk_count = 20

@@ -6,11 +6,12 @@ import random
 import settings
 import tasks
 import server/listener
-import ./clients {
-  catches, expect_line, expect_reply, fill_memory, gaps, mismatches, read_line, read_reply,
-  replies_to, send_gappy_trip, send_mismatched_trip, start_server, stop_server, store, try_request,
+import ./helpers/clients {
+  expect_line, expect_reply, fill_memory, read_line, read_reply, replies_to, store, try_request,
   try_sign_in, with_client,
 }
+import ./helpers/servers { start_server, stop_server }
+import ./helpers/trips { catches, gaps, mismatches, send_gappy_trip, send_mismatched_trip }
 
 const crowd_size = 300
 

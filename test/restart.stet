@@ -5,10 +5,9 @@ import net
 import settings
 import system
 import tasks
-import ./clients {
-  catches, expect_reply, expect_room_for, fill_memory, start_if_it_fits, start_server, stop_server,
-  store_trips,
-}
+import ./helpers/clients { expect_reply, expect_room_for, fill_memory, store_trips }
+import ./helpers/servers { start_if_it_fits, start_server, stop_server }
+import ./helpers/trips { catches }
 
 const desk_count = 10
 

@@ -4,9 +4,10 @@ import exec
 import net
 import settings
 import tasks
-import ./clients {
-  expect_corrected_trip, expect_largest_trip, expect_line, read_line, send_corrected_trip,
-  send_largest_trip, start_server, stop_server, store, with_client,
+import ./helpers/clients { expect_line, read_line, store, with_client }
+import ./helpers/servers { start_server, stop_server }
+import ./helpers/trips {
+  expect_corrected_trip, expect_largest_trip, send_corrected_trip, send_largest_trip,
 }
 
 const desk_count = 100
