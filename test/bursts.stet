@@ -27,7 +27,7 @@ fn expect_release(port: net.Port) {
 
 fn check_mismatched_trip(port: net.Port) {
   server = start_server(port, "32M", "mismatched")
-  with_client(port, "VESSEL", "aurora", vessel => send_mismatched_trip(edit vessel, "x"))
+  with_client(port, "aurora", vessel => send_mismatched_trip(edit vessel, "x"))
   fill_memory(port, ordinary_trip)
 
   page: List<Text> = ["aurora x held mismatch{mismatches()}"]
@@ -35,7 +35,7 @@ fn check_mismatched_trip(port: net.Port) {
   for _ in 0..10 {
     expect_burst(port, 300, "HELD", page)
     expect_release(port)
-    with_client(port, "VESSEL", "aurora", vessel => {
+    with_client(port, "aurora", vessel => {
       expect_line(edit vessel, "CHECK x mismatch{mismatches()}")
     })
   }
@@ -45,7 +45,7 @@ fn check_mismatched_trip(port: net.Port) {
 
 fn check_gappy_trip(port: net.Port) {
   server = start_server(port, "32M", "gappy")
-  with_client(port, "VESSEL", "aurora", vessel => send_gappy_trip(edit vessel, "x"))
+  with_client(port, "aurora", vessel => send_gappy_trip(edit vessel, "x"))
   fill_memory(port, ordinary_trip)
   expect_burst(port, 10, "HELD", ["aurora x held missing {gaps()}"])
   stop_server(server)

@@ -2,23 +2,21 @@
 import net
 import settings
 import tasks
-import server/listener
-import ./helpers/clients { expect_line, expect_reply, with_client }
+import ./helpers/clients { connect, expect_line, expect_reply, with_client }
 import ./helpers/servers { start_server, stop_server }
 
 // Keeps that many of aurora's connections open while `meanwhile` runs.
 fn with_connections<E>(port: net.Port, count: Int, meanwhile: fn() fails E) {
   if count == 0 { return meanwhile() }
-  with_client(port, "VESSEL", "aurora", _ => with_connections(port, count - 1, meanwhile))
+  with_client(port, "aurora", _ => with_connections(port, count - 1, meanwhile))
 }
 
 fn expect_turned_away(port: net.Port) {
-  socket = net.connect("127.0.0.1", port)
-  var desk = listener.wrap_outgoing(socket.id(), 120s)
-  desk.send("VALIDATOR ann-0123456789abcdef\n")
-  expect_line(edit desk, "ERR later")
-  _ = desk.read_exact(1) catch :closed { return }
-  panic("the connection wasn't closed")
+  connect(port, "ann", desk => {
+    expect_line(edit desk, "ERR later")
+    _ = desk.read_exact(1) catch :closed { return }
+    panic("the connection wasn't closed")
+  })
 }
 
 fn main() {

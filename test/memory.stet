@@ -54,7 +54,7 @@ fn expect_held_trips(edit desk: listener.Connection) {
 fn main() {
   port = settings.port("PORT") else panic("PORT isn't set")
   server = start_server(port, memory_limit: "64M")
-  with_client(port, "VESSEL", "aurora", vessel => {
+  with_client(port, "aurora", vessel => {
     send_largest_trip(edit vessel)
     send_disputed_trip(edit vessel)
     send_corrected_trip(edit vessel, 100)
@@ -65,19 +65,19 @@ fn main() {
   // These are ready, since those have no quota.
   fill_memory(port, trip => ["FRAGMENT {trip} 1 1/1", "DECLARE {trip} 1{catches(0, 200, 0)}"])
 
-  with_client(port, "VESSEL", "aurora", vessel => {
+  with_client(port, "aurora", vessel => {
     for trip in 0..gappy_trip_count { expect_line(edit vessel, "RESEND gappy{trip} {gaps()}") }
     expect_line(edit vessel, "CHECK mismatched mismatch{mismatches()}")
   })
 
-  with_client(port, "VALIDATOR", "ann", desk => {
+  with_client(port, "ann", desk => {
     expect_held_trips(edit desk)
     expect_largest_trip(edit desk, "NEXT")
     expect_disputed_trip(edit desk, "NEXT")
     expect_corrected_trip(edit desk, "NEXT", 100)
   })
 
-  _ = tasks.map_index(desk_count, _ => with_client(port, "VALIDATOR", "ann", desk => {
+  _ = tasks.map_index(desk_count, _ => with_client(port, "ann", desk => {
     expect_disputed_trip(edit desk, "SHOW aurora disputed")
     expect_corrected_trip(edit desk, "SHOW aurora mended", 100)
     expect_largest_trip(edit desk, "SHOW aurora large")

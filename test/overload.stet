@@ -8,7 +8,7 @@ import tasks
 import server/listener
 import ./helpers/clients {
   expect_line, expect_reply, fill_memory, read_line, read_reply, replies_to, store, try_request,
-  try_sign_in, with_client,
+  try_with_client, with_client,
 }
 import ./helpers/servers { start_server, stop_server }
 import ./helpers/trips { catches, gaps, mismatches, send_gappy_trip, send_mismatched_trip }
@@ -42,7 +42,14 @@ data Exchange { request: Text, reply: List<Text> }
 
 // ## What a client may do
 
-type Manner = prompt | slow | hangs_up | behind_a_wait | reminded | sending
+table Manner    | client: Str {
+  prompt        | "ann"
+  slow          | "ann"
+  hangs_up      | "ann"
+  behind_a_wait | "ann"
+  reminded      | "aurora"
+  sending       | "borealis"
+}
 
 fn expect_replies(edit desk: listener.Connection, exchange: Exchange, count: Int) {
   for _ in 0..count {
@@ -52,17 +59,7 @@ fn expect_replies(edit desk: listener.Connection, exchange: Exchange, count: Int
   }
 }
 
-fn act(port: net.Port, manner: Manner, exchange: Exchange) {
-  socket = net.connect("127.0.0.1", port)
-  var client = listener.wrap_outgoing(socket.id(), 120s)
-  (role, name) = match manner {
-    :reminded => ("VESSEL", "aurora")
-    :sending => ("VESSEL", "borealis")
-    :prompt | :slow | :hangs_up | :behind_a_wait => ("VALIDATOR", "ann")
-  }
-
-  if not try_sign_in(edit client, role, name) { return }
-
+fn act(edit client: listener.Connection, manner: Manner, exchange: Exchange) {
   _ = tasks.sleep(50ms)  // so that the whole crowd is there at once
   match manner {
     :prompt => {
@@ -98,7 +95,9 @@ fn act(port: net.Port, manner: Manner, exchange: Exchange) {
 }
 
 fn check_crowd(port: net.Port, exchanges: [Exchange], crowd: [(Manner, Int)]) {
-  _ = tasks.map(crowd, ((manner, index)) => act(port, manner, exchanges[index]))
+  _ = tasks.map(crowd, ((manner, index)) => {
+    try_with_client(port, manner.client, client => act(edit client, manner, exchanges[index]))
+  })
 
   // Those who hung up may keep their places until the server has tried to answer them.
   for _ in 0..100 {
@@ -111,7 +110,7 @@ fn check_crowd(port: net.Port, exchanges: [Exchange], crowd: [(Manner, Int)]) {
 
 fn check_crowds(port: net.Port) {
   server = start_server(port, "32M", "crowds")
-  with_client(port, "VESSEL", "aurora", send_trips)
+  with_client(port, "aurora", send_trips)
   _ = try_request(port, "ann", "NEXT")
   exchanges = requests.map(request => Exchange {
     request,
@@ -141,20 +140,19 @@ fn check_crowds(port: net.Port) {
 
 // ## Releases, which aren't refused for memory
 
+fn release_every_trip(edit desk: listener.Connection) {
+  loop {
+    desk.send("NEXT\n")
+    log = read_reply(edit desk) else panic("a release was refused")
+    if log.is_empty() { break }
+  }
+}
+
 // The smallest trips make the longest queue, and the lowest limit leaves the least room.
 fn check_releases(port: net.Port) {
   server = start_server(port, "16M", "releases")
   fill_memory(port, trip => ["FRAGMENT {trip} 1 1/1", "DECLARE {trip} 1"])
-  with_client(
-    port,
-    "VALIDATOR",
-    "ann",
-    desk => loop {
-      desk.send("NEXT\n")
-      log = read_reply(edit desk) else panic("a release was refused")
-      if log.is_empty() { break }
-    },
-  )
+  with_client(port, "ann", release_every_trip)
 
   stop_server(server)
 

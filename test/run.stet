@@ -14,7 +14,7 @@ const desk_count = 100
 
 fn wait_for_trip(port: net.Port) -> Text {
   var status = ""
-  with_client(port, "VALIDATOR", "ann", desk => {
+  with_client(port, "ann", desk => {
     desk.send("NEXT 100\n")
     expect_line(edit desk, "OK 3")
     status = read_line(edit desk)
@@ -26,7 +26,7 @@ fn wait_for_trip(port: net.Port) -> Text {
 fn check_many_desks(port: net.Port) {
   (statuses, _) = tasks.all(
     () => tasks.map_index(desk_count, _ => wait_for_trip(port)),
-    () => with_client(port, "VESSEL", "aurora", vessel => {
+    () => with_client(port, "aurora", vessel => {
       for i in 0..desk_count {
         store(edit vessel, ["FRAGMENT t{i} 1 1/1", "DECLARE t{i} 1"])
       }
@@ -36,12 +36,12 @@ fn check_many_desks(port: net.Port) {
 }
 
 fn expect_withdrawn_trip(port: net.Port) {
-  with_client(port, "VESSEL", "aurora", vessel => {
+  with_client(port, "aurora", vessel => {
     vessel.send("FRAGMENT mistyped 1000 20/20\nWITHDRAW mistyped\n")
     for line in ["ERR withdrawn", "OK repeated"] { expect_line(edit vessel, line) }
   })
 
-  with_client(port, "VALIDATOR", "ann", desk => {
+  with_client(port, "ann", desk => {
     desk.send("SHOW aurora mistyped\nNEXT\n")
     for line in ["OK 1", "aurora mistyped withdrawn", "OK 0"] { expect_line(edit desk, line) }
   })
@@ -51,7 +51,7 @@ fn main() {
   port = settings.port("PORT") else panic("PORT isn't set")
 
   first = start_server(port)
-  with_client(port, "VESSEL", "aurora", vessel => {
+  with_client(port, "aurora", vessel => {
     send_largest_trip(edit vessel)
     send_largest_trip(edit vessel, "mistyped")
     send_corrected_trip(edit vessel, 1000)
@@ -61,7 +61,7 @@ fn main() {
   _ = exec.stop(first, :kill, 10s)
 
   second = start_server(port)
-  with_client(port, "VALIDATOR", "ann", desk => {
+  with_client(port, "ann", desk => {
     expect_largest_trip(edit desk, "NEXT")
     expect_corrected_trip(edit desk, "NEXT", 1000)
   })
@@ -71,7 +71,7 @@ fn main() {
   stop_server(second)
 
   third = start_server(port)
-  with_client(port, "VALIDATOR", "ann", desk => {
+  with_client(port, "ann", desk => {
     expect_largest_trip(edit desk, "SHOW aurora large")
     expect_corrected_trip(edit desk, "SHOW aurora mended", 1000)
   })

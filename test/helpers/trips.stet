@@ -2,17 +2,20 @@
 import server/listener
 import ./clients { expect_line, store }
 
+// The codes are numbered in order, so 0 is AAA and 1 is AAB.
+fn species(number: Int) -> Text {
+  "{letter(number / 676)}{letter(number / 26)}{letter(number)}"
+}
+
+fn letter(number: Int) -> Char { Char(u8('A' + number % 26)) }
+
+// Returns that many catches of the same weight, each after a space.
+pub fn catches(first_species: Int, count: Size, kilograms: Int) -> Text {
+  List.filled_by(count, i => " {species(first_species + i)}={kilograms}").join("")
+}
+
 // ## The largest trip
 // It has 1,000 hauls of 20 parts, each with 20 of the 200 species that are landed.
-
-pub fn catches(first_species: Int, count: Size, kilograms: Int) -> Text {
-  List
-    .filled_by(count, i => {
-      number = first_species + i
-      " A{Char(u8('A' + number / 26))}{Char(u8('A' + number % 26))}={kilograms}"
-    })
-    .join("")
-}
 
 fn catches_of_part(part: Int) -> Text { catches(part % 10 * 20, 20, 49_999) }
 fn landing() -> Text { catches(0, 200, 2000 * 49_999) }
@@ -76,32 +79,29 @@ pub fn expect_corrected_trip(edit desk: listener.Connection, request: Str, haul_
   }
 }
 
-// ## The longest lines of held trips
-
-const mismatched_haul_count = 878
-
+// ## The most gaps
 // It has 1,000 hauls that lack all but one of their parts.
+
 pub fn send_gappy_trip(edit vessel: listener.Connection, trip: Str) {
   store(edit vessel, List.filled_by(1000, i => "FRAGMENT {trip} {i + 1} 1/20"))
-}
-
-// It has caught 17,560 species, which is nearly every code there is, and has landed none.
-pub fn send_mismatched_trip(edit vessel: listener.Connection, trip: Str) {
-  lines = List.filled_by(mismatched_haul_count, index => {
-    caught = List.filled_by(20, i => " {species(index * 20 + i)}=99999999").join("")
-    "FRAGMENT {trip} {index + 1} 1/1{caught}"
-  })
-
-  store(edit vessel, lines + ["DECLARE {trip} {mismatched_haul_count}"])
-}
-
-fn species(number: Int) -> Text {
-  [number / 676, number / 26 % 26, number % 26].map(letter => "{Char(u8('A' + letter))}").join("")
 }
 
 pub fn gaps() -> Text {
   parts = List.filled_by(19, i => "{i + 2}").join(",")
   List.filled_by(1000, i => "{i + 1}:{parts} ").join("") + "declaration"
+}
+
+// ## The most mismatches
+// It has caught 17,560 species, which is nearly every code there is, and has landed none.
+
+const mismatched_haul_count = 878
+
+pub fn send_mismatched_trip(edit vessel: listener.Connection, trip: Str) {
+  lines = List.filled_by(mismatched_haul_count, index => {
+    "FRAGMENT {trip} {index + 1} 1/1{catches(index * 20, 20, 99_999_999)}"
+  })
+
+  store(edit vessel, lines + ["DECLARE {trip} {mismatched_haul_count}"])
 }
 
 pub fn mismatches() -> Text {
