@@ -31,7 +31,10 @@ fn expect_late_original(port: net.Port, trip: Str) {
   ])
 }
 
-fn check_late_originals(port: net.Port, memory_limit: Setting, count: Int) {
+// A folder that a stopped server has left, with aurora's trips t1 to t`count`.
+data SavedTrips { folder: Text, count: Int }
+
+fn check_late_originals(port: net.Port, memory_limit: Setting, count: Int) -> SavedTrips {
   folder = "late{count}"
   first = start_server(port, memory_limit, folder)
   store_trips(port, count, late_original)
@@ -46,18 +49,21 @@ fn check_late_originals(port: net.Port, memory_limit: Setting, count: Int) {
   expect_room_for(port, "b")
   expect_late_original(port, "t2")
   stop_server(third)
+  SavedTrips { folder, count }
 }
 
 // ## A limit that's too low
 
-fn check_lowered_limit(port: net.Port) {
-  if start_if_it_fits(port, "32M", "late10000") is some(listening) {
+// The trips have to need over 32 MB, and fit in 256.
+fn check_lowered_limit(port: net.Port, saved: SavedTrips) {
+  if start_if_it_fits(port, "32M", saved.folder) is some(listening) {
     stop_server(listening)
     panic("it listened at 32 MB")
   }
 
-  server = start_server(port, "256M", "late10000")
-  expect_reply(port, "ann", "SHOW aurora t10000", ["aurora t10000 ready corrections 1"])
+  server = start_server(port, "256M", saved.folder)
+  last = "aurora t{saved.count}"
+  expect_reply(port, "ann", "SHOW {last}", ["{last} ready corrections 1"])
   stop_server(server)
 }
 
@@ -151,9 +157,9 @@ fn check_long_queue(port: net.Port) {
 fn main() {
   port = settings.port("PORT") else panic("PORT isn't set")
   for count in [1000, 1100, 1200, 1600, 2200, 3000] { check_lowest_limit(port, count) }
-  check_late_originals(port, "64M", 2000)
-  check_late_originals(port, "256M", 10_000)
-  check_lowered_limit(port)
+  _ = check_late_originals(port, "64M", 2000)
+  saved = check_late_originals(port, "256M", 10_000)
+  check_lowered_limit(port, saved)
   check_smallest_server(port)
   check_withdrawn_trips(port)
   check_long_queue(port)

@@ -1,6 +1,5 @@
-// Sets crowds of clients on the built server while its memory is full. Whatever they ask for, and
-// however they read, each gets its whole reply or `ERR later`, and the server is as it was
-// afterward.
+// With memory full, sets crowds on the built server that read slowly, hang up, send or wait. Each
+// client gets its whole reply or `ERR later`, and the server is as it was afterward.
 import net
 import random
 import settings
@@ -108,8 +107,9 @@ fn check_crowd(port: net.Port, exchanges: [Exchange], crowd: [(Manner, Int)]) {
   for each in exchanges { expect_reply(port, "ann", each.request, each.reply) }
 }
 
-fn check_crowds(port: net.Port) {
-  server = start_server(port, "32M", "crowds")
+fn main() {
+  port = settings.port("PORT") else panic("PORT isn't set")
+  server = start_server(port, "32M")
   with_client(port, "aurora", send_trips)
   _ = try_request(port, "ann", "NEXT")
   exchanges = requests.map(request => Exchange {
@@ -136,33 +136,4 @@ fn check_crowds(port: net.Port) {
   }
 
   stop_server(server)
-}
-
-// ## Releases, which aren't refused for memory
-
-fn release_every_trip(edit desk: listener.Connection) {
-  loop {
-    desk.send("NEXT\n")
-    log = read_reply(edit desk) else panic("a release was refused")
-    if log.is_empty() { break }
-  }
-}
-
-// The smallest trips make the longest queue, and the lowest limit leaves the least room.
-fn check_releases(port: net.Port) {
-  server = start_server(port, "16M", "releases")
-  fill_memory(port, trip => ["FRAGMENT {trip} 1 1/1", "DECLARE {trip} 1"])
-  with_client(port, "ann", release_every_trip)
-
-  stop_server(server)
-
-  restarted = start_server(port, "16M", "releases")
-  expect_reply(port, "bo", "MINE", [])
-  stop_server(restarted)
-}
-
-fn main() {
-  port = settings.port("PORT") else panic("PORT isn't set")
-  check_crowds(port)
-  check_releases(port)
 }

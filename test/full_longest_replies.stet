@@ -1,5 +1,5 @@
-// Checks that each kind of reply can still be read at its longest, once memory is full. A
-// simulation has no memory limit, so this runs the built server.
+// With memory full, reads each kind of reply at its longest from the built server. There are only
+// a few desks, so none may be told `ERR later`.
 import settings
 import tasks
 import server/listener

@@ -1,5 +1,5 @@
-// Checks that the built server goes on answering when its memory is full and many clients ask for
-// its longest replies at once.
+// With memory full, has hundreds of desks ask the built server for one long page, again and again.
+// After each burst, it still has to release a trip and remind a vessel.
 import net
 import settings
 import tasks
