@@ -6,6 +6,7 @@ import error
 import server/state_machine
 import ./gate { Gate }
 import ./memory
+import ./pages
 import ./records { Message, Name, Receipt, TripId }
 import ./status { Report, Status }
 
@@ -100,19 +101,19 @@ fn look_up(state: Gate, query: Query) -> Finding {
   claim match query {
     :report(id, validator) =>
       result is :report(found) and status.is_report_on(found, state, id, validator)
-    :held(after) => result is :statuses(trips) and status.is_held_page(trips, state, none, after)
+    :held(after) => result is :statuses(trips) and pages.is_held_page(trips, state, none, after)
     :held_by(vessel, after) =>
-      result is :statuses(trips) and status.is_vessel_page(trips, state, vessel, after)
+      result is :statuses(trips) and pages.is_vessel_page(trips, state, vessel, after)
     :released(validator, skipped) =>
-      result is :statuses(trips) and status.is_released_page(trips, state, validator, skipped)
+      result is :statuses(trips) and pages.is_released_page(trips, state, validator, skipped)
   }
 
   match query {
     :report(id, validator) => :report(Frozen.of(status.report(state, id, validator)))
-    :held(after) => :statuses(Frozen.of(status.held_page(state, after)))
-    :held_by(vessel, after) => :statuses(Frozen.of(status.vessel_page(state, vessel, after)))
+    :held(after) => :statuses(Frozen.of(pages.held_page(state, after)))
+    :held_by(vessel, after) => :statuses(Frozen.of(pages.vessel_page(state, vessel, after)))
     :released(validator, skipped) =>
-      :statuses(Frozen.of(status.released_page(state, validator, skipped)))
+      :statuses(Frozen.of(pages.released_page(state, validator, skipped)))
   }
 }
 

@@ -1,5 +1,5 @@
 // Lemmas for privacy.stet, which say that a vessel's page only depends on that vessel's trips.
-part of status
+part of pages
 
 pub proof fn same_held_trips(a: Gate, b: Gate, vessel: Name) {
   require a.agrees_with(b, vessel)
@@ -12,11 +12,11 @@ pub proof fn same_held_trips(a: Gate, b: Gate, vessel: Name) {
   }
 }
 
-proof fn same_first_page(a: Gate, b: Gate, ids: [TripId]) {
+proof fn same_filled_page(a: Gate, b: Gate, ids: [TripId]) {
   require every id in ids { a.trip(id) is not none and identical(a.trip(id), b.trip(id)) }
-  claim if first_page(a, ids) returns ours and first_page(b, ids) returns theirs { ours == theirs }
+  claim if fill_page(a, ids) returns ours and fill_page(b, ids) returns theirs { ours == theirs }
 
-  if first_page(a, ids) returns ours and first_page(b, ids) returns theirs {
+  if fill_page(a, ids) returns ours and fill_page(b, ids) returns theirs {
     shorter = min(ours.size, theirs.size)
     prove every i in 0..shorter { ours[i] == theirs[i] }
     prove ours[..shorter] == theirs[..shorter]
@@ -32,6 +32,10 @@ pub proof fn same_vessel_page(a: Gate, b: Gate, vessel: Name, after: Name?) {
 
   same_held_trips(a, b, vessel)
   if a.held_trips_of(vessel) returns ids {
-    same_first_page(a, b, ids.filter(id => if after is some(last) { id.trip > last } else { true }))
+    same_filled_page(a, b, ids.filter(id => if after is some(last) {
+      id.trip > last
+    } else {
+      true
+    }))
   }
 }

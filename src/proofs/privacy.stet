@@ -21,7 +21,7 @@ pub fn other_trips_change_no_reply(
   proved require a.agrees_with(b, id.vessel)
   claim result
 
-  proof status.same_held_trips(a, b, id.vessel)
+  proof pages.same_held_trips(a, b, id.vessel)
   reply_to(edit a, id, message) == reply_to(edit b, id, message)
 }
 
@@ -30,7 +30,7 @@ pub fn other_trips_change_no_resend(a: Gate, b: Gate, vessel: Name, after: Name?
   proved require a.agrees_with(b, vessel)
   claim result
 
-  proof status.same_vessel_page(a, b, vessel, after)
+  proof pages.same_vessel_page(a, b, vessel, after)
   look_up(a, :held_by(vessel, after)) == look_up(b, :held_by(vessel, after))
 }
 
