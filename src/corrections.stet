@@ -24,7 +24,7 @@ pub spec fn Corrections.contradicts(self, correction: Correction) -> Bool {
 // A correction that has arrived says that this number is in use, but nothing has come under it.
 pub spec fn Corrections.lacks(self, number: Int) -> Bool { @slots.get(number - 1) is some(none) }
 
-pub spec fn Corrections.lacks_none(self) -> Bool {
+pub spec fn Corrections.is_complete_spec(self) -> Bool {
   every slot in @slots { slot is not none }
 }
 
@@ -32,7 +32,7 @@ pub spec fn Corrections.lacks_none(self) -> Bool {
 pub spec fn Corrections.arrived(self) -> [Correction] { @slots.filter_map(slot => slot) }
 
 // The highest-numbered correction of the subject that has arrived.
-pub spec fn Corrections.latest(self, subject: Subject) -> Correction? {
+pub spec fn Corrections.standing_spec(self, subject: Subject) -> Correction? {
   opaque
 
   claim if result is some(found) { @holds(found) and found.change.subject() == subject }
@@ -56,14 +56,14 @@ pub fn Corrections.count(self) -> Size {
 }
 
 pub fn Corrections.is_complete(self) -> Bool {
-  claim result == @lacks_none()
+  claim result == @is_complete_spec()
 
   @slots.all(slot => slot is not none)
 }
 
 pub fn Corrections.missing(self) -> List<CorrectionNumber> {
   claim every number: CorrectionNumber { result.has(number) == @lacks(number) }
-  claim result.is_empty() == @lacks_none()
+  claim result.is_empty() == @is_complete_spec()
 
   var numbers = List<CorrectionNumber>()
   for index, slot in @slots {
@@ -75,7 +75,7 @@ pub fn Corrections.missing(self) -> List<CorrectionNumber> {
 
 // Returns the correction that stands in place of the original, if there is one.
 pub fn Corrections.standing(self, subject: Subject) -> read Correction? {
-  claim result == @latest(subject)
+  claim result == @standing_spec(subject)
 
   for _, slot in reverse @slots {
     if slot is some(stored) and stored.change.subject() == subject { return stored }
@@ -87,9 +87,9 @@ pub fn Corrections.standing(self, subject: Subject) -> read Correction? {
 // Returns the highest haul that's corrected or struck, or 0.
 pub fn Corrections.highest_haul(self) -> Int {
   claim result == 0
-    or (HaulNumber.of(result) is some(number) and @latest(:haul(number)) is not none)
+    or (HaulNumber.of(result) is some(number) and @standing_spec(:haul(number)) is not none)
   claim every number: HaulNumber {
-    if number > result { @latest(:haul(number)) is none }
+    if number > result { @standing_spec(:haul(number)) is none }
   }
 
   var highest = 0
@@ -121,9 +121,9 @@ pub fn Corrections.store(edit self, correction: Correction) {
 
   // It only stands if none with a higher number has its subject, and no other subject is affected.
   claim every subject: Subject {
-    earlier = (old self).latest(subject)
+    earlier = (old self).standing_spec(subject)
     is_outranked = earlier is some(other) and other.number > correction.number
-    @latest(subject)
+    @standing_spec(subject)
       == if subject == correction.change.subject() and not is_outranked {
         correction
       } else {

@@ -34,7 +34,7 @@ fn precheck(state: Gate, command: Command) {
   claim fails == match command {
     :receive(id, _) =>
       state.trip(id) is none and state.held_trips_of(id.vessel).size >= gate.max_held_per_vessel
-    :release_next(_) => not state.has_any_ready()
+    :release_next(_) => not state.has_ready_trip_spec()
     :trim(_) => false
   }
 
@@ -46,15 +46,15 @@ fn precheck(state: Gate, command: Command) {
 }
 
 fn execute(edit state: Gate, command: Command) -> Answer {
-  claim fails == (command is :release_next(_) and not (old state).has_any_ready())
+  claim fails == (command is :release_next(_) and not (old state).has_ready_trip_spec())
   claim if fails { identical(state, old state) }
   claim if command is :trim(_) { state.is_same_as(old state) }
 
   claim if succeeds and command is :receive(id, message) {
     state.has_received(old state, id, message)
       and result is :received(receipt, has_ready_trip)
-      and receipt == (old state).record(id).receipt_for(message)
-      and has_ready_trip == state.has_any_ready()
+      and receipt == (old state).record(id).receipt_for_spec(message)
+      and has_ready_trip == state.has_ready_trip_spec()
   }
 
   claim if succeeds and command is :release_next(validator) {

@@ -34,7 +34,7 @@ pub type Gate {
   // Each released trip is on its own validator's list once, and no other trip is.
   claim every validator: Name {
     every id: TripId {
-      @given_to(validator).count(each => each == id)
+      @given_to_spec(validator).count(each => each == id)
         == if @record(id).released_to == validator { 1 } else { 0 }
     }
   }
@@ -51,21 +51,23 @@ pub type Gate {
 // ## Terms for the claims
 
 spec fn Gate.is_ready(self, id: TripId) -> Bool {
-  @trips.get(id) is some(record) and record.is_pending() and record.is_fit_for_release()
+  @trips.get(id) is some(record) and record.is_pending() and record.is_fit_for_release_spec()
 }
 
-pub spec fn Gate.has_any_ready(self) -> Bool {
+pub spec fn Gate.has_ready_trip_spec(self) -> Bool {
   any id: TripId { @is_ready(id) }
 }
 
 pub spec fn Gate.is_held(self, id: TripId) -> Bool {
-  @trips.get(id) is some(record) and record.is_pending() and not record.is_fit_for_release()
+  @trips.get(id) is some(record) and record.is_pending() and not record.is_fit_for_release_spec()
 }
 
 // A trip that nothing has arrived for counts as an empty one.
 pub spec fn Gate.record(self, id: TripId) -> Trip { @trips.get(id) else Trip.new() }
 
-pub spec fn Gate.given_to(self, validator: Name) -> [TripId] { @released.get(validator) else [] }
+pub spec fn Gate.given_to_spec(self, validator: Name) -> [TripId] {
+  @released.get(validator) else []
+}
 
 pub spec fn Gate.queue(self) -> [TripId] { @ready.into_list() }
 
@@ -108,7 +110,8 @@ pub spec fn Gate.has_released(self, earlier: Gate, validator: Name) -> Bool {
     and @record(id).is_release_of(earlier.record(id), validator)
     and @keeps_other_trips(earlier, id)
     and every other: Name {
-      @given_to(other) == earlier.given_to(other) + if other == validator { [id] } else { [] }
+      @given_to_spec(other)
+        == earlier.given_to_spec(other) + if other == validator { [id] } else { [] }
     }
 }
 
@@ -130,7 +133,7 @@ pub fn Gate.new() -> Gate {
 }
 
 pub fn Gate.receive(edit self, id: TripId, message: Message) -> Receipt {
-  claim result == (old self).record(id).receipt_for(message)
+  claim result == (old self).record(id).receipt_for_spec(message)
   claim @has_received(old self, id, message)
 
   // Whatever had arrived is kept, and a message that disagrees with it is reported.
@@ -186,7 +189,7 @@ fn leave_queue(edit queue: Deque<TripId>, id: TripId) {
 }
 
 pub fn Gate.has_ready_trip(self) -> Bool {
-  claim result == @has_any_ready()
+  claim result == @has_ready_trip_spec()
 
   not @ready.is_empty()
 }
@@ -194,7 +197,7 @@ pub fn Gate.has_ready_trip(self) -> Bool {
 // Releases the trip that has been ready for longest.
 pub fn Gate.release_next(edit self, validator: Name) -> TripId? {
   claim result == (old self).queue().first()
-  claim (result is not none) == (old self).has_any_ready()
+  claim (result is not none) == (old self).has_ready_trip_spec()
   claim if result is none { identical(self, old self) } else { @has_released(old self, validator) }
 
   id = try @ready.pop_front()
@@ -222,8 +225,8 @@ pub fn Gate.trim(edit self, free_bytes: Size) {
   for _, edit ids in @released { ids.shrink_to_fit() }
 }
 
-pub fn Gate.trips_released_to(self, validator: Name) -> [TripId] {
-  claim result == @given_to(validator)
+pub fn Gate.given_to(self, validator: Name) -> [TripId] {
+  claim result == @given_to_spec(validator)
 
   if @released.get(validator) is some(ids) { ids } else { [] }
 }

@@ -7,7 +7,7 @@ pub type Haul { pub readonly parts: List<List<Catch>?> = [] }
   claim @parts.size <= records.max_parts
   claim @parts.is_empty() or any part in @parts { part is not none }
 
-pub spec fn Haul.is_whole(self) -> Bool {
+pub spec fn Haul.is_complete_spec(self) -> Bool {
   @parts.size > 0 and every part in @parts { part is not none }
 }
 
@@ -19,7 +19,7 @@ pub spec fn Haul.weight(self, species: Species) -> Int {
 }
 
 // Every catch that has arrived, in the order of the parts.
-pub spec fn Haul.arrived_catches(self) -> [Catch] { @parts.flat_map(part => part else []) }
+pub spec fn Haul.catches_spec(self) -> [Catch] { @parts.flat_map(part => part else []) }
 
 // Whether this very fragment has arrived.
 pub spec fn Haul.holds(self, fragment: Fragment) -> Bool {
@@ -38,7 +38,7 @@ pub spec fn Haul.contradicts(self, fragment: Fragment) -> Bool {
 pub fn Haul.new() -> Haul { Haul {} }
 
 pub fn Haul.is_complete(self) -> Bool {
-  claim result == @is_whole()
+  claim result == @is_complete_spec()
 
   not @parts.is_empty() and @parts.all(part => part is not none)
 }
@@ -55,7 +55,7 @@ pub fn Haul.missing_parts(self) -> List<PartNumber> {
 }
 
 pub fn Haul.catches(self) -> List<Catch> {
-  claim result == @arrived_catches()
+  claim result == @catches_spec()
   claim every species: Species { weight_of(result, species) == @weight(species) }
 
   var joined = List<Catch>()
@@ -72,7 +72,7 @@ pub fn Haul.compare(self, fragment: Fragment) -> Comparison {
   claim (result is :different) == @contradicts(fragment)
 
   // Nothing can be stored in a haul that's complete.
-  claim if @is_whole() { result is not :new }
+  claim if @is_complete_spec() { result is not :new }
 
   if @parts.is_empty() { return :new }
   if fragment.part_count != @parts.size { return :different }

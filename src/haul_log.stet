@@ -33,14 +33,18 @@ pub spec fn HaulLog.is_sound(self) -> Bool {
 // The log has this trip's declaration, and under each number just the catches of that haul, all as
 // corrected. It also has every correction, and just the originals that they replaced.
 pub spec fn HaulLog.is_log_of(self, record: Trip) -> Bool {
-  record.declared() == @declaration
-    and @hauls.size == record.highest_heard()
+  record.standing_declaration_spec() == @declaration
+    and @hauls.size == record.highest_standing_haul_spec()
     and every index, logged in @hauls {
-      logged.number == index + 1 and logged.record == record.haul(index + 1)
+      logged.number == index + 1 and logged.record == record.standing_haul_spec(index + 1)
     }
     and @corrections == record.corrections
     and @replaced_declaration
-      == (if record.corrections.latest(:declaration) is none { none } else { record.declaration })
+      == (if record.corrections.standing_spec(:declaration) is none {
+        none
+      } else {
+        record.declaration
+      })
     and are_replaced_in(@replaced_hauls, record)
 }
 
@@ -58,7 +62,7 @@ spec fn are_replaced_in(listed: [ReplacedHaul], record: Trip) -> Bool {
 }
 
 spec fn is_replaced(record: Trip, number: Int) -> Bool {
-  record.has_begun(number) and record.haul(number) is :corrected(_) | :struck
+  record.has_begun(number) and record.standing_haul_spec(number) is :corrected(_) | :struck
 }
 
 // ## Building it
@@ -85,12 +89,12 @@ pub fn for_validator(record: Trip, validator: Name) -> HaulLog? {
 fn logged_hauls(record: Trip, last_haul: HaulNumber) -> List<LoggedHaul> {
   claim result.size == last_haul
   claim every index, each in result {
-    each.number == index + 1 and each.record == record.haul(index + 1)
+    each.number == index + 1 and each.record == record.standing_haul_spec(index + 1)
   }
 
   claim every species: Species {
-    result.sum(each => each.record.weight(species))
-      == range_list(1, last_haul + 1).sum(number => record.haul(number).weight(species))
+    result.sum(each => each.record.weight(species)) == range_list(1, last_haul + 1)
+      .sum(number => record.standing_haul_spec(number).weight(species))
   }
 
   var logged = List<LoggedHaul>()
@@ -98,7 +102,7 @@ fn logged_hauls(record: Trip, last_haul: HaulNumber) -> List<LoggedHaul> {
     // The log so far weighs as much as the first `index` hauls.
     invariant every species: Species {
       logged.sum(each => each.record.weight(species))
-        == range_list(1, index + 1).sum(number => record.haul(number).weight(species))
+        == range_list(1, index + 1).sum(number => record.standing_haul_spec(number).weight(species))
     }
 
     logged.push(LoggedHaul { number: index + 1, record: record.standing_haul(index + 1) })

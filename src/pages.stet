@@ -45,7 +45,7 @@ pub spec fn is_vessel_page(page: [Status], state: Gate, vessel: Name, after: Nam
 }
 
 pub spec fn is_released_page(page: [Status], state: Gate, validator: Name, skipped: Int) -> Bool {
-  ids = state.given_to(validator)
+  ids = state.given_to_spec(validator)
   is_page_of(page, state, if 0 <= skipped < ids.size { ids[skipped..] } else { [] })
 }
 
@@ -85,7 +85,7 @@ pub fn vessel_page(state: Gate, vessel: Name, after: Name?) -> List<Status> {
 pub fn released_page(state: Gate, validator: Name, skipped: Size) -> List<Status> {
   claim is_released_page(result, state, validator, skipped)
 
-  ids = state.trips_released_to(validator)
+  ids = state.given_to(validator)
   if skipped >= ids.size { return [] }
   fill_page(state, ids[skipped..])
 }

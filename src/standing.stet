@@ -11,9 +11,9 @@ pub type Standing =
   | corrected(Frozen<List<Catch>>)
   | struck
 
-pub spec fn Standing.is_whole(self) -> Bool {
+pub spec fn Standing.is_complete_spec(self) -> Bool {
   match self {
-    :original(begun) => begun.is_whole()
+    :original(begun) => begun.is_complete_spec()
     :corrected(_) => true
     :unheard | :struck => false
   }
@@ -35,7 +35,7 @@ pub fn Standing.is_heard_of(self) -> Bool {
 }
 
 pub fn Standing.is_complete(self) -> Bool {
-  claim result == @is_whole()
+  claim result == @is_complete_spec()
 
   match self {
     :original(begun) => begun.is_complete()
@@ -45,7 +45,7 @@ pub fn Standing.is_complete(self) -> Bool {
 }
 
 pub fn Standing.catches(self) -> List<Catch> {
-  claim if self is :original(begun) { result == begun.arrived_catches() }
+  claim if self is :original(begun) { result == begun.catches_spec() }
   claim if self is :corrected(catches) { result == catches }
   claim every species: Species { weight_of(result, species) == @weight(species) }
 
@@ -62,7 +62,7 @@ pub fn Standing.catches(self) -> List<Catch> {
 
 pub spec fn haul_in(originals: [Frozen<Haul>], corrections: Corrections, number: Int) -> Standing {
   valid = HaulNumber.of(number) else return :unheard
-  match corrections.latest(:haul(valid))?.change {
+  match corrections.standing_spec(:haul(valid))?.change {
     some(:haul(_, catches)) => :corrected(catches)
     some(:strike(_)) => :struck
     else => if originals.get(number - 1) is some(begun) and begun.parts.size > 0 {
@@ -99,7 +99,7 @@ pub spec fn caught_in(
 }
 
 pub spec fn declared_in(original: Declaration?, corrections: Corrections) -> Declaration? {
-  match corrections.latest(:declaration)?.change {
+  match corrections.standing_spec(:declaration)?.change {
     some(:declaration(corrected)) => corrected
     else => original
   }

@@ -32,25 +32,29 @@ pub data Report { status: Status, log: HaulLog?, conflicts: Frozen<List<Message>
 // ## What a status has to say
 
 // Until the declaration arrives, the gaps only reach the highest haul that's been heard of.
-spec fn last_expected(record: Trip) -> Int {
-  if record.declared() is some(declared) { declared.last_haul } else { record.highest_heard() }
+spec fn last_haul_spec(record: Trip) -> Int {
+  if record.standing_declaration_spec() is some(declared) {
+    declared.last_haul
+  } else {
+    record.highest_standing_haul_spec()
+  }
 }
 
 // The haul has begun, isn't corrected or struck, and has this part, which hasn't arrived.
 spec fn lacks_part(record: Trip, number: Int, part: Int) -> Bool {
-  record.haul(number) is :original(begun) and begun.lacks(part)
+  record.standing_haul_spec(number) is :original(begun) and begun.lacks(part)
 }
 
 // The gap names something, and all that it names is expected and hasn't arrived.
 spec fn Gap.is_open_in(self, record: Trip) -> Bool {
   match self {
-    :hauls(first, last) => first <= last <= last_expected(record)
-      and every number in first..=last { record.haul(number) is :unheard }
-    :parts(number, begun) => number <= last_expected(record)
-      and record.haul(number) == :original(begun)
-      and not begun.is_whole()
-    :declaration => record.declared() is none
-    :corrections(arrived) => arrived == record.corrections and not arrived.lacks_none()
+    :hauls(first, last) => first <= last <= last_haul_spec(record)
+      and every number in first..=last { record.standing_haul_spec(number) is :unheard }
+    :parts(number, begun) => number <= last_haul_spec(record)
+      and record.standing_haul_spec(number) == :original(begun)
+      and not begun.is_complete_spec()
+    :declaration => record.standing_declaration_spec() is none
+    :corrections(arrived) => arrived == record.corrections and not arrived.is_complete_spec()
   }
 }
 
@@ -63,15 +67,15 @@ spec fn Gap.asks_for(self, number: Int, part: Int) -> Bool {
 }
 
 spec fn is_missing(record: Trip, number: Int, part: Int) -> Bool {
-  record.haul(number) is :unheard or lacks_part(record, number, part)
+  record.standing_haul_spec(number) is :unheard or lacks_part(record, number, part)
 }
 
 // The gaps are exactly what hasn't arrived, and hasn't been corrected or struck.
 spec fn are_gaps_of(listed: [Gap], record: Trip) -> Bool {
   every gap in listed { gap.is_open_in(record) }
-    and listed.has(:declaration) == (record.declared() is none)
-    and (record.corrections.lacks_none() or listed.last() is some(:corrections(_)))
-    and asks_for_all(listed, record, last_expected(record))
+    and listed.has(:declaration) == (record.standing_declaration_spec() is none)
+    and (record.corrections.is_complete_spec() or listed.last() is some(:corrections(_)))
+    and asks_for_all(listed, record, last_haul_spec(record))
 }
 
 // The gaps ask for every part that's missing, up to that haul.
@@ -87,13 +91,15 @@ spec fn asks_for_all(listed: [Gap], record: Trip, last: Int) -> Bool {
 
 spec fn is_surplus_of(listed: [HaulNumber], record: Trip) -> Bool {
   every number: HaulNumber {
-    listed.has(number) == (number > last_expected(record) and record.haul(number).is_heard_of())
+    listed.has(number)
+      == (number > last_haul_spec(record) and record.standing_haul_spec(number).is_heard_of())
   }
 }
 
 spec fn are_struck_in(listed: [HaulNumber], record: Trip) -> Bool {
   every number: HaulNumber {
-    listed.has(number) == (number <= last_expected(record) and record.haul(number) is :struck)
+    listed.has(number)
+      == (number <= last_haul_spec(record) and record.standing_haul_spec(number) is :struck)
   }
 }
 
@@ -184,12 +190,12 @@ pub fn status_of(id: TripId, record: Trip) -> Status {
   }
 
   missing = gaps(record)
-  proof if record.is_fit_for_release() { fit_trip_has_no_gap(record) }
-  prove if record.is_fit_for_release() { missing.is_empty() }
+  proof if record.is_fit_for_release_spec() { fit_trip_has_no_gap(record) }
+  prove if record.is_fit_for_release_spec() { missing.is_empty() }
   above = surplus(record)
-  prove if record.is_fit_for_release() { above.is_empty() }
+  prove if record.is_fit_for_release_spec() { above.is_empty() }
   struck_out = struck(record)
-  prove if record.is_fit_for_release() { struck_out.is_empty() }
+  prove if record.is_fit_for_release_spec() { struck_out.is_empty() }
   Status {
     id,
     stage: record.stage(),
@@ -203,12 +209,12 @@ pub fn status_of(id: TripId, record: Trip) -> Status {
 }
 
 proof fn fit_trip_has_no_gap(record: Trip) {
-  require record.is_fit_for_release()
+  require record.is_fit_for_release_spec()
   claim every gap: Gap { not gap.is_open_in(record) }
 }
 
 fn last_haul(record: Trip) -> Int {
-  claim result == last_expected(record)
+  claim result == last_haul_spec(record)
 
   record.standing_declaration()?.last_haul else record.highest_standing_haul()
 }
@@ -219,11 +225,11 @@ fn gaps(record: Trip) -> List<Gap> {
   // A vessel never pays to resend what has arrived, and is asked for all that would be of use.
   claim every fragment: Fragment {
     is_asked_for = any gap in result { gap.asks_for(fragment.haul, fragment.part) }
-    match record.receipt_for(:fragment(fragment)) {
+    match record.receipt_for_spec(:fragment(fragment)) {
       :repeated => not is_asked_for
       :stored => is_asked_for
-        == (fragment.haul <= last_expected(record)
-          and record.haul(fragment.haul) is :unheard | :original(_))
+        == (fragment.haul <= last_haul_spec(record)
+          and record.standing_haul_spec(fragment.haul) is :unheard | :original(_))
       :conflicting | :withdrawn(_) => true
     }
   }
@@ -239,7 +245,7 @@ fn haul_gaps(record: Trip) -> List<Gap> {
     gap is :hauls(_, _) | :parts(_, _) and gap.is_open_in(record)
   }
 
-  claim asks_for_all(result, record, last_expected(record))
+  claim asks_for_all(result, record, last_haul_spec(record))
 
   var found = List<Gap>()
   for index in 0..last_haul(record) {
@@ -288,7 +294,7 @@ fn struck(record: Trip) -> List<HaulNumber> {
 }
 
 fn mismatches_of(record: Trip) -> Mismatches {
-  claim if record.declared() is not none { are_mismatches_of(result, record) }
+  claim if record.standing_declaration_spec() is not none { are_mismatches_of(result, record) }
 
   landing = record.standing_declaration() else return Mismatches.empty()
   Mismatches(record.balances, landing.landed)

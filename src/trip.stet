@@ -33,7 +33,7 @@ pub type Trip {
   claim every species: Species {
     @balances.balance_of(species) == @caught(species) - @landed(species)
   }
-  claim if @released_to is not none { @is_fit_for_release() and not @is_withdrawn }
+  claim if @released_to is not none { @is_fit_for_release_spec() and not @is_withdrawn }
   // Each conflict is kept once, and is still at odds with the trip.
   claim @conflicts.size <= max_conflicts_kept
   claim every index, message in @conflicts {
@@ -46,15 +46,21 @@ pub spec fn Trip.has_begun(self, number: Int) -> Bool {
 }
 
 // The haul, as corrected.
-pub spec fn Trip.haul(self, number: Int) -> Standing { haul_in(@hauls, @corrections, number) }
+pub spec fn Trip.standing_haul_spec(self, number: Int) -> Standing {
+  haul_in(@hauls, @corrections, number)
+}
 
 // The highest haul that's been heard of, or 0.
-pub spec fn Trip.highest_heard(self) -> Int { highest_in(@hauls, @corrections, records.max_hauls) }
+pub spec fn Trip.highest_standing_haul_spec(self) -> Int {
+  highest_in(@hauls, @corrections, records.max_hauls)
+}
 
 pub spec fn Trip.caught(self, species: Species) -> Int { caught_in(@hauls, @corrections, species) }
 
 // The declaration, as corrected.
-pub spec fn Trip.declared(self) -> Declaration? { declared_in(@declaration, @corrections) }
+pub spec fn Trip.standing_declaration_spec(self) -> Declaration? {
+  declared_in(@declaration, @corrections)
+}
 
 pub spec fn Trip.landed(self, species: Species) -> Int {
   landed_in(@declaration, @corrections, species)
@@ -62,11 +68,11 @@ pub spec fn Trip.landed(self, species: Species) -> Int {
 
 // As corrected, the trip has every haul from one to its last, each whole, and no other. For every
 // species, they add up to the declared landing. It lacks none of a set of corrections.
-pub spec fn Trip.is_fit_for_release(self) -> Bool {
-  @declared() is some(declared)
-    and @highest_heard() == declared.last_haul
-    and @corrections.lacks_none()
-    and every number in 1..=declared.last_haul { @haul(number).is_whole() }
+pub spec fn Trip.is_fit_for_release_spec(self) -> Bool {
+  @standing_declaration_spec() is some(declared)
+    and @highest_standing_haul_spec() == declared.last_haul
+    and @corrections.is_complete_spec()
+    and every number in 1..=declared.last_haul { @standing_haul_spec(number).is_complete_spec() }
     and every species: Species { @caught(species) == @landed(species) }
 }
 
@@ -96,7 +102,7 @@ pub spec fn Trip.is_at_odds_with(self, message: Message) -> Bool {
 }
 
 // A message is stored unless it comes after a withdrawal, is a repeat or is at odds with the trip.
-pub spec fn Trip.receipt_for(self, message: Message) -> Receipt {
+pub spec fn Trip.receipt_for_spec(self, message: Message) -> Receipt {
   if @is_withdrawn and message is not :withdrawal { return :withdrawn(@contradicts(message)) }
   if @holds(message) { return :repeated }
   if @is_at_odds_with(message) { :conflicting } else { :stored }
@@ -105,7 +111,7 @@ pub spec fn Trip.receipt_for(self, message: Message) -> Receipt {
 // The trip is the earlier one, with the message added to its records or to its conflicts, as the
 // receipt says. Nothing else is added, and nothing is lost.
 pub spec fn Trip.has_received(self, earlier: Trip, message: Message) -> Bool {
-  receipt = earlier.receipt_for(message)
+  receipt = earlier.receipt_for_spec(message)
   is_new_conflict = receipt is :conflicting
     and not earlier.conflicts.has(message)
     and earlier.conflicts.size < max_conflicts_kept
@@ -141,7 +147,7 @@ pub spec fn Trip.is_release_of(self, earlier: Trip, validator: Name) -> Bool {
 pub spec fn Trip.follows(self, earlier: Trip) -> Bool {
   @hauls.size >= earlier.hauls.size
     and every index, each in earlier.hauls {
-      if each.is_whole() { @hauls[index] == each }
+      if each.is_complete_spec() { @hauls[index] == each }
     }
     and (earlier.declaration is none or @declaration == earlier.declaration)
     and every correction: Correction {
@@ -156,14 +162,14 @@ pub spec fn Trip.follows(self, earlier: Trip) -> Bool {
 pub spec fn Trip.is_pending(self) -> Bool { @released_to is none and not @is_withdrawn }
 
 pub fn Trip.new() -> Trip {
-  claim every message: Message { result.receipt_for(message) is :stored }
+  claim every message: Message { result.receipt_for_spec(message) is :stored }
   claim result.conflicts.is_empty()
 
   Trip {}
 }
 
 pub fn Trip.stage(self) -> Stage {
-  claim (result is :ready) == (@is_pending() and @is_fit_for_release())
+  claim (result is :ready) == (@is_pending() and @is_fit_for_release_spec())
   claim (result is :withdrawn) == @is_withdrawn
   claim if result is :released(validator) {
     @released_to == validator
@@ -173,11 +179,11 @@ pub fn Trip.stage(self) -> Stage {
 
   if @released_to is some(validator) { return :released(validator) }
   if @is_withdrawn { return :withdrawn }
-  if @is_complete() { :ready } else { :held }
+  if @is_fit_for_release() { :ready } else { :held }
 }
 
-fn Trip.is_complete(self) -> Bool {
-  claim result == @is_fit_for_release()
+fn Trip.is_fit_for_release(self) -> Bool {
+  claim result == @is_fit_for_release_spec()
 
   declared = @standing_declaration() else return false
   if @highest_standing_haul() != declared.last_haul { return false }
@@ -189,7 +195,7 @@ fn Trip.is_complete(self) -> Bool {
 }
 
 pub fn Trip.standing_haul(self, number: HaulNumber) -> Standing {
-  claim result == @haul(number)
+  claim result == @standing_haul_spec(number)
 
   if @corrections.standing(:haul(number)) is some(correction) {
     return if correction.change is :haul(_, catches) { :corrected(catches) } else { :struck }
@@ -200,7 +206,7 @@ pub fn Trip.standing_haul(self, number: HaulNumber) -> Standing {
 }
 
 pub fn Trip.highest_standing_haul(self) -> Int {
-  claim result == @highest_heard()
+  claim result == @highest_standing_haul_spec()
 
   var number = max(@hauls.size, @corrections.highest_haul())
   while number > 0 and not @standing_haul(number).is_heard_of() { number -= 1 }
@@ -208,7 +214,7 @@ pub fn Trip.highest_standing_haul(self) -> Int {
 }
 
 pub fn Trip.standing_declaration(self) -> read Declaration? {
-  claim result == @declared()
+  claim result == @standing_declaration_spec()
 
   if @corrections.standing(:declaration) is some(correction)
       and correction.change is :declaration(corrected) {
@@ -221,13 +227,13 @@ pub fn Trip.standing_declaration(self) -> read Declaration? {
 // ## Receiving
 
 pub fn Trip.receive(edit self, message: Message) -> Receipt {
-  claim result == (old self).receipt_for(message)
+  claim result == (old self).receipt_for_spec(message)
   claim @has_received(old self, message) and @follows(old self)
 
   // A message that disagrees with the records is never taken for a repeat.
   claim if (old self).contradicts(message) { result is :conflicting | :withdrawn(true) }
 
-  receipt = @decide(message)
+  receipt = @receipt_for(message)
   match receipt {
     :stored => @store(message)
     :conflicting => if @conflicts.size < max_conflicts_kept {
@@ -239,9 +245,9 @@ pub fn Trip.receive(edit self, message: Message) -> Receipt {
   receipt
 }
 
-// This is the only place that chooses a receipt. The first line that applies gives it.
-fn Trip.decide(self, message: Message) -> Receipt {
-  claim result == @receipt_for(message)
+// This is the only code that chooses a receipt. The first rule that applies gives it.
+fn Trip.receipt_for(self, message: Message) -> Receipt {
+  claim result == @receipt_for_spec(message)
 
   comparison = @compare(message)
   if @is_withdrawn and message is not :withdrawal { return :withdrawn(comparison is :different) }
@@ -272,7 +278,7 @@ fn Trip.compare(self, message: Message) -> Comparison {
 // ## Storing a message that's new
 
 fn Trip.store(edit self, message: Message) {
-  proved require @receipt_for(message) is :stored
+  proved require @receipt_for_spec(message) is :stored
 
   match message {
     :fragment(fragment) => @store_fragment(fragment)
@@ -283,7 +289,7 @@ fn Trip.store(edit self, message: Message) {
 }
 
 fn Trip.store_fragment(edit self, fragment: Fragment) {
-  proved require @receipt_for(:fragment(fragment)) is :stored
+  proved require @receipt_for_spec(:fragment(fragment)) is :stored
 
   grow_hauls(edit @hauls, fragment.haul)
   @hauls[fragment.haul - 1].edit_value(begun => begun.store(fragment))
@@ -304,7 +310,7 @@ fn grow_hauls(edit hauls: List<Frozen<Haul>>, highest: HaulNumber) {
 }
 
 fn Trip.store_declaration(edit self, declared: Declaration) {
-  proved require @receipt_for(:declaration(declared)) is :stored
+  proved require @receipt_for_spec(:declaration(declared)) is :stored
 
   @declaration = declared
   if @corrections.standing(:declaration) is none {
@@ -313,7 +319,7 @@ fn Trip.store_declaration(edit self, declared: Declaration) {
 }
 
 fn Trip.store_correction(edit self, correction: Correction) {
-  proved require @receipt_for(:correction(correction)) is :stored
+  proved require @receipt_for_spec(:correction(correction)) is :stored
 
   if not @corrections.supersedes(correction) {
     replaced = @standing_catches(correction.change.subject())
@@ -341,7 +347,7 @@ fn Trip.standing_catches(self, subject: Subject) -> List<Catch> {
 // ## Releasing
 
 pub fn Trip.release(edit self, validator: Name) {
-  proved require @is_pending() and @is_fit_for_release()
+  proved require @is_pending() and @is_fit_for_release_spec()
   claim @follows(old self) and @is_release_of(old self, validator)
 
   @released_to = validator

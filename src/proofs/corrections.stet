@@ -12,19 +12,21 @@ pub proof fn late_copy_undoes_no_correction(
 ) {
   spec subject = standing.change.subject()
 
-  require after.has_received(before, message), before.corrections.latest(subject) == standing
+  require after.has_received(before, message), before.corrections.standing_spec(subject) == standing
   require not (message is :correction(later)
     and later.change.subject() == subject
     and later.number > standing.number)
 
   claim match standing.change {
-    :haul(number, catches) => after.haul(number) == :corrected(catches)
-    :strike(number) => after.haul(number) is :struck
-    :declaration(declared) => after.declared() == declared
+    :haul(number, catches) => after.standing_haul_spec(number) == :corrected(catches)
+    :strike(number) => after.standing_haul_spec(number) is :struck
+    :declaration(declared) => after.standing_declaration_spec() == declared
   }
 
   prove before.holds(:correction(standing))
-  if after.corrections.latest(subject) is some(found) { prove after.holds(:correction(found)) }
+  if after.corrections.standing_spec(subject) is some(found) {
+    prove after.holds(:correction(found))
+  }
 }
 
 // If two messages in a row aren't conflicts or withdrawals, they give the same trip the other way
@@ -39,10 +41,10 @@ pub proof fn order_changes_nothing(
   require in_order.0.has_received(start, first), in_order.1.has_received(in_order.0, second)
   require swapped.0.has_received(start, second), swapped.1.has_received(swapped.0, first)
   require first is not :withdrawal, second is not :withdrawal
-  require start.receipt_for(first) is not :conflicting
-  require in_order.0.receipt_for(second) is not :conflicting
-  claim start.receipt_for(second) is not :conflicting
-  claim swapped.0.receipt_for(first) is not :conflicting
+  require start.receipt_for_spec(first) is not :conflicting
+  require in_order.0.receipt_for_spec(second) is not :conflicting
+  claim start.receipt_for_spec(second) is not :conflicting
+  claim swapped.0.receipt_for_spec(first) is not :conflicting
   claim swapped.1.is_same_as(in_order.1)
 
   prove in_order.0.holds(:withdrawal) == start.is_withdrawn

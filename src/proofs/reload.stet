@@ -12,10 +12,12 @@ pub fn load(rows: [Row], saved: ProofOnly<Gate>) -> Gate {
   }
 
   claim result.queue() == saved.queue()
-  claim every validator: Name { result.given_to(validator) == saved.given_to(validator) }
+  claim every validator: Name {
+    result.given_to_spec(validator) == saved.given_to_spec(validator)
+  }
 
   // `restore` always finds the trip that it has to release.
-  claim before Gate.release_next(state, _) { state.has_any_ready() }
+  claim before Gate.release_next(state, _) { state.has_ready_trip_spec() }
 
   spec order = saved.snapshot_order()
   proof order_has_each_trip_once(saved)
@@ -83,7 +85,7 @@ spec fn has_loaded(loaded: Gate, saved: Gate, done: [TripId]) -> Bool {
   }
     and loaded.queue() == saved.ready_among(done)
     and every validator: Name {
-      loaded.given_to(validator) == saved.given_among(done, validator)
+      loaded.given_to_spec(validator) == saved.given_among(done, validator)
     }
 }
 
@@ -99,7 +101,7 @@ spec fn is_loading(loaded: Gate, saved: Gate, done: [TripId], next: TripId, coun
     }
     and loaded.queue() == saved.ready_among(done) + loaded.ready_among([next])
     and every validator: Name {
-      loaded.given_to(validator)
+      loaded.given_to_spec(validator)
         == saved.given_among(done, validator) + loaded.given_among([next], validator)
     }
 }
@@ -112,7 +114,7 @@ proof fn row_applies(before: Gate, saved: Gate, done: [TripId], next: TripId, co
     :received(id, message) => every after: Gate {
       if after.has_received(before, id, message) { is_loading(after, saved, done, next, count + 1) }
     }
-    :released(validator) => before.has_any_ready() and every after: Gate {
+    :released(validator) => before.has_ready_trip_spec() and every after: Gate {
       if after.has_released(before, validator) { is_loading(after, saved, done, next, count + 1) }
     }
   }
@@ -197,7 +199,7 @@ proof fn order_keeps_lists(saved: Gate) {
   spec order = saved.snapshot_order()
   claim saved.ready_among(order) == saved.queue()
   claim every validator: Name {
-    saved.given_among(order, validator) == saved.given_to(validator)
+    saved.given_among(order, validator) == saved.given_to_spec(validator)
   }
 
   claim every later in 0..order.size {
@@ -217,7 +219,7 @@ proof fn order_keeps_lists(saved: Gate) {
   prove saved.ready_among(saved.queue()) == saved.queue()
   prove saved.ready_among(saved.held_ids()) == []
   prove every validator: Name {
-    saved.given_among(released, validator) == saved.given_to(validator)
+    saved.given_among(released, validator) == saved.given_to_spec(validator)
   }
 
   prove every validator: Name { saved.given_among(saved.withdrawn, validator) == [] }
@@ -250,7 +252,11 @@ proof fn released_ids_are_right(saved: Gate, count: Int) {
   spec entries = saved.released.entry_list()[..count]
   claim every validator: Name {
     saved.given_among(saved.released_ids(count), validator)
-      == if entries.any(entry => entry.key == validator) { saved.given_to(validator) } else { [] }
+      == if entries.any(entry => entry.key == validator) {
+        saved.given_to_spec(validator)
+      } else {
+        []
+      }
   }
 
   claim every id in saved.released_ids(count) { saved.record(id).released_to is not none }
@@ -258,7 +264,7 @@ proof fn released_ids_are_right(saved: Gate, count: Int) {
   if count > 0 {
     released_ids_are_right(saved, count - 1)
     last = saved.released.entry_list()[count - 1]
-    prove last.value == saved.given_to(last.key)
+    prove last.value == saved.given_to_spec(last.key)
     prove every id in last.value { saved.record(id).released_to == last.key }
     prove every validator: Name {
       saved.given_among(last.value, validator)

@@ -24,7 +24,7 @@ proof fn next_row_applies(before: Trip, saved: Trip, id: TripId, count: Int) {
     }
     :released(validator) => saved.released_to == validator
       and before.is_pending()
-      and before.is_fit_for_release()
+      and before.is_fit_for_release_spec()
       and every after: Trip {
         if after.is_release_of(before, validator) { is_part_way(after, saved, count + 1) }
       }
@@ -42,7 +42,7 @@ proof fn next_row_applies(before: Trip, saved: Trip, id: TripId, count: Int) {
       prove trip_rows(id, saved)[count] == Row.received(id, :withdrawal)
     } else if index >= 0 {
       prove trip_rows(id, saved)[count] == Row.received(id, saved.conflicts[index])
-      prove before.receipt_for(saved.conflicts[index]) is :conflicting
+      prove before.receipt_for_spec(saved.conflicts[index]) is :conflicting
       prove saved.conflicts[..index + 1] == saved.conflicts[..index] + [saved.conflicts[index]]
     }
   }

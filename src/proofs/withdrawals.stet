@@ -5,7 +5,7 @@ part of gate
 // quota counts and that vessels are reminded of.
 pub proof fn withdrawn_trip_is_unlisted(state: Gate, id: TripId, validator: Name) {
   require state.record(id).is_withdrawn
-  claim not state.queue().has(id) and not state.given_to(validator).has(id)
+  claim not state.queue().has(id) and not state.given_to_spec(validator).has(id)
   claim not state.is_held(id) and not state.held.has(id)
 }
 
@@ -19,7 +19,7 @@ pub proof fn order_changes_no_withdrawal(
 ) {
   require in_order.0.has_received(start, message), in_order.1.has_received(in_order.0, :withdrawal)
   require swapped.0.has_received(start, :withdrawal), swapped.1.has_received(swapped.0, message)
-  require start.released_to is none, start.receipt_for(message) is not :conflicting
+  require start.released_to is none, start.receipt_for_spec(message) is not :conflicting
   claim in_order.1.is_withdrawn and swapped.1.is_withdrawn
   claim in_order.1.conflicts == swapped.1.conflicts
 }
