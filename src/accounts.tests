@@ -18,6 +18,17 @@ fn starts_with_setting(name: Str, value: Str, token_part: Str) -> Bool {
   false
 }
 
+test "the server won't start with a name that isn't one word, or a token that has two roles" {
+  with_server(() => {
+    (name, value) = each(
+      ("VESSELS", "sea star:sea-star-0123456789abcdef"),
+      ("VALIDATORS", "ann lee:ann-0123456789abcdef"),
+      ("VALIDATORS", "ann:aurora-0123456789abcdef"),
+    )
+    expect not starts_with_setting(name, value, "0123456789abcdef")
+  })
+}
+
 test "the server won't start with a space in place of a comma" {
   with_server(() => {
     (name, value) = each(

@@ -1,15 +1,11 @@
 import tasks
 import server/scenarios
 import ./scenes {
-  receive, release_of, restart_either_way, send, sign_in, store, store_trip, told_at_sign_in,
-  with_server,
+  receive, release_of, restart_either_way, send, shown, sign_in, sign_in_on, store, store_trip,
+  told_at_sign_in, with_server,
 }
 
 with scenarios
-
-fn shown() -> Text {
-  send("ann", "SHOW aurora t1").trim_prefix("OK 1\naurora t1 ")
-}
 
 test "the first correction to take a number keeps it, and anything different is a conflict" {
   with_server(() => {
@@ -189,7 +185,7 @@ test "a released trip can't be corrected" {
 
 test "when two corrections arrive at once under one number, the one that's confirmed is kept" {
   with_server(() => {
-    expect send("second link", "VESSEL aurora-0123456789abcdef") == "OK aurora"
+    sign_in_on("second link", "aurora")
     sent = [("aurora", "CORRECT t1 1/1 STRIKE 1"), ("second link", "CORRECT t1 1/1 STRIKE 2")]
     replies = simulate(only: [], () => tasks.map(sent, ((link, line)) => send(link, line)))
     expect replies.sorted() == ["ERR conflict", "OK stored"]

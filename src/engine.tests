@@ -4,8 +4,8 @@ import server/scenarios {
   kill, power_loss, send_sigterm, set_disk_fault, start, write_bytes, write_file,
 }
 import ./scenes {
-  reconnect, release_of, restart_either_way, send, sign_in, store, store_trip, told_at_sign_in,
-  with_server,
+  reconnect, release_of, restart_either_way, send, sign_in, sign_in_on, store, store_trip,
+  told_at_sign_in, with_server,
 }
 
 with scenarios
@@ -88,7 +88,7 @@ test "a line that's confirmed is kept, and one that's refused for now isn't, wha
 
 test "a withdrawal that any reply has confirmed lasts, whatever fails" {
   with_server(() => {
-    expect send("second link", "VESSEL aurora-0123456789abcdef") == "OK aurora"
+    sign_in_on("second link", "aurora")
     store_trip("t1")
     (receipt, late_receipt) = simulate(() => {
       tasks.all(
@@ -115,7 +115,7 @@ test "a withdrawal that any reply has confirmed lasts, whatever fails" {
 
 test "a validator isn't shown a release that a power failure could still undo" {
   with_server(() => {
-    expect send("second desk", "VALIDATOR ann-0123456789abcdef") == "OK ann"
+    sign_in_on("second desk", "ann")
     store_trip("t1")
     set_disk_fault(:slow(2s))
     expect write_bytes("ann", "NEXT\n", 50ms).bytes() == ""
@@ -145,15 +145,20 @@ test "a release whose sync fails is answered as unconfirmed, and MINE says what 
   })
 }
 
+// Starts the server again, with these files in its data folder.
+fn restart_on(files: [(Str, [u8])]) {
+  send_sigterm()
+  for (name, contents) in files { write_file("data/{name}", contents) }
+  start([])
+  reconnect("ann")
+}
+
 // The last build that had no corrections wrote this folder, and was then stopped with SIGTERM.
-const old_data = embed "golden/before_corrections/"
+const data_before_corrections = embed "golden/before_corrections/"
 
 test "data from before there were corrections still opens, and its held trip can be corrected" {
   with_server(() => {
-    send_sigterm()
-    for (name, contents) in old_data { write_file("data/{name}", contents) }
-    start([])
-    reconnect("ann")
+    restart_on(data_before_corrections)
     expect send("ann", "MINE") == "OK 1\naurora gone released ann conflicts 1"
     expect told_at_sign_in() == "CHECK wrong surplus 20 mismatch COD=5/6 HAD=1/0"
     store(["CORRECT wrong 1/2 STRIKE 20", "CORRECT wrong 2/2 DECLARATION 1 COD=5"])
@@ -177,10 +182,7 @@ const data_before_withdrawals = embed "golden/before_withdrawals/"
 
 test "data from before there were withdrawals still opens, and its trips can be withdrawn" {
   with_server(() => {
-    send_sigterm()
-    for (name, contents) in data_before_withdrawals { write_file("data/{name}", contents) }
-    start([])
-    reconnect("ann")
+    restart_on(data_before_withdrawals)
     expect told_at_sign_in() == "CHECK wrong mismatch COD=5/7"
     store(["WITHDRAW wrong", "WITHDRAW spare"])
 

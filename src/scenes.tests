@@ -1,5 +1,5 @@
 // Helpers for the tests that run the real main on a simulated network, disk and clock.
-import server/scenarios { close, power_loss, send_sigterm, start, write_bytes }
+import server/scenarios { close, power_loss, send_sigterm, start, write_bytes, write_bytes_until }
 import ./main
 
 pub const vessel_tokens = "aurora:aurora-0123456789abcdef,borealis:borealis-0123456789abcdef"
@@ -31,10 +31,19 @@ pub fn send(connection: Str, line: Str) -> Text {
   write_bytes(connection, "{line}\n", 2s).bytes().utf8_lossy().trim_end()
 }
 
+fn sign_in_line(name: Str) -> Text {
+  role = if name is "aurora" | "borealis" { "VESSEL" } else { "VALIDATOR" }
+  "{role} {name}-0123456789abcdef"
+}
+
 // Signs in on a new connection, which has the same name as the vessel or validator that's on it.
 pub fn sign_in(name: Str) {
-  role = if name is "aurora" | "borealis" { "VESSEL" } else { "VALIDATOR" }
-  expect send(name, "{role} {name}-0123456789abcdef").lines().first() == "OK {name}"
+  expect send(name, sign_in_line(name)).lines().first() == "OK {name}"
+}
+
+// Signs in on an extra connection, which mustn't be sent any reminders.
+pub fn sign_in_on(connection: Str, name: Str) {
+  expect send(connection, sign_in_line(name)) == "OK {name}"
 }
 
 pub fn reconnect(name: Str) {
@@ -45,7 +54,7 @@ pub fn reconnect(name: Str) {
 // Has aurora sign in again, and returns the lines that it's sent about its trips.
 pub fn told_at_sign_in() -> Text {
   close("aurora")
-  send("aurora", "VESSEL aurora-0123456789abcdef").trim_prefix("OK aurora").trim()
+  send("aurora", sign_in_line("aurora")).trim_prefix("OK aurora").trim()
 }
 
 // Runs the test both ways. After a power failure the server loads its log, and after a clean stop
@@ -61,6 +70,14 @@ pub fn store(lines: [Str]) {
   for line in lines { expect send("aurora", line) == "OK stored" }
 }
 
+// Has the vessel send many new lines together, which is much quicker than one at a time.
+pub fn store_at_once(vessel: Str, lines: [Text]) {
+  sent = lines.map(line => "{line}\n").join("")
+  expected = "OK stored\n".repeat(lines.size)
+  replies = write_bytes_until(vessel, sent, 60s, sofar => sofar.bytes().size >= expected.size)
+  expect replies.bytes() == expected
+}
+
 // Has aurora send the whole of a trip with one haul.
 pub fn store_trip(trip: Str) {
   store(["FRAGMENT {trip} 1 1/1 COD=5", "DECLARE {trip} 1 COD=5"])
@@ -69,6 +86,11 @@ pub fn store_trip(trip: Str) {
 // The reply that releases such a trip.
 pub fn release_of(trip: Str, validator: Str) -> Text {
   "OK 3\naurora {trip} released {validator}\nhaul 1 COD=5\nlanded COD=5"
+}
+
+// Returns what ann is shown of aurora's t1, after its name.
+pub fn shown() -> Text {
+  send("ann", "SHOW aurora t1").trim_prefix("OK 1\naurora t1 ")
 }
 
 // Returns what arrives on the named connection, without sending anything.

@@ -1,11 +1,7 @@
 import server/scenarios { checkpoint }
-import ./scenes { restart_either_way, send, store, with_server }
+import ./scenes { restart_either_way, send, shown, store, with_server }
 
 with scenarios
-
-fn shown() -> Text {
-  send("ann", "SHOW aurora t1").trim_prefix("OK 1\naurora t1 ")
-}
 
 test "a trip shows its gaps until the last one is filled" {
   with_server(() => {

@@ -1,4 +1,4 @@
-import server/scenarios { checkpoint, send_sigterm, start, wait, write_bytes }
+import server/scenarios { wait, write_bytes }
 import ./scenes { send, sign_in, with_server }
 
 with scenarios
@@ -22,22 +22,6 @@ test "two vessels can use the same name for a trip" {
     sign_in("borealis")
     expect send("aurora", "FRAGMENT t1 1 1/1 COD=5") == "OK stored"
     expect send("borealis", "FRAGMENT t1 1 1/1 COD=6") == "OK stored"
-  })
-}
-
-test "the server won't start with a name that isn't one word, or a token that has two roles" {
-  with_server(() => {
-    send_sigterm()
-    since = checkpoint()
-    start([
-      each(
-        "VESSELS=sea star:sea-star-0123456789abcdef",
-        "VALIDATORS=ann lee:ann-0123456789abcdef",
-        "VALIDATORS=ann:aurora-0123456789abcdef",
-      ),
-    ])
-    wait(1s)
-    expect since.exit_codes() == [2]
   })
 }
 

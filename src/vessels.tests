@@ -1,7 +1,8 @@
 import tasks
-import server/scenarios { close, wait, write_bytes, write_bytes_until }
+import server/scenarios { close, write_bytes }
 import ./scenes {
-  receive, restart_either_way, send, sign_in, store, store_trip, told_at_sign_in, with_server,
+  receive, restart_either_way, send, sign_in, sign_in_on, store, store_at_once, store_trip,
+  told_at_sign_in, with_server,
 }
 
 with scenarios
@@ -44,11 +45,7 @@ test "a line that's garbled, too long or cut off stores nothing" {
 test "a vessel with a thousand held trips has to finish one before it starts another" {
   with_server(() => {
     store(["DECLARE - 1"])  // The name that sorts first counts too.
-    lines = List.filled_by(999, i => "DECLARE t{i} 1\n")
-    expected = "OK stored\n".repeat(999)
-    replies =
-      write_bytes_until("aurora", lines.join(""), 60s, sofar => sofar.bytes().size >= expected.size)
-    expect replies.bytes() == expected
+    store_at_once("aurora", List.filled_by(999, i => "DECLARE t{i} 1"))
     expect send("aurora", "DECLARE extra 1") == "ERR quota"
     expect send("aurora", "CORRECT extra 1/1 STRIKE 1") == "ERR quota"
     expect send("aurora", "WITHDRAW extra") == "ERR quota"
@@ -107,7 +104,7 @@ test "a vessel that signs in is asked for all its gaps, even if they take severa
 
 test "when two different copies of a fragment arrive at once, the one that's confirmed stands" {
   with_server(() => {
-    expect send("second link", "VESSEL aurora-0123456789abcdef") == "OK aurora"
+    sign_in_on("second link", "aurora")
     copies = [("aurora", "FRAGMENT t1 1 1/1 COD=5"), ("second link", "FRAGMENT t1 1 1/1 COD=6")]
     replies = simulate(only: [], () => tasks.map(copies, ((link, line)) => send(link, line)))
     expect replies.sorted() == ["ERR conflict", "OK stored"]

@@ -1,6 +1,8 @@
 import tasks
 import server/scenarios { checkpoint, close, send_sigterm, set_disk_fault, wait, write_bytes }
-import ./scenes { receive, reconnect, release_of, send, sign_in, store, store_trip, with_server }
+import ./scenes {
+  receive, reconnect, release_of, send, sign_in, sign_in_on, store, store_trip, with_server,
+}
 
 with scenarios
 
@@ -169,7 +171,7 @@ test "the trip that's been ready longest goes to the validator who's waited long
 test "trips that become ready in one write to the disk go to the validators in order" {
   with_server(() => {
     for name in ["borealis", "bo", "cy"] { sign_in(name) }
-    expect send("second link", "VESSEL aurora-0123456789abcdef") == "OK aurora"
+    sign_in_on("second link", "aurora")
     store(["FRAGMENT t1 1 1/1 COD=5", "FRAGMENT t2 1 1/1 COD=5"])
     for name in ["cy", "ann", "bo"] { begin(name, "NEXT 600") }
 
@@ -183,21 +185,22 @@ test "trips that become ready in one write to the disk go to the validators in o
   })
 }
 
-test "a validator keeps their place if the trip that woke them is held back again" {
+test "a validator keeps their place if the trip that woke them is held back again or withdrawn" {
   with_server(() => {
     sign_in("bo")
-    expect send("second link", "VESSEL aurora-0123456789abcdef") == "OK aurora"
+    sign_in_on("second link", "aurora")
     store(["FRAGMENT t1 1 1/1 COD=5"])
-    for name in ["ann", "bo"] { begin(name, "NEXT 600") }
+    for name in ["ann", "bo"] { expect send(name, "NEXT 600") == "" }
 
-    // The surplus haul races with the release. It's a conflict if it loses.
-    lines = [("aurora", "DECLARE t1 1 COD=5"), ("second link", "FRAGMENT t1 2 1/1")]
+    // A surplus haul or a withdrawal races with the release. It's a conflict if it loses.
+    rival = each("FRAGMENT t1 2 1/1", "WITHDRAW t1")
+    lines = [("aurora", "DECLARE t1 1 COD=5"), ("second link", rival)]
     replies = simulate(only: [], () => tasks.map(lines, ((link, line)) => send(link, line)))
     store_trip("t2")
     if replies[1] == "OK stored" {
       expect receive("ann") == release_of("t2", "ann") and receive("bo") == ""
     } else {
-      expect replies[1] == "ERR conflict"
+      expect replies == ["OK stored", "ERR conflict"]
       expect receive("ann") == release_of("t1", "ann") and receive("bo") == release_of("t2", "bo")
     }
   })
@@ -229,9 +232,7 @@ test "however slow the line is, nobody is told that there's no trip while one is
 ) {
   with_server(() => {
     for index in 0..trip_count { store_trip("t{index}") }
-    for index in 0..waits.size {
-      expect send("desk {index}", "VALIDATOR bo-0123456789abcdef") == "OK bo"
-    }
+    for index in 0..waits.size { sign_in_on("desk {index}", "bo") }
 
     set_disk_fault(:slow(Duration.from_ms(sync)))
     replies = tasks.map_index(waits.size, index => {

@@ -1,8 +1,7 @@
 import tasks
 import server/scenarios { checkpoint, close, set_disk_fault, wait, write_bytes }
 import ./scenes {
-  receive, release_of, restart_either_way, send, sign_in, store, store_trip, told_at_sign_in,
-  with_server,
+  receive, release_of, restart_either_way, send, store, store_trip, told_at_sign_in, with_server,
 }
 
 with scenarios
@@ -67,25 +66,6 @@ test "when a withdrawal races a release, just one of them is made" {
 
     expect (receipt, log) == ("OK stored", "OK 0")
       or (receipt, log) == ("ERR conflict", release_of("t1", "ann"))
-  })
-}
-
-test "a validator keeps their place if the trip that woke them is withdrawn" {
-  with_server(() => {
-    sign_in("bo")
-    expect send("second link", "VESSEL aurora-0123456789abcdef") == "OK aurora"
-    store(["FRAGMENT t1 1 1/1 COD=5"])
-    for name in ["ann", "bo"] { expect send(name, "NEXT 600") == "" }
-
-    lines = [("aurora", "DECLARE t1 1 COD=5"), ("second link", "WITHDRAW t1")]
-    replies = simulate(only: [], () => tasks.map(lines, ((link, line)) => send(link, line)))
-    store_trip("t2")
-    if replies[1] == "OK stored" {
-      expect receive("ann") == release_of("t2", "ann") and receive("bo") == ""
-    } else {
-      expect replies == ["OK stored", "ERR conflict"]
-      expect receive("ann") == release_of("t1", "ann") and receive("bo") == release_of("t2", "bo")
-    }
   })
 }
 

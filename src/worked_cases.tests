@@ -1,9 +1,9 @@
 // Vessels correct trips, withdraw others, and then try the edges of the rules, all on the same
 // server. These are the owner's cases, and each goes on from the one before.
-import server/scenarios { checkpoint, send_sigterm, start, write_bytes, write_bytes_until }
+import server/scenarios { checkpoint, send_sigterm, start, write_bytes }
 import ./scenes {
-  reconnect, restart_either_way, send, sign_in, store, told_at_sign_in, validator_tokens,
-  with_server,
+  reconnect, restart_either_way, send, sign_in, store, store_at_once, told_at_sign_in,
+  validator_tokens, with_server,
 }
 
 with scenarios
@@ -195,10 +195,7 @@ fn the_withdrawal_comes_first_and_a_restart() {
 }
 
 fn the_quota() {
-  lines = List.filled_by(1000, i => "DECLARE q{i + 1} 1\n").join("")
-  expected = "OK stored\n".repeat(1000)
-  replies = write_bytes_until("borealis", lines, 60s, sofar => sofar.bytes().size >= expected.size)
-  expect replies.bytes() == expected
+  store_at_once("borealis", List.filled_by(1000, i => "DECLARE q{i + 1} 1"))
   expect send("borealis", "DECLARE q1001 1") == "ERR quota"
   for line in ["WITHDRAW q1", "DECLARE q1001 1"] { expect send("borealis", line) == "OK stored" }
   expect send("borealis", "DECLARE q1002 1") == "ERR quota"
@@ -214,7 +211,7 @@ fn bad_lines() {
   expect send("ann", "SHOW aurora t13") == "ERR unknown"
 }
 
-fn what_is_settled() {
+fn a_late_withdrawal_and_a_late_conflict() {
   expect send("aurora", "WITHDRAW t8") == "ERR conflict"
   expect send("aurora", "FRAGMENT t11 1 1/1 COD=9") == "ERR withdrawn"
 
@@ -239,7 +236,7 @@ fn withdraw_trips() {
   the_withdrawal_comes_first_and_a_restart()
   the_quota()
   bad_lines()
-  what_is_settled()
+  a_late_withdrawal_and_a_late_conflict()
 }
 
 test "a vessel is rid of the trips that it withdraws, and no other trip is affected" {
