@@ -48,45 +48,53 @@ pub fn parse_transmission(line: [u8]) -> Transmission? {
 }
 
 fn parse_fragment(haul: Str, position: Str, catches: [Str]) -> Fragment? {
-  (part_text, count_text) = position.cut('/')
-  part = try PartNumber.of(try part_text.parse_digits(10))
-  part_count = try PartNumber.of(try (try count_text).parse_digits(10))
-  if part > part_count { return none }
-
+  (part, part_count) = try parse_position(position)
   Fragment {
-    haul: try HaulNumber.of(try haul.parse_digits(10)),
-    part,
-    part_count,
+    haul: try parse_haul_number(haul),
+    part: try PartNumber.of(part),
+    part_count: try PartNumber.of(part_count),
     catches: try parse_catches(catches, records.max_species_per_fragment),
   }
 }
 
 fn parse_declaration(last_haul: Str, landed: [Str]) -> Declaration? {
   Declaration {
-    last_haul: try HaulNumber.of(try last_haul.parse_digits(10)),
+    last_haul: try parse_haul_number(last_haul),
     landed: try parse_catches(landed, records.max_species_landed),
   }
 }
 
 fn parse_correction(position: Str, change: [Str]) -> Correction? {
-  (number_text, end_text) = position.cut('/')
-  number = try CorrectionNumber.of(try number_text.parse_digits(10))
-  end = try CorrectionNumber.of(try (try end_text).parse_digits(10))
-  if number > end { return none }
-
-  Correction { number, end, change: try parse_change(change) }
+  (number, end) = try parse_position(position)
+  Correction {
+    number: try CorrectionNumber.of(number),
+    end: try CorrectionNumber.of(end),
+    change: try parse_change(change),
+  }
 }
 
 fn parse_change(words: [Str]) -> Change? {
   match words {
     ["HAUL", haul, ..] => :haul(
-      try HaulNumber.of(try haul.parse_digits(10)),
+      try parse_haul_number(haul),
       Frozen.of(try parse_catches(words[2..], records.max_species_per_correction)),
     )
-    ["STRIKE", haul] => :strike(try HaulNumber.of(try haul.parse_digits(10)))
+    ["STRIKE", haul] => :strike(try parse_haul_number(haul))
     ["DECLARATION", last_haul, ..] => :declaration(try parse_declaration(last_haul, words[2..]))
     else => none
   }
+}
+
+fn parse_haul_number(word: Str) -> HaulNumber? { HaulNumber.of(try word.parse_digits(10)) }
+
+// Reads `n/m`, which is the nth of m. So n can't be the higher.
+fn parse_position(word: Str) -> (Int, Int)? {
+  claim if result is some((number, count)) { number <= count }
+
+  (number_text, count_text) = word.cut('/')
+  number = try number_text.parse_digits(10)
+  count = try (try count_text).parse_digits(10)
+  if number <= count { (number, count) } else { none }
 }
 
 // Sorts the catches, so that a copy that lists them in another order isn't taken for a conflict.
