@@ -1,5 +1,5 @@
 // Puts one haul's record back together from its fragments.
-import ./records { Catch, Comparison, Fragment, PartNumber, Species, weight_of }
+import ./records { Catch, Comparison, Fragment, HaulNumber, PartNumber, Species, weight_of }
 
 // There's a slot for each part, which is none until that part arrives. There are no slots until
 // the first fragment says how many are needed.
@@ -64,6 +64,15 @@ pub fn Haul.catches(self) -> List<Catch> {
   }
 
   joined
+}
+
+// Returns a part that has arrived, as its vessel sent it. A haul doesn't know its own number.
+pub fn Haul.fragment(self, haul: HaulNumber, part: PartNumber) -> Fragment {
+  proved require @parts.get(part - 1) is some(some(_))
+  claim result.haul == haul and result.part == part and @holds(result)
+
+  catches = @parts[part - 1] else panic("the part has arrived")
+  Fragment { haul, part, part_count: @parts.size, catches }
 }
 
 // The first copy of a part always stands, and so does the first number of parts.

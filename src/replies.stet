@@ -2,7 +2,7 @@
 import error
 import server/listener { EndReason }
 import ./haul_log { HaulLog }
-import ./records { Catch, Change, Fragment, HaulNumber, Message, Receipt }
+import ./records { Catch, Correction, Declaration, Fragment, HaulNumber, Message, Receipt }
 import ./status { Gap, Report, Status }
 
 pub const bad_request = "ERR bad\n"
@@ -51,11 +51,15 @@ pub fn send_page(edit connection: listener.Connection, trips: [Status]) {
 }
 
 pub fn send_report(edit connection: listener.Connection, trip: Report) {
-  log_size = if trip.log is some(log) { line_count(log) } else { 0 }
+  var log_size = 0
+  if trip.log is some(log) {
+    each_log_line(log, _ => { log_size += 1 })
+  }
+
   send_in_pieces(edit connection, write => {
     write("OK {1 + log_size + trip.conflicts.size}\n")
     write_status(trip.status, write)
-    if trip.log is some(log) { write_log(log, write) }
+    if trip.log is some(log) { each_log_line(log, words => write(words())) }
     for message in trip.conflicts { write("conflict {describe(message)}\n") }
   })
 }
@@ -66,34 +70,28 @@ pub fn send_reminders(edit connection: listener.Connection, trips: [Status]) {
   })
 }
 
-fn line_count(log: HaulLog) -> Int {
-  fragments = log.replaced_hauls.sum(haul => haul.original.parts.count(part => part is not none))
-  declarations = if log.replaced_declaration is none { 1 } else { 2 }
-  log.hauls.size + fragments + declarations + log.corrections.count()
-}
-
-fn write_log<E>(log: HaulLog, write: fn(Str) fails E) {
+// Calls `line` for each line of the log, with a function that words it. So the same code counts the
+// lines and writes them, and the count never has to build their text.
+fn each_log_line<E>(log: HaulLog, line: fn(fn() -> Text) fails E) {
   for haul in log.hauls {
-    write("haul {haul.number}{catch_words(haul.record.catches())}\n")
+    line(() => "haul {haul.number}{catch_words(haul.record.catches())}\n")
   }
 
-  write("landed{catch_words(log.declaration.landed)}\n")
+  line(() => "landed{catch_words(log.declaration.landed)}\n")
 
   for haul in log.replaced_hauls {
-    part_count = haul.original.parts.size
     for index, part in haul.original.parts {
-      catches = part else continue
-      fragment = Fragment { haul: haul.number, part: index + 1, part_count, catches }
-      write("replaced {describe(:fragment(fragment))}\n")
+      if part is none { continue }
+      line(() => "replaced {describe_fragment(haul.original.fragment(haul.number, index + 1))}\n")
     }
   }
 
   if log.replaced_declaration is some(original) {
-    write("replaced {describe(:declaration(original))}\n")
+    line(() => "replaced {describe_declaration(original)}\n")
   }
 
   for slot in log.corrections.slots {
-    if slot is some(correction) { write("{describe(:correction(correction))}\n") }
+    if slot is some(correction) { line(() => "{describe_correction(correction)}\n") }
   }
 }
 
@@ -114,20 +112,29 @@ fn write_reminders<E>(trip: Status, write: fn(Str) fails E) {
 
 pub fn describe(message: Message) -> Text {
   match message {
-    :fragment(sent) =>
-      "fragment {sent.haul} {sent.part}/{sent.part_count}{catch_words(sent.catches)}"
-    :declaration(sent) => "declaration {sent.last_haul}{catch_words(sent.landed)}"
-    :correction(sent) => "correction {sent.number}/{sent.end} {describe_change(sent.change)}"
+    :fragment(sent) => describe_fragment(sent)
+    :declaration(sent) => describe_declaration(sent)
+    :correction(sent) => describe_correction(sent)
     :withdrawal => "withdrawal"
   }
 }
 
-fn describe_change(change: Change) -> Text {
-  match change {
+fn describe_fragment(sent: Fragment) -> Text {
+  "fragment {sent.haul} {sent.part}/{sent.part_count}{catch_words(sent.catches)}"
+}
+
+fn describe_declaration(sent: Declaration) -> Text {
+  "declaration {sent.last_haul}{catch_words(sent.landed)}"
+}
+
+fn describe_correction(sent: Correction) -> Text {
+  change = match sent.change {
     :haul(number, catches) => "haul {number}{catch_words(catches)}"
     :strike(number) => "strike {number}"
-    :declaration(sent) => "declaration {sent.last_haul}{catch_words(sent.landed)}"
+    :declaration(declared) => describe_declaration(declared)
   }
+
+  "correction {sent.number}/{sent.end} {change}"
 }
 
 fn catch_words(catches: [Catch]) -> Text {

@@ -148,9 +148,8 @@ fn save_haul(id: TripId, begun: Haul, haul: HaulNumber, save: fn(take Row)) {
   for index, part in begun.parts {
     invariant written() == received_rows(id, first_fragments(begun, haul, index))
 
-    catches = part else continue
-    fragment = Fragment { haul, part: index + 1, part_count: begun.parts.size, catches }
-    _ = write(:received(id, :fragment(fragment)), save)
+    if part is none { continue }
+    _ = write(:received(id, :fragment(begun.fragment(haul, index + 1))), save)
   }
 }
 
