@@ -1,54 +1,122 @@
 # Haul Sequence Release Gate
-A TCP server that reassembles the haul records that fishing vessels send in fragments, and asks them to resend the gaps and correct their mistakes. Once a trip has every haul, and they add up to its declared landing, it's released to the validator who has waited longest.
+Fishing vessels send their haul records over a lossy satellite link, in numbered fragments that may arrive late, twice or out of order. A validator can only check a trip once all of it is there. This TCP server puts each trip back together, and asks its vessel to resend the gaps and correct its mistakes. Once a trip has every haul, and they add up to its declared landing, the server releases it to the validator who has waited longest.
 
-## Running it
-Give each vessel and each validator a name and a random token of at least 16 bytes. The server exits with code 2 if a token has a space in it, or is too long for a request: over 4,089 bytes for a vessel, or 4,086 for a validator.
+It's proved that a released trip is whole and adds up, and that no trip is released twice. Reading and writing lines, the disk, memory and timing are only tested. [What's proved](#whats-proved) and [What's only tested](#whats-only-tested) give the details.
+
+## An example
+Build the server, and start it with one vessel, aurora, and one validator, ann. Each has a token to sign in with. The server keeps its trips in the folder `data`, and the example expects that there isn't one yet.
 
     stet build
     export VESSELS=aurora:aurora-0123456789abcdef VALIDATORS=ann:ann-0123456789abcdef
-    tmp/main --listen 127.0.0.1:7000 --data data --resend-every 5m
+    tmp/main --listen 127.0.0.1:7000
 
-The last two options are shown with their defaults. Tokens and records aren't encrypted, so use a private network or a tunnel.
+It prints `listening on 127.0.0.1:7000`. Clients send it lines of text, so any TCP client will do, such as `nc 127.0.0.1 7000`. This example only needs bash. In a second terminal, define these commands, which connect, sign in, send some lines and print the replies:
 
-Every trip stays in memory, where one of 30 hauls takes about 12 KB. At 70% of the memory limit, which is the machine's memory unless you set one as in `STET_MEMORY=2G`, new records and withdrawals are refused. Ready trips are still released, and every trip can still be read. The server takes four connections for each MB of the limit, and tells any more `ERR later`. A restart needs about the memory that the server was running in. If the saved trips take over 82% of the limit, or a little less under the lowest limits, the server says so and exits with code 1. The data is unharmed, so raise the limit and start it again.
+    send() {
+      exec 3<>/dev/tcp/127.0.0.1/7000
+      printf '%s\n' "$@" >&3
+      while read -r -t 1 reply <&3; do echo "$reply"; done
+      exec 3<&-
+    }
+    aurora() { send 'VESSEL aurora-0123456789abcdef' "$@"; }
+    ann() { send 'VALIDATOR ann-0123456789abcdef' "$@"; }
 
-Stop the server with SIGTERM before you upgrade it, since a new build won't start on the log that a crash left. A build from before there were corrections, or withdrawals, can't read data that has one.
+The vessel's trip t1 had two hauls. At first, only the second half of haul 1 and the declaration of what was landed get through:
 
-A vessel sends a trip, out of order (`>` is sent, and `<` is received):
+    $ aurora 'FRAGMENT t1 1 2/2 HAD=30' 'DECLARE t1 2 COD=200 HAD=30'
+    OK aurora
+    OK stored
+    OK stored
 
-    > VESSEL aurora-0123456789abcdef
-    < OK aurora
-    > FRAGMENT t1 1 2/2 HAD=30
-    < OK stored
-    > DECLARE t1 2 COD=200 HAD=30
-    < OK stored
+The validator sees that the trip is held back, since it lacks part 1 of haul 1, and all of haul 2:
 
-A validator sees what's missing, and waits:
+    $ ann HELD
+    OK ann
+    OK 1
+    aurora t1 held missing 1:1 2
 
-    > VALIDATOR ann-0123456789abcdef
-    < OK ann
-    > HELD
-    < OK 1
-    < aurora t1 held missing 1:1 2
-    > NEXT 600
+When the vessel connects again, it's asked for those gaps, and sends them:
 
-The vessel connects again, and is asked for the gaps:
+    $ aurora 'FRAGMENT t1 2 1/1 COD=80' 'FRAGMENT t1 1 1/2 COD=120'
+    OK aurora
+    RESEND t1 1:1 2
+    OK stored
+    OK stored
 
-    > VESSEL aurora-0123456789abcdef
-    < OK aurora
-    < RESEND t1 1:1 2
-    > FRAGMENT t1 2 1/1 COD=80
-    < OK stored
-    > FRAGMENT t1 1 1/2 COD=120
-    < OK stored
+The hauls now add up to the landing, so the trip is released to the next validator who asks. A real desk would send `NEXT 600`, to wait up to ten minutes for one.
 
-The validator gets the trip:
+    $ ann NEXT
+    OK ann
+    OK 4
+    aurora t1 released ann
+    haul 1 COD=120 HAD=30
+    haul 2 COD=80
+    landed COD=200 HAD=30
 
-    < OK 4
-    < aurora t1 released ann
-    < haul 1 COD=120 HAD=30
-    < haul 2 COD=80
-    < landed COD=200 HAD=30
+### Correcting a mistake
+The vessel sends the whole of trip t2, but declares 1 kg too much:
+
+    $ aurora 'FRAGMENT t2 1 1/1 COD=200' 'DECLARE t2 1 COD=201'
+    OK aurora
+    OK stored
+    OK stored
+
+It's told of that when it next connects, and sends a correction:
+
+    $ aurora 'CORRECT t2 1/1 DECLARATION 1 COD=200'
+    OK aurora
+    CHECK t2 mismatch COD=200/201
+    OK stored
+
+The validator gets the trip as corrected, and sees what was changed:
+
+    $ ann NEXT
+    OK ann
+    OK 5
+    aurora t2 released ann corrections 1
+    haul 1 COD=200
+    landed COD=200
+    replaced declaration 1 COD=201
+    correction 1/1 declaration 1 COD=200
+
+### Withdrawing a trip
+The vessel mistypes a trip's name, and withdraws it. That name then takes no more records:
+
+    $ aurora 'FRAGMENT t80 1 1/1 COD=5' 'WITHDRAW t80' 'FRAGMENT t80 2 1/1 COD=5'
+    OK aurora
+    OK stored
+    OK stored
+    ERR withdrawn
+
+Press Ctrl-C in the first terminal to stop the server.
+
+## Operating it
+| Setting | What it gives |
+|-|-|
+| `VESSELS`, `VALIDATORS` | Who may sign in, as `name:token` with commas between the entries |
+| `--listen HOST:PORT` | The address that they connect to |
+| `--data FOLDER` | Where the trips are kept, which is `data` by default |
+| `--resend-every 5m` | How often a connected vessel is told of its gaps and mistakes. It's five minutes by default, and at least a second |
+| `STET_MEMORY=2G` | The memory limit, which is the machine's memory by default |
+
+**Tokens.** Give each vessel and each validator a random token of its own, of at least 16 bytes. The server won't start if a token has a space in it, or is too long for a request: over 4,089 bytes for a vessel, or 4,086 for a validator. Tokens and records aren't encrypted, so use a private network or a tunnel.
+
+**Memory.** Every trip stays in memory, where one of 30 hauls takes about 12 KB. At 70% of the limit, new records and withdrawals are refused. Ready trips are still released, and every trip can still be read. The server takes four connections for each MB of the limit, and tells any more `ERR later`. A restart needs about the memory that the server was running in. If the saved trips take over 82% of the limit, or a little less under the lowest limits, the server says so and doesn't start. The data is unharmed, so raise the limit and start it again.
+
+**Upgrades.** Stop the server with SIGTERM before you upgrade it, which has it save a last snapshot. A new build won't start on the log that a crash left, so after one, start the old build and stop it first. A build from before there were corrections, or withdrawals, can't read data that has one.
+
+| Exit code | Meaning |
+|-|-|
+| 0 | The server was asked to stop, and did |
+| 1 | It failed in some other way than those below, as when the port is taken or the saved trips don't fit in memory |
+| 2 | A setting is bad, or the data has a log that another build left |
+| 3 | Another server is using the data folder |
+| 4 | The data is damaged |
+
+### Known limits
+- A name in the settings is the identity. A validator who's renamed can't read their earlier trips, even with the same token. If a vessel is renamed and resends a trip, that trip is released again.
+- At around a million trips of 30 hauls, requests have waited 10 s. A stop has also failed to save its last snapshot, and yet exited with 0. A new build won't start on what that leaves.
+- If the log that a crash left is cut short from outside, the server starts without what was cut, and may release those trips again.
 
 ## The protocol
 A request is one line of words, and replies come in the order of the requests. The first line is `VESSEL token` or `VALIDATOR token`. A catch is a three-letter species code and whole kilograms, as in `COD=120`.
@@ -66,16 +134,7 @@ The reply is `OK stored`, `OK repeated`, `ERR conflict` or `ERR withdrawn`, and 
 
 A trip's corrections are numbered from 1, and `end` is the last number of the set that's being sent. The trip is held back until it has every correction up to the highest `end`. Anything different under a number that's taken is a conflict, and after the release so is any line that isn't a repeat. For each haul, and for the declaration, the highest-numbered correction stands. The original is no longer asked for, but it's still stored if it comes, and is never compared with a correction. A struck haul counts as never heard of, but is no gap. It holds the trip back if it isn't above the last haul, which until the declaration is the highest one that's been heard of.
 
-    < CHECK t2 mismatch COD=200/201
-    > CORRECT t2 1/1 DECLARATION 2 COD=200
-    < OK stored
-
 A trip can be withdrawn at any time before its release, even by its first line. It's then on no list and in no queue, gets no `RESEND` or `CHECK`, and doesn't count toward the quota. Any fragment, declaration or correction for it, even a repeat, gets `ERR withdrawn` and changes nothing. The name stays taken, so the vessel sends the records again under another. Each withdrawal is written to the server's log. One that comes after the release is a conflict, and the trip stays with its validator.
-
-    > WITHDRAW t80
-    < OK stored
-    > FRAGMENT t80 2 1/1 COD=5
-    < ERR withdrawn
 
 | A validator sends | To get |
 |-|-|
@@ -107,7 +166,7 @@ A release is never made again, even if its reply is lost. So after a lost connec
 A trip can have 1,000 hauls of 20 parts, and 100 corrections. A fragment can list 20 species, and a declaration or a correction 200, each once and with up to 99,999,999 kg. A name has up to 64 letters, digits, dots, dashes and underscores, and a request has up to 4,096 bytes.
 
 ## What's proved
-These hold for any messages in any order, within three limits:
+The compiler proves the rules below for any messages in any order. The proofs stop in three places:
 - They're about how the server decides each request (src/engine.stet). Reading the request and writing the reply are only tested.
 - They don't promise that a reply comes. A panic or a lack of memory can cut a request off, and a full disk or memory can refuse one.
 - They only hold across a restart if the disk gives back what was saved, which is only tested.
@@ -149,19 +208,23 @@ These hold for any messages in any order, within three limits:
 - Only the validator who got a trip is given its log. Of a released trip, `SHOW` tells any other only who got it, how many corrections it has, and its conflicts. But a conflict is shown whole, so it can give away a haul or the landing. And while a trip is held, every validator sees its mismatched totals.
 
 ## What's only tested
-- Parsing requests, writing replies, and checking tokens. That takes in passing on which trip or page a validator asked for, turning a log into its `replaced` and `correction` lines, and spelling out each of a trip's gaps and mismatches.
-- That a `RESEND` is sent for each trip that has gaps, and a `CHECK` for each that has mistakes, at sign-in and at each interval. Also that gaps, surplus hauls and struck ones are in order, with runs of missing hauls joined.
-- That withdrawals are written to the server's log, and so are conflicts, even with a withdrawn trip.
-- That validators are served in the order they asked, are woken when a trip is ready, and aren't told `OK 0` while one is.
-- That what's confirmed is on disk, that nothing is shown before it is, and that the disk gives back what was saved. The tests simulate crashes, power failures and a failing disk, during a snapshot too.
-- That snapshots from before there were corrections, and before there were withdrawals, still open.
-- The numbers in the limits, and which commands count as needing memory. Also that the longest log, corrections, conflicts, gaps and `CHECK` can be read once a memory limit of 64 MB is full.
-- That with 32 MB full, each of 300 clients at once gets its whole reply or `ERR later`, however it reads, and that the server then serves as before.
-- That a restart takes about the same memory, for trips of drawn shapes, and that a server that says it's listening answers.
-- That loading a snapshot takes work in proportion to its trips.
-- That a token is either refused at the start or can sign in.
+Tests check each of these on many inputs, but no proof covers them.
+- Requests are parsed, replies are written and tokens are checked as this page says. That takes in passing on which trip or page a validator asked for, turning a log into its `replaced` and `correction` lines, and spelling out each of a trip's gaps and mismatches.
+- A `RESEND` is sent for each trip that has gaps, and a `CHECK` for each that has mistakes, at sign-in and at each interval. Gaps, surplus hauls and struck ones are in order, with runs of missing hauls joined.
+- Withdrawals are written to the server's log, and so are conflicts, even with a withdrawn trip.
+- Validators are served in the order they asked, are woken when a trip is ready, and aren't told `OK 0` while one is.
+- What's confirmed is on disk, nothing is shown before it is, and the disk gives back what was saved. The tests simulate crashes, power failures and a failing disk, during a snapshot too.
+- Snapshots from before there were corrections, and before there were withdrawals, still open.
+- The limits have the numbers that are given here, and a full memory refuses new records but not releases. The longest log, corrections, conflicts, gaps and `CHECK` can be read once a memory limit of 64 MB is full.
+- With 32 MB full, each of 300 clients at once gets its whole reply or `ERR later`, however it reads, and the server then serves as before.
+- A restart takes about the same memory, for trips of drawn shapes, and a server that says it's listening answers.
+- Loading a snapshot takes work in proportion to its trips.
+- A token is either refused at the start or can sign in.
+- A server that can't start exits with 1, 2 or 3, as the table says.
 
 The tests also compare every reply with a plain model of two vessels and two validators, script vessels on a lossy link, and run the largest trip through the built program, plain, withdrawn and with the most corrections.
 
 ## What's checked as it runs
 A name, a species, a weight or a number that's out of range is refused when its line is parsed. Indexes and sums that aren't proved safe are checked too. If such a check failed inside a command, the server would stop, and wouldn't give a wrong answer.
+
+To check all of this, run `stet prove --thorough` and `stet test --thorough --scripts`. NOTES.md has the rules that must always hold, and the finer ones that this page leaves out.

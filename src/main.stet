@@ -39,8 +39,7 @@ fn run_listener(address: net.Address, known: Accounts, resend_every: Interval) {
   if not has_listened { fail config.exit_error(1, "the server couldn't listen") }
 }
 
-// The exit code is 2 for a bad setting, 3 if the data is in use, 4 if it's damaged, and 1 for any
-// other failure.
+// README.md lists the exit codes.
 pub fn main() {
   system.private_file_modes()  // so that this machine's other users can't read what it saves
   options = cli.read<Options>("haul-gate")
